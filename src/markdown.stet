@@ -1,0 +1,95 @@
+// Finds the fenced blocks in Markdown, and writes new ones.
+
+// A fenced block. The offsets count bytes from the start of the text.
+pub data Block {
+  line: Int,   // where the opening fence is, counting from 1
+  info: Text,  // what follows the opening fence
+  body: Text,  // its lines, with LF between them
+  is_indented: Bool,
+  is_closed: Bool,
+  start: Size,
+  end: Size,      // just after the closing fence's line
+  newline: Text,  // what ends the opening fence's line
+}
+
+type Fence { symbol: u8, width: Size, indent: Size, info: Str }
+
+const spaces = ascii_set(" ")
+
+fn fence_of(line: Str) -> Fence? {
+  indent = line.skip(0, spaces)
+  symbol = try line.get(indent)
+  if indent > 3 or symbol is not '`' | '~' { return none }
+  end = if symbol == '`' { line.skip(indent, "`") } else { line.skip(indent, "~") }
+  info = line[end..].trim()
+
+  // A line with more backticks further on begins with inline code.
+  if end - indent < 3 or (symbol == '`' and info.has('`')) { return none }
+  Fence { symbol, width: end - indent, indent, info }
+}
+
+fn Fence.is_closed_by(self, line: Str) -> Bool {
+  other = fence_of(line) else return false
+  other.symbol == @symbol and other.width >= @width and other.info.is_empty()
+}
+
+type Lines { text: Str, at: Size = 0, number: Int = 0 }
+
+// Returns the next line without its ending.
+fn Lines.next(edit self) -> Str? {
+  if @at == @text.size { return none }
+  (line, rest) = @text[@at..].cut('\n')
+  @at += line.size + if rest is none { 0 } else { 1 }
+  @number += 1
+  line.trim_suffix("\r")
+}
+
+// Reads the rest of a block whose opening fence, at `start`, has just been read.
+fn Lines.read_block(edit self, fence: Fence, start: Size) -> Block {
+  line = @number
+  newline = if @text[..@at].ends_with("\r\n") { "\r\n" } else { "\n" }
+  var body = List<Str>(), is_closed = false
+  while not is_closed and @next() is some(text) {
+    if fence.is_closed_by(text) { is_closed = true } else { body.push(text) }
+  }
+
+  Block {
+    line,
+    info: fence.info,
+    body: body.join("\n"),
+    is_indented: fence.indent > 0,
+    is_closed,
+    start,
+    end: @at,
+    newline,
+  }
+}
+
+const byte_order_mark = "\u{feff}"
+
+// Returns the blocks in order, apart from those that are inside an HTML comment.
+pub fn blocks(text: Str) -> List<Block> {
+  var lines = Lines { text, at: text.size - text.trim_prefix(byte_order_mark).size }
+  var found = List<Block>(), is_in_comment = false
+  loop {
+    start = lines.at
+    line = lines.next() else return found
+    if is_in_comment or line.trim_start().starts_with("<!--") {
+      is_in_comment = not line.contains("-->")
+    } else if fence_of(line) is some(fence) {
+      found.push(lines.read_block(fence, start))
+    }
+  }
+}
+
+// Writes a block, with a fence so long that no line of `body` can close it.
+pub fn fenced(info: Str, body: Str, newline: Str) -> Text {
+  var width = 3
+  for line in body.split('\n') {
+    if fence_of(line) is some(inner) and inner.symbol == '`' { width = max(width, inner.width + 1) }
+  }
+
+  fence = "`".repeat(width)
+  lines = if body.is_empty() { "" } else { body.replace("\n", newline) + newline }
+  "{fence}{info}{newline}{lines}{fence}{newline}"
+}
