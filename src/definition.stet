@@ -1,0 +1,83 @@
+// Says how to start a console, and how it shows that it's ready for more.
+
+// In every text here, {token} stands for a word that's made up each time the console starts.
+pub data Definition { command: Text, signal: Signal }
+
+pub type Signal =
+  | prompts(ready: Text, continuation: Text?)
+  | probe(Text)  // For a console without prompts: a line that makes it print the token.
+
+pub const token_placeholder = `{token}`
+
+// This console is built on Python's `code` module, which has no line editor and saves no history.
+const python = `python3 -c "import sys; sys.ps1, sys.ps2 = '{token}>', '{token}+'; del sys; `
+  + `__import__('code').InteractiveConsole(globals()).interact('')"`
+
+pub fn built_in(name: Str) -> Definition? {
+  prompts = Signal.prompts(`{token}>`, `{token}+`)
+  match name {
+    "python" => Definition { command: python, signal: prompts }
+    "sh" => Definition { command: `ENV= PS1='{token}>' PS2='{token}+' sh -i +m`, signal: prompts }
+    "bc" => Definition { command: "BC_LINE_LENGTH=0 bc -lq", signal: :probe(`print "{token}"`) }
+    "sqlite" => Definition { command: "sqlite3 -batch", signal: :probe(`.print {token}`) }
+    else => none
+  }
+}
+
+pub data Invalid { reason: Text }
+
+fn read_settings(body: Str) -> Map<Text, Text> {
+  var settings = Map<Text, Text>()
+  for line in body.lines() {
+    if line.is_blank() { continue }
+    (name, some(value)) = line.cut(':') else fail Invalid { reason: "expected SETTING: VALUE" }
+    key = name.trim()
+    if key is not "like" | "command" | "prompt" | "continuation" | "probe" {
+      fail Invalid { reason: "there's no setting called {key}" }
+    }
+
+    if settings.has(key) { fail Invalid { reason: "{key} is set twice" } }
+    if value.is_blank() { fail Invalid { reason: "{key} is empty" } }
+    settings[key] = value.trim()
+  }
+
+  settings
+}
+
+// Returns none if the settings say nothing about it.
+fn read_signal(settings: Map<Text, Text>) -> Signal? {
+  match (settings.get("prompt"), settings.get("continuation"), settings.get("probe")) {
+    (none, none, none) => none
+    (some(ready), continuation, none) => {
+      if continuation == ready { fail Invalid { reason: "the two prompts have to differ" } }
+      :prompts(ready, continuation)
+    }
+    (none, none, some(probe)) => {
+      if not probe.contains(token_placeholder) {
+        fail Invalid { reason: "the probe has to print {token_placeholder}" }
+      }
+
+      :probe(probe)
+    }
+    (none, some(_), none) => fail Invalid { reason: "a continuation needs a prompt" }
+    else => fail Invalid { reason: "a console has prompts or a probe, and not both" }
+  }
+}
+
+// Reads the body of a `define` block.
+pub fn parse(body: Str) -> Definition {
+  settings = read_settings(body)
+  signal = read_signal(settings)
+  if settings.get("like") is some(name) {
+    base = built_in(name) else fail Invalid { reason: "{name} isn't a built-in console" }
+    return Definition {
+      command: settings.get("command") else base.command,
+      signal: signal else base.signal,
+    }
+  }
+
+  Definition {
+    command: settings.get("command") else fail Invalid { reason: "a console needs a command" },
+    signal: signal else fail Invalid { reason: "a console needs a prompt or a probe" },
+  }
+}

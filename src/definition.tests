@@ -1,0 +1,31 @@
+test "a definition gives prompts or a probe" {
+  expect parse("command: calc -x: y\n\nprompt: > \ncontinuation: ...")
+    == Definition { command: "calc -x: y", signal: :prompts(">", "...") }
+  expect parse("command: dc\nprobe: [\{token}]P")
+    == Definition { command: "dc", signal: :probe(`[{token}]P`) }
+}
+
+test "a definition can start from a built-in one" {
+  expect parse("like: python") == built_in("python")
+  expect parse("like: sqlite\ncommand: sqlite3 -batch my.db")
+    == Definition { command: "sqlite3 -batch my.db", signal: :probe(`.print {token}`) }
+}
+
+fn refusal(body: Str) -> Text {
+  _ = parse(body) catch e { return e.reason }
+  "accepted"
+}
+
+test "a mistake in a definition is named" {
+  expect refusal("calc") == "expected SETTING: VALUE"
+  expect refusal("promt: >") == "there's no setting called promt"
+  expect refusal("prompt: >\nprompt: $") == "prompt is set twice"
+  expect refusal("prompt: ") == "prompt is empty"
+  expect refusal("prompt: >") == "a console needs a command"
+  expect refusal("command: a") == "a console needs a prompt or a probe"
+  expect refusal("prompt: >\ncontinuation: >") == "the two prompts have to differ"
+  expect refusal("continuation: >") == "a continuation needs a prompt"
+  expect refusal("prompt: >\nprobe: p") == "a console has prompts or a probe, and not both"
+  expect refusal("probe: p") == `the probe has to print {token}`
+  expect refusal("like: abacus") == "abacus isn't a built-in console"
+}
