@@ -1,0 +1,167 @@
+// Reads the snippets, results and console definitions out of a researcher's notes.
+import ./definition { Definition }
+import ./markdown { Block }
+
+pub data Notes {
+  text: Text,
+  consoles: Map<Text, Definition>,  // those that have snippets
+  snippets: List<Snippet>,
+  orphans: List<Pasted>,  // results that no longer have a snippet directly above them
+}
+
+pub data Snippet {
+  line: Int,
+  console: Text,
+  parts: List<Part>,
+  end: Size,  // the offset just after its block
+  newline: Text,
+  pasted: Pasted?,
+}
+
+// A quote's `source` is the index of the snippet above that has its label, if there is one.
+pub type Part = text(Text) | quote(label: Text, source: Size?)
+
+// A result block, as it stands in the notes.
+pub data Pasted { block: Block, mark: Mark, stamp: Text? }
+
+pub type Mark = current | stale | interrupted | unfinished | exited
+
+pub data Mistake { line: Int, reason: Text }
+
+fn mistake(block: Block, reason: Str) -> Mistake { Mistake { line: block.line, reason } }
+
+fn is_label(word: Str) -> Bool {
+  not word.is_empty() and word.bytes.all(c => c.is_letter() or c.is_digit() or c is '_' | '-')
+}
+
+// Splits a snippet at each {{=LABEL}}.
+fn parts_of(body: Str, labels: Map<Text, Size>) -> List<Part> {
+  var parts = List<Part>(), rest = body
+  while rest.cut_text(`{{=`) is (before, some(after)) {
+    parts.push(:text(before))
+    if after.cut_text(`}}`) is (label, some(tail)) and is_label(label) {
+      parts.push(:quote(label, labels.get(label)))
+      rest = tail
+    } else {
+      parts.push(:text(`{{=`))
+      rest = after
+    }
+  }
+
+  parts.push(:text(rest))
+  parts
+}
+
+// Returns the reply that a part quotes. `replies` has one entry for each snippet above.
+fn quoted(source: Size?, replies: [Text?]) -> Str? { try replies.get(try source) }
+
+// Returns the label of the first quote that has no reply.
+pub fn Snippet.missing_quote(self, replies: [Text?]) -> Text? {
+  for part in @parts {
+    if part is :quote(label, source) and quoted(source, replies) is none { return label }
+  }
+
+  none
+}
+
+// Returns what the console is to be told, or none if a quote has no reply.
+pub fn Snippet.input(self, replies: [Text?]) -> Text? {
+  var input = ""
+  for part in @parts {
+    match part {
+      :text(text) => input.add(text)
+      :quote(_, source) => input.add(try quoted(source, replies))
+    }
+  }
+
+  input
+}
+
+type Reader {
+  notes: Notes,
+  defined: Map<Text, Definition> = Map(),
+  labels: Map<Text, Size> = Map(),
+}
+
+fn check_fences(block: Block) {
+  if not block.is_closed { fail mistake(block, "this block is never closed") }
+  if block.is_indented {
+    fail mistake(block, "this block has to start at the left margin")
+  }
+}
+
+fn Reader.add_definition(edit self, block: Block, name: Str) {
+  check_fences(block)
+  if @defined.has(name) or @notes.consoles.has(name) {
+    fail mistake(block, "{name} is already defined or used above")
+  }
+
+  @defined[name] = definition.parse(block.body) catch e { fail mistake(block, e.reason) }
+}
+
+fn Reader.add_snippet(edit self, block: Block, console: Str, label: Str?) {
+  check_fences(block)
+
+  // A terminal would take these as keys such as Ctrl-C, and not as text.
+  if block.body.bytes.any(c => (c < ' ' and c is not '\n' | '\t') or c == 0x7f) {
+    fail mistake(block, "this snippet has a control character")
+  }
+
+  if not @notes.consoles.has(console) {
+    @notes.consoles[console] = @defined.get(console)
+      else definition.built_in(console)
+      else fail mistake(block, "{console} isn't built in or defined above")
+  }
+
+  parts = parts_of(block.body, @labels)
+  if label is some(name) {
+    if not is_label(name) {
+      fail mistake(block, "a label has only letters, digits, _ and -")
+    }
+
+    if @labels.has(name) {
+      fail mistake(block, "the label {name} is already used above")
+    }
+
+    @labels[name] = @notes.snippets.size
+  }
+
+  @notes.snippets.push(Snippet {
+    line: block.line,
+    console,
+    parts,
+    end: block.end,
+    newline: block.newline,
+    pasted: none,
+  })
+}
+
+fn Reader.add_result(edit self, block: Block, mark: Mark?, stamp: Str?) {
+  pasted = Pasted { block, mark: mark else :stale, stamp }
+  if edit @notes.snippets.last() is some(snippet)
+      and @notes.text[snippet.end..block.start].is_blank() {
+    check_fences(block)
+    snippet.pasted = pasted
+  } else if mark is not none {
+    check_fences(block)
+    @notes.orphans.push(pasted)
+  }
+}
+
+pub fn parse(text: Str) -> Notes {
+  var reader = Reader { notes: Notes { text, consoles: Map(), snippets: [], orphans: [] } }
+  for block in markdown.blocks(text) {
+    words = block.info.words().list()
+    match words {
+      ["result"] => reader.add_result(block, none, none)
+      ["result", mark, ..] => reader.add_result(block, Mark.from_name(mark), words.get(2))
+      [name, "define"] => reader.add_definition(block, name)
+      [console, "run"] => reader.add_snippet(block, console, none)
+      [console, "run", label] => reader.add_snippet(block, console, label)
+      [_, "run" | "define", ..] => fail mistake(block, "there are too many words after the fence")
+      else => {}
+    }
+  }
+
+  reader.notes
+}

@@ -1,0 +1,63 @@
+import ./samples { block }
+
+test "only blocks that say run are snippets" {
+  notes =
+    parse("prose\n" + block("python", "no") + block("bc run", "1 + 1") + block("sh run x", ":"))
+  expect notes.snippets.map(snippet => (snippet.line, copy snippet.console))
+    == [(5, "bc"), (8, "sh")]
+  expect notes.consoles.keys() == ["bc", "sh"]
+}
+
+test "a console can be defined, even in place of a built-in one" {
+  notes = parse(block("bc define", "command: mine\nprompt: >") + block("bc run", "1"))
+  expect notes.consoles.get("bc")?.command == "mine"
+}
+
+test "a result belongs to the snippet directly above it" {
+  result = block("result current abc", "2")
+  notes =
+    parse(block("bc run", "1") + "\n" + result + result + block("bc run", "2") + "so\n" + result)
+  pasted = notes.snippets[0].pasted else panic("expected a result")
+  expect pasted.mark == :current and pasted.stamp == "abc" and pasted.block.body == "2"
+  expect notes.snippets[1].pasted is none
+  expect notes.orphans.map(orphan => orphan.block.line) == [8, 15]
+}
+
+test "an unmarked result is stale under a snippet, and prose anywhere else" {
+  notes = parse(block("bc run", "1") + block("result", "1") + block("result", "2"))
+  expect notes.snippets[0].pasted?.mark == :stale
+  expect notes.orphans.is_empty()
+}
+
+test "a quote is replaced by the reply, which isn't searched for more quotes" {
+  notes = parse(block("bc run a", "1") + block("sh run", `{{a}} {{= a}} {{={{=a}}!`))
+  expect notes.snippets[1].input([`{{=a}}`]) == `{{a}} {{= a}} {{={{=a}}!`
+  expect notes.snippets[1].input(["7"]) == `{{a}} {{= a}} {{=7!`
+  expect notes.snippets[1].input([none]) is none
+  expect notes.snippets[1].missing_quote([none]) == "a"
+}
+
+test "a snippet can't quote itself or one below" {
+  notes = parse(block("bc run a", `{{=a}}`) + block("bc run", `{{=b}}`) + block("bc run b", "1"))
+  expect notes.snippets[0].input(["1", "2", "3"]) is none
+  expect notes.snippets[1].input(["1", "2", "3"]) is none
+}
+
+fn refusal(text: Str) -> Text {
+  _ = parse(text) catch e { return "{e.line}: {e.reason}" }
+  "accepted"
+}
+
+test "a mistake in the notes is named, with its line" {
+  one = block("bc run a", "1")
+  expect refusal(one + "```bc run\n1") == "4: this block is never closed"
+  expect refusal(one + "```result\nprose") == "4: this block is never closed"
+  expect refusal(" " + one) == "1: this block has to start at the left margin"
+  expect refusal(one + one) == "4: the label a is already used above"
+  expect refusal(block("bc run a.b", "1")) == "1: a label has only letters, digits, _ and -"
+  expect refusal(block("bc run a b", "1")) == "1: there are too many words after the fence"
+  expect refusal(block("abacus run", "1")) == "1: abacus isn't built in or defined above"
+  expect refusal(block("bc run", "1\u{3}")) == "1: this snippet has a control character"
+  expect refusal(one + block("bc define", "like: sh")) == "4: bc is already defined or used above"
+  expect refusal(block("x define", "prompt: >")) == "1: a console needs a command"
+}
