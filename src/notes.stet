@@ -26,6 +26,15 @@ pub data Pasted { block: Block, mark: Mark, stamp: Text? }
 
 pub type Mark = current | stale | interrupted | unfinished | exited
 
+pub fn Mark.is_failure(self) -> Bool { self is not :current | :stale }
+
+// Returns the index of the nearest snippet above that's for the same console.
+pub fn Notes.previous(self, at: Size) -> Size? {
+  require at < @snippets.size
+
+  @snippets[..at].find_last_where(other => other.console == @snippets[at].console)
+}
+
 pub data Mistake { line: Int, reason: Text }
 
 fn mistake(block: Block, reason: Str) -> Mistake { Mistake { line: block.line, reason } }
