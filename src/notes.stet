@@ -145,7 +145,13 @@ fn Reader.add_snippet(edit self, block: Block, console: Str, label: Str?) {
   })
 }
 
-fn Reader.add_result(edit self, block: Block, mark: Mark?, stamp: Str?) {
+fn Reader.add_result(edit self, block: Block, mark: Mark?, word: Str?) {
+  stamp = if word is some(hex) and hex.bytes.all(c => c.to_digit(16) is not none) {
+    word
+  } else {
+    none
+  }
+
   pasted = Pasted { block, mark: mark else :stale, stamp }
   if edit @notes.snippets.last() is some(snippet)
       and @notes.text[snippet.end..block.start].is_blank() {
