@@ -1,5 +1,8 @@
 // These tests run the real main on a simulated machine.
-import server/scenarios { CommandResult, run_command }
+import sim
+import server/scenarios {
+  CommandResult, check_all_or_nothing, check_concurrent, read_file, run_command, write_file,
+}
 import ./samples { block, finished }
 
 fn with_notes(text: Str, scene: fn()) {
@@ -40,4 +43,41 @@ test "notes that can't be read exit with 2" with scenarios {
     expect run_command("status x.md")
       == CommandResult { exit_code: 2, stderr: "livenotes: x.md: no such file or folder\n" }
   })
+}
+
+fn edited() -> Text { finished().replace("2 + 3", "2 + 4") }
+
+test "mark writes the marks into the notes" with scenarios {
+  with_notes(edited(), () => {
+    expect run_command("mark n.md").exit_code == 1
+    expect read_file("n.md") == edited().replace("current", "stale")
+  })
+}
+
+test "an edit survives, at whatever instant it comes" with scenarios {
+  with_notes(edited(), () => {
+    operation = each(1..=60)
+    (result, edit_made) = sim.pause_at_file_operation(
+      operation,
+      1m,
+      () => run_command("mark n.md"),
+      _ => write_file("n.md", "my edit"),
+    )
+
+    if operation == 60 { expect edit_made is none }  // So no instant was left out.
+    if edit_made is none {
+      expect result.exit_code == 1
+    } else {
+      expect read_file("n.md") == "my edit"
+    }
+  })
+}
+
+test "a crash or a failing disk leaves the old notes or the new" with scenarios {
+  with_notes(edited(), () => check_all_or_nothing("mark n.md", reads: ["status n.md"]))
+}
+
+test "two commands at once act as if one ran after the other" with scenarios {
+  other = each("mark n.md", "status n.md")
+  with_notes(edited(), () => check_concurrent("mark n.md", other, busy: ["changed meanwhile"]))
 }
