@@ -1,0 +1,50 @@
+import system { FakeDisk }
+
+with Fs, Disk, FileInfo, FileControl = FakeDisk.new()
+
+const terminal_details = "pos:\t0\nflags:\t02\nmnt_id:\t25\nino:\t4\n"
+const pipe_details = "pos:\t0\nflags:\t00\nmnt_id:\t15\nino:\t9120\n"
+
+fn add_thread(pid: Int, id: Int, call: Str, children: Str = "", input: Str = terminal_details) {
+  Fs.files["/proc/{pid}/task/{id}/syscall"] = copy "{call}\n".bytes
+  Fs.files["/proc/{pid}/task/{id}/children"] = copy children.bytes
+  Fs.files["/proc/{pid}/fdinfo/0"] = copy input.bytes
+}
+
+fn observed(machine: Str = "x86_64") -> Activity {
+  Observer { pid: 10, machine, terminal: file_identity(10, 0) }.activity()
+}
+
+// Returns the activity of a shell that's waiting for a child, which is in this call.
+fn with_child(call: Str, input: Str = terminal_details) -> Activity {
+  add_thread(10, 10, "61 0xffffffff 0x7ffe", children: "11 ")
+  add_thread(11, 11, call, input: input)
+  observed()
+}
+
+test "a read or a select of the terminal wants input" {
+  expect with_child(each("0 0x0 0x55bf", "270 0x1 0x7ffe")) == :wants_input
+}
+
+test "computing and sleeping are busy" {
+  expect with_child(each("running", "230 0x1 0x1", "270 0x0 0x0", "-1 0x7ffe 0x7f0e")) == :busy
+}
+
+test "a wait for a pipe or for events isn't taken for unfinished input" {
+  expect with_child("0 0x0 0x55bf", pipe_details) == :may_listen
+  expect with_child(each("281 0x10 0x7ffe", "270 0x5 0x7ffe", "0 0x3 0x55bf")) == :may_listen
+}
+
+test "a second thread counts only if it's at work" {
+  add_thread(10, 10, "0 0x0 0x55bf")
+  add_thread(10, 12, "202 0x7f00 0x80")
+  expect observed() == :wants_input
+  add_thread(10, 12, "running")
+  expect observed() == :may_listen
+}
+
+test "each processor has its own numbers, and what's unknown may be listening" {
+  expect observed() == :may_listen
+  add_thread(10, 10, "63 0x0 0x55bf")
+  expect [observed(), observed("aarch64"), observed("vax")] == [:busy, :wants_input, :may_listen]
+}
