@@ -1,0 +1,242 @@
+// Runs one console on a pseudo-terminal: types snippets at it, and works out where each reply ends.
+import codec
+import exec
+import net
+import tasks
+import ./activity { Observer }
+import ./definition { Definition, Signal, token_placeholder }
+import ./memory { Answer, Trouble, interrupted }
+import ./results { Failure }
+import ./transcript { Transcript }
+
+// These apply to each snippet, and to a console's start.
+pub data Limits { timeout: Duration?, max_reply_bytes: Int }
+
+// How long a console that only may be reading has to sit at its prompt, before that's believed.
+const prompt_patience = 50ms
+
+// How long a console has to want input, with no prompt, before its snippet counts as unfinished.
+const input_patience = 1s
+
+// The longest wait between two looks at a silent console.
+const longest_pause = 100ms
+
+const chunk_bytes = 1 << 16
+
+pub type Terminal {
+  child: exec.Child,
+  master: net.ConnId,
+  observer: Observer,
+  signal: Signal,  // with the token filled in
+  token: Text,
+}
+
+// One snippet's output so far, and the limits on the rest.
+type Reading { transcript: Transcript, deadline: MonotonicTime?, limits: Limits }
+
+fn Reading.new(limits: Limits) -> Reading {
+  deadline = limits.timeout.map(timeout => Clock.monotonic() + timeout)
+  Reading { transcript: Transcript.new(), deadline, limits }
+}
+
+fn trouble(failure: Failure, reason: Str) -> Trouble { Trouble { failure, reason } }
+
+fn Reading.check_limits(self) {
+  if not tasks.yield_now() { fail interrupted() }
+  if @deadline is some(deadline) and Clock.monotonic() >= deadline {
+    fail trouble(:interrupted, "interrupted: it ran past --timeout")
+  }
+
+  if @transcript.size() > @limits.max_reply_bytes {
+    fail trouble(:interrupted, "interrupted: it printed more than --max-reply")
+  }
+}
+
+// A terminal that edits lines would cut them at 4,095 bytes, and its echo would end up in the
+// reply.
+fn make_plain(edit modes: exec.TerminalModes) {
+  modes.set([:echo, :icanon, :iexten, :ixon, :opost], false)
+}
+
+// `readline_settings` names a file that keeps a tab from being taken as a request for completions.
+pub fn Terminal.start(console: Definition, readline_settings: Str, limits: Limits) -> Terminal {
+  token = "ln{codec.hex(Random.bytes(6))}"
+  var modes = exec.TerminalModes {}
+  make_plain(edit modes)
+  options = exec.Start {
+    input: :terminal,
+    output: :terminal,
+    error: :terminal,
+    group: :tree(0s),
+    rows: 10_000,
+    columns: 200,
+    terminal_modes: modes,
+    env: [
+      exec.Variable { name: "TERM", value: "dumb" },
+      exec.Variable { name: "PAGER", value: "cat" },
+      exec.Variable { name: "INPUTRC", value: readline_settings },
+    ],
+  }
+
+  command = exec.any_program("sh", ["-c", console.command.replace(token_placeholder, token)])
+  child = match exec.start(command, options) {
+    :started(started) => started
+    :not_runnable => fail trouble(:exited, "sh can't be run")
+    :failed(cause) => fail trouble(:exited, "sh can't be run: {cause}")
+  }
+
+  signal: Signal = match console.signal {
+    :prompts(ready, continuation) => :prompts(
+      ready.replace(token_placeholder, token),
+      continuation.map(text => text.replace(token_placeholder, token)),
+    )
+    :probe(probe) => :probe(probe.replace(token_placeholder, token))
+  }
+
+  master = Exec.stream(child, :input) else panic("the input is a terminal")
+  observer = Observer.new(Exec.pid(child))
+  terminal = Terminal { child, master, observer, signal, token }
+  var banner = Reading.new(limits)
+  opening = if terminal.signal is :probe(probe) { "{probe}\n" } else { "" }
+  _ = terminal.converse(opening, edit banner) catch e { fail terminal.abandon(e, banner) }
+  terminal
+}
+
+// Adds the output that has arrived. Returns whether there was any, or none if the console has gone.
+fn Terminal.read(self, edit transcript: Transcript) -> Bool? {
+  var printed = List<u8>()
+  :ok(count) = Net.read_some(@master, edit printed, chunk_bytes) else return none
+  transcript.add(printed)
+  count > 0
+}
+
+type Cue = ready | continuation
+
+// Returns the cue that the output ends with, and its text.
+fn Terminal.cue(self, transcript: Transcript) -> (Cue, Text)? {
+  match @signal {
+    // A snippet that copies its input prints the whole probe, and that's no answer to it.
+    :probe(probe) => {
+      is_copy = probe != @token and transcript.ends_with(probe)
+      if transcript.ends_with(@token) and not is_copy { (:ready, @token) } else { none }
+    }
+    :prompts(ready, continuation) => {
+      is_ready = transcript.ends_with_prompt(ready)
+
+      // If one prompt ends with the other, as >> does with >, the longer one is meant.
+      if continuation is some(more)
+          and transcript.ends_with_prompt(more)
+          and (not is_ready or more.size > ready.size) {
+        return (:continuation, more)
+      }
+
+      if is_ready { (:ready, ready) } else { none }
+    }
+  }
+}
+
+// Types `text`, and reads until the console is waiting at a cue, which is left out of the reply.
+fn Terminal.converse(self, text: Str, edit reading: Reading) -> Cue {
+  var unsent = text.bytes, has_printed = false, pause = 200us
+  var last_busy = Clock.monotonic(), last_not_stuck = Clock.monotonic()
+  loop {
+    reading.check_limits()
+    unsent_before = unsent.size
+    if not unsent.is_empty() and Net.write_some(@master, unsent) is :sent(count) {
+      unsent = unsent[count..]
+    }
+
+    // The look comes before the read. So if the console is waiting and there's then nothing to
+    // read, all that it printed before it began to wait is in the transcript.
+    cue = if has_printed and unsent_before == 0 { @cue(reading.transcript) } else { none }
+    activity = if cue is none and pause < longest_pause { :busy } else { @observer.activity() }
+    has_read = @read(edit reading.transcript) else fail trouble(:exited, "the console exited")
+    now = Clock.monotonic()
+    has_moved = has_read or unsent.size < unsent_before
+    if has_moved or activity is :busy { last_busy = now }
+    if has_moved or activity is not :wants_input { last_not_stuck = now }
+    if has_moved {
+      has_printed = has_printed or has_read
+      pause = 200us
+      continue
+    }
+
+    if cue is some((kind, shown))
+        and (activity is :wants_input or now - last_busy >= prompt_patience) {
+      reading.transcript.remove(shown)
+      return kind
+    }
+
+    if now - last_not_stuck >= input_patience {
+      fail trouble(:unfinished, "unfinished: the console wants input, and shows no prompt")
+    }
+
+    if Exec.has_ended(@child) and @read(edit reading.transcript) != true {
+      fail trouble(:exited, "the console exited")
+    }
+
+    to_write: List<net.ConnId> = if unsent.is_empty() { [] } else { [@master] }
+    _ = tasks.limit_waits(pause, () => Net.wait_for_any([@master], to_write))
+    pause = min(pause * 2, longest_pause)
+  }
+}
+
+fn Terminal.type_text(self, text: Str, edit reading: Reading) -> Cue {
+  // A snippet may have changed the modes, as `stty sane` does.
+  if Exec.modes(@master) is :ok(found) and (found.has(:echo) or found.has(:icanon)) {
+    var modes = copy found
+    make_plain(edit modes)
+    if Exec.set_modes(@master, modes) is :failed(cause) {
+      fail trouble(:interrupted, "interrupted: its terminal can't be set up: {cause}")
+    }
+  }
+
+  @converse(text, edit reading)
+}
+
+fn Terminal.type_snippet(self, input: Str, edit reading: Reading) {
+  if @signal is :probe(probe) {
+    _ = @type_text("{input}\n{probe}\n", edit reading)
+    return
+  }
+
+  var cue = Cue.ready
+  for line in input.lines() { cue = @type_text("{line}\n", edit reading) }
+
+  // An empty line ends a block in Python, so the console gets one, as it would from a person.
+  if cue is :continuation and @type_text("\n", edit reading) is :continuation {
+    fail trouble(:unfinished, "unfinished: the console still shows its continuation prompt")
+  }
+}
+
+// Ends a console that can't be trusted any more. It first gets a Ctrl-C, and a moment to clean up.
+fn Terminal.abandon(self, cause: Trouble, reading: Reading) -> Trouble {
+  if cause.failure is :interrupted and Exec.signal(@child, :int, true) is :done {
+    var farewell = Reading.new(Limits { ..reading.limits, timeout: 1s })
+    _ = tasks.uncanceled(forever, () => @converse("", edit farewell) catch _ { :ready })
+  }
+
+  ending = match tasks.uncanceled(forever, () => @stop()) {
+    :exited(code) if cause.failure is :exited => " with code {code}"
+    :killed(signal) if cause.failure is :exited => " on signal {signal}"
+    else => ""
+  }
+
+  output = reading.transcript.text().lines().last_items(20).join("\n").last_bytes(2000)
+  Trouble { failure: cause.failure, reason: cause.reason + ending, output }
+}
+
+// After any answer but a reply, the console is gone.
+pub fn Terminal.enter(self, input: Str, limits: Limits) -> Answer {
+  // What a background job has printed since the last reply isn't this snippet's.
+  var late = List<u8>()
+  while late.size < chunk_bytes and Net.read_some(@master, edit late, chunk_bytes) is :ok(1..) {}
+  var reading = Reading.new(limits)
+  @type_snippet(input, edit reading) catch e { return :failed(@abandon(e, reading)) }
+  :replied(reading.transcript.text())
+}
+
+pub fn Terminal.is_alive(self) -> Bool { not Exec.has_ended(@child) }
+
+// Hangs up on the console, and then kills whatever is left of it.
+pub fn Terminal.stop(self) -> exec.StopResult { exec.stop(@child, :hup, 1s) }
