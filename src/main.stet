@@ -1,21 +1,37 @@
 // The livenotes command.
 import cli
 
+import error
 import io
 import printf
+import settings
 import system
 import ./freshness
+import ./home
+import ./living { Living }
+import ./memory { Consoles }
 import ./notes { Notes }
 import ./notes_file
 import ./results
+import ./session { Progress, Session }
+import ./terminal { Limits }
 
 // Runs the calculations in Markdown notes, and tracks which results are out of date.
 data Options { command: Action }
 
 type Action =
-  | status(notes: cli.File)  // list the results that aren't current
-  | mark(notes: cli.File)    // bring the marks in the notes up to date, and run nothing
+  | run(notes: cli.File, RunOptions)  // run what has to be run, and write the results
+  | status(notes: cli.File)           // list the results that aren't current
+  | mark(notes: cli.File)             // bring the marks in the notes up to date, and run nothing
 
+data RunOptions {
+  timeout: Timeout?,           // interrupt a snippet that takes longer, such as 90s
+  max_reply: Size = 16 << 20,  // interrupt a snippet that prints more bytes
+}
+
+type Timeout = Duration where it > 0s, "has to be more than 0s"
+
+RunOptions is cli.Cli { max_reply as "--max-reply BYTES" }
 Options is cli.Cli { command as "COMMAND" }
 
 const all_current: u8 = 0
@@ -54,8 +70,25 @@ fn mark(path: Path) -> u8 {
   save(path, before, results.marked(before))
 }
 
+fn show(path: Path, progress: Progress) {
+  io.print_error("{path}:{progress.line}: {progress.console}: {progress.text}")
+  for line in progress.output.lines() { io.print_error("  | {line}") }
+}
+
+fn run(path: Path, options: RunOptions) -> u8 {
+  before = notes.parse(io.read_text(path))
+  limits = Limits { timeout: options.timeout, max_reply_bytes: options.max_reply }
+  var session = Session.new(), living = Living.new(home.of(path).folder, limits)
+  outcomes = with Consoles = edit living { session.run(before, progress => show(path, progress)) }
+  code = save(path, before, results.placed(before, outcomes))
+
+  // Old results can be current though their console didn't start, but then the run still failed.
+  if outcomes.all(outcome => outcome is :replied(_, _)) { code } else { some_stale }
+}
+
 fn perform(action: Action, path: Path) -> u8 {
   match action {
+    :run(_, options) => run(path, options)
     :status(_) => status(path)
     :mark(_) => mark(path)
   }
@@ -67,6 +100,7 @@ fn attempt(action: Action, path: Path) -> u8 {
     match e {
       notes.Mistake(mistake) => complain(unusable, "{path}:{mistake.line}: {mistake.reason}")
       io.Error(cause) => complain(unusable, cause.unquoted())
+      error.Error(_) | settings.Invalid(_) => complain(unusable, "{e}")
       notes_file.Changed(_) =>
         complain(edited_meanwhile, "{path} changed meanwhile, so nothing was written")
       notes_file.SetAside(aside) => complain(
@@ -80,7 +114,7 @@ fn attempt(action: Action, path: Path) -> u8 {
 fn main() -> u8 {
   options = cli.read<Options>("livenotes") catch e { return cli.report(e) }
   file = match options.command {
-    :status(named) | :mark(named) => named
+    :run(named, _) | :status(named) | :mark(named) => named
   }
 
   attempt(options.command, file.path())

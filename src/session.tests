@@ -1,5 +1,4 @@
 import ./fake_consoles { FakeConsoles }
-import ./freshness
 import ./notes
 import ./results
 import ./samples { block }

@@ -1,0 +1,39 @@
+// Finds the private folder that belongs to one file of notes.
+import codec
+import error
+import file_details
+import io
+import settings
+import sha256
+import system
+import unix { Process }
+
+// `notes_folder` and `notes_name` are where the notes really are, even if a link was named.
+pub data Home { folder: Path, notes_folder: Path, notes_name: Text }
+
+fn all_homes() -> Path {
+  folder = settings.path("XDG_RUNTIME_DIR/livenotes")
+    else settings.path("HOME/.local/state/livenotes")
+    else fail error.other("neither XDG_RUNTIME_DIR nor HOME is set")
+  io.make_private_folders(folder)
+
+  // Whoever can reach this folder can run code in the consoles.
+  found = file_details.metadata(folder, true) else fail io.error(folder, :missing)
+  if found.user != Process.user() or (found.mode & 0o077) != 0 {
+    fail error.other("{folder} has to belong to you, and be closed to everyone else")
+  }
+
+  folder
+}
+
+// Notes are known by their name and their folder's inode, so every path to them gives one home.
+pub fn of(notes: Path) -> Home {
+  path = file_details.resolve_link(notes)
+  name = path.name() else fail io.error(notes, :not_file)
+  notes_folder = path.parent() else "."
+  found = file_details.metadata(notes_folder, true) else fail io.error(notes, :missing)
+  key = codec.hex(sha256.sha256(concat(["{found.device} {found.inode} ", name.bytes]))[..8])
+  folder: Path = "{all_homes()}/{key}"
+  io.make_private_folders(folder)
+  Home { folder, notes_folder, notes_name: system.decode_file_name(name.bytes) }
+}

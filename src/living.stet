@@ -1,0 +1,51 @@
+// The real consoles, each on its own pseudo-terminal.
+import io
+import ./definition { Definition }
+import ./memory { Consoles }
+import ./terminal { Limits, Terminal }
+
+pub type Living {
+  terminals: Map<Text, Terminal> = Map(),
+  readline_settings: Text,
+  pub limits: Limits,
+}
+
+// With these, a console that uses readline takes a snippet's tabs and UTF-8 as plain text.
+const readline_settings = """
+  set disable-completion on
+  set enable-bracketed-paste off
+  set input-meta on
+  set convert-meta off
+
+  """
+
+// `folder` is a private one, which the consoles can read.
+pub fn Living.new(folder: Path, limits: Limits) -> Living {
+  path: Path = "{folder}/inputrc"
+  io.save(path, readline_settings, durable: false)
+  Living { readline_settings: path.display(), limits }
+}
+
+pub Living is Consoles {
+  fn start(edit self, name: Str, console: Definition) -> Consoles.start {
+    @terminals[name] = Terminal.start(console, @readline_settings, @limits) catch trouble {
+      return :failed(trouble)
+    }
+
+    :started
+  }
+
+  fn enter(edit self, name: Str, input: Str) -> Consoles.enter {
+    terminal = @terminals.get(name) else panic("a console is started before it's told anything")
+    answer = terminal.enter(input, @limits)
+    if answer is :failed(_) { _ = @terminals.swap_remove(name) }
+    :answered(answer)
+  }
+
+  fn is_alive(self, name: Str) -> Bool { @terminals.get(name)?.is_alive() else false }
+
+  fn stop(edit self, name: Str) -> Consoles.stop {
+    if @terminals.swap_remove(name) is some(terminal) { _ = terminal.stop() }
+    :stopped
+  }
+}

@@ -1,0 +1,73 @@
+#!/usr/bin/env python3
+"""Runs notes through real consoles: prompts, continuations, unfinished input and failures."""
+from harness import *
+
+
+def run(*blocks, options=(), code=0):
+    write(*blocks)
+    return livenotes("run", "n.md", *options, code=code)
+
+
+# Each built-in console takes several lines and tabs, and one can quote another.
+run(
+    block("python run n", "def f(x):\n\t\treturn x * 7\n\nf(6)"),
+    block("python run", "for i in range(2):\n    print(i, end='é')"),
+    block("bc run half", "define h(x) {\n\t\treturn x / 2\n}\nscale = 0\nh({{=n}})"),
+    block("sqlite run", "select (\n{{=half}} + 1), 'a';"),
+    block("sh run", "for x in a b\ndo\n\techo $x '```'\ndone; [ -t 0 ] && echo '```'"),
+)
+equal(results(), current("42", "0é1é", "21", "22|a", "a ```\nb ```\n```"))
+livenotes("status", "n.md")
+
+# A line can be far longer than a terminal's 4,095 bytes, even after a snippet resets the terminal.
+long = "x" * 20000
+run(block("python run", f"len('{long}')"), block("sh run", f"stty sane\nx={long}\necho ${{#x}}"))
+equal(results(), current("20000", "20000"))
+
+# A prompt that a busy snippet prints isn't believed, even where the prompts are fixed.
+run(
+    block("plain define", "command: python3 -q -I\nprompt: >>>\ncontinuation: ..."),
+    block("plain run", "import time\n_ = print('>>> ', end='', flush=True), time.sleep(0.5), print(1)"),
+    block("plain run", "if True:\n    print('>>>', end='')\n\n2"),
+)
+equal(results(), current(">>> 1", ">>>2"))
+
+# Silence isn't unfinished input.
+run(block("sh run", "sleep 1.5 | cat; echo slow"))
+equal(results(), current("slow"))
+
+# Unfinished input is recognized, and what follows it isn't swallowed as its end.
+run(
+    block("python run", "x = (1 +"), block("python run", "2)"),
+    block("bc run", "define f(x) {"), block("bc run", "}"),
+    block("sqlite run", "select 1"), block("sqlite run", ";"),
+    block("sh run", "cat"), block("sh run", "echo no"),
+    code=1,
+)
+equal(results(), [("unfinished", "")] * 4)
+
+said = run(block("python run", "print('bye'); exit(5)"), block("bc run", "1"), code=1)
+assert "n.md:1: python: the console exited with code 5\n  | bye\n" in said, said
+equal(results(), [("exited", ""), ("current", "1")])
+
+said = run(block("x define", "command: no-such-calculator\nprompt: >"), block("x run", "1"), code=1)
+assert "x: didn't start: the console exited with code 127" in said, said
+equal(results(), [])
+
+run(block("sh run", "yes"), code=1)
+equal(results(), [("interrupted", "")])
+
+# An interrupted snippet gets to clean up, and one that ignores the interruption is killed.
+run(
+    block("python run", "import time\ntry: time.sleep(600)\nfinally: open('cleaned', 'w').close()"),
+    block("sh run", "trap '' INT HUP; sleep 600 & echo $! > pid; wait"),
+    options=["--timeout", "3s"],
+    code=1,
+)
+equal(results(), [("interrupted", "")] * 2)
+assert os.path.exists("cleaned")
+assert not os.path.exists(f"/proc/{read('pid').strip()}")
+
+# Notes that change during the run are left alone.
+said = run(block("sh run", "echo edited >> n.md"), code=3)
+equal(read(), block("sh run", "echo edited >> n.md") + "edited\n")
