@@ -4,5 +4,7 @@ stet 55 sha384:26ddffcae810c9e652173bd82c143449b901fbec22662ef3d37be99e9c436ea6b
 limits src/main.stet
   // The notes may be anywhere, and a save needs a spare file beside them.
   may edit anything
-  may run sh -c *
+  may run sh -c *, /proc/self/exe keep -- *
+  may connect to $HOME/.local/state/livenotes, $XDG_RUNTIME_DIR/livenotes
+  may listen on $HOME/.local/state/livenotes, $XDG_RUNTIME_DIR/livenotes
   only src/terminal may use exec.any_program

@@ -37,3 +37,15 @@ pub fn of(notes: Path) -> Home {
   io.make_private_folders(folder)
   Home { folder, notes_folder, notes_name: system.decode_file_name(name.bytes) }
 }
+
+pub fn Home.socket(self) -> Path { "{@folder}/socket" }
+pub fn Home.log(self) -> Path { "{@folder}/log" }
+
+// Runs of the same notes take turns, so that each reads what the one before it wrote.
+pub fn Home.take_turn(self, on_wait: fn()) -> io.Lock {
+  path: Path = "{@folder}/turn.lock"
+  io.lock(path, 0s) catch io.Error { reason: :busy, .. } {
+    on_wait()
+    io.lock(path)
+  }
+}

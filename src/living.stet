@@ -7,7 +7,7 @@ import ./terminal { Limits, Terminal }
 pub type Living {
   terminals: Map<Text, Terminal> = Map(),
   readline_settings: Text,
-  pub limits: Limits,
+  pub limits: Limits = Limits { timeout: none, max_reply_bytes: 0 },  // Each run sets its own.
 }
 
 // With these, a console that uses readline takes a snippet's tabs and UTF-8 as plain text.
@@ -20,10 +20,14 @@ const readline_settings = """
   """
 
 // `folder` is a private one, which the consoles can read.
-pub fn Living.new(folder: Path, limits: Limits) -> Living {
+pub fn Living.new(folder: Path) -> Living {
   path: Path = "{folder}/inputrc"
   io.save(path, readline_settings, durable: false)
-  Living { readline_settings: path.display(), limits }
+  Living { readline_settings: path.display() }
+}
+
+pub fn Living.stop_all(self) {
+  for _, terminal in @terminals { _ = terminal.stop() }
 }
 
 pub Living is Consoles {

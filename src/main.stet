@@ -5,15 +5,17 @@ import error
 import io
 import printf
 import settings
+import sockets
 import system
+import tasks
+import ./client
 import ./freshness
 import ./home
-import ./living { Living }
-import ./memory { Consoles }
+import ./keeper
 import ./notes { Notes }
 import ./notes_file
 import ./results
-import ./session { Progress, Session }
+import ./session { Progress }
 import ./terminal { Limits }
 
 // Runs the calculations in Markdown notes, and tracks which results are out of date.
@@ -23,6 +25,8 @@ type Action =
   | run(notes: cli.File, RunOptions)  // run what has to be run, and write the results
   | status(notes: cli.File)           // list the results that aren't current
   | mark(notes: cli.File)             // bring the marks in the notes up to date, and run nothing
+  | stop(notes: cli.File)             // end the notes' consoles
+  | keep(notes: cli.File)             // keep the consoles alive (run starts this by itself)
 
 data RunOptions {
   timeout: Timeout?,           // interrupt a snippet that takes longer, such as 90s
@@ -76,21 +80,40 @@ fn show(path: Path, progress: Progress) {
 }
 
 fn run(path: Path, options: RunOptions) -> u8 {
+  place = home.of(path)
+  _turn = place.take_turn(() => io.print_error("{path}: waiting for another run"))
   before = notes.parse(io.read_text(path))
   limits = Limits { timeout: options.timeout, max_reply_bytes: options.max_reply }
-  var session = Session.new(), living = Living.new(home.of(path).folder, limits)
-  outcomes = with Consoles = edit living { session.run(before, progress => show(path, progress)) }
-  code = save(path, before, results.placed(before, outcomes))
+  outcomes = client.run(place, before.text, limits, progress => show(path, progress))
+  code = tasks.uncanceled(forever, () => save(path, before, results.placed(before, outcomes)))
 
   // Old results can be current though their console didn't start, but then the run still failed.
   if outcomes.all(outcome => outcome is :replied(_, _)) { code } else { some_stale }
 }
 
+// Ctrl-C cancels `work`, which then has time to save. The program still ends by that signal.
+fn until_interrupted<E>(work: fn() -> u8 fails E) -> u8 {
+  (code, received) = sockets.until_signal([:int, :term, :hup], 30s, work)
+  if received is some(signal) { Signals.exit_with_signal(signal) }
+  code
+}
+
+fn stop(path: Path) -> u8 {
+  was_running = client.stop(home.of(path))
+  Console.print(if was_running { "stopped" } else { "no consoles are running" })
+  0
+}
+
 fn perform(action: Action, path: Path) -> u8 {
   match action {
-    :run(_, options) => run(path, options)
+    :run(_, options) => until_interrupted(() => run(path, options))
     :status(_) => status(path)
     :mark(_) => mark(path)
+    :stop(_) => stop(path)
+    :keep(_) => {
+      keeper.keep(home.of(path))
+      0
+    }
   }
 }
 
@@ -114,7 +137,7 @@ fn attempt(action: Action, path: Path) -> u8 {
 fn main() -> u8 {
   options = cli.read<Options>("livenotes") catch e { return cli.report(e) }
   file = match options.command {
-    :run(named, _) | :status(named) | :mark(named) => named
+    :run(named, _) | :status(named) | :mark(named) | :stop(named) | :keep(named) => named
   }
 
   attempt(options.command, file.path())

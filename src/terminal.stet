@@ -3,6 +3,7 @@ import codec
 import exec
 import net
 import tasks
+import time
 import ./activity { Observer }
 import ./definition { Definition, Signal, token_placeholder }
 import ./memory { Answer, Trouble, interrupted }
@@ -10,7 +11,7 @@ import ./results { Failure }
 import ./transcript { Transcript }
 
 // These apply to each snippet, and to a console's start.
-pub data Limits { timeout: Duration?, max_reply_bytes: Int }
+pub data Limits { timeout: time.Milliseconds?, max_reply_bytes: Int }
 
 // How long a console that only may be reading has to sit at its prompt, before that's believed.
 const prompt_patience = 50ms

@@ -1,19 +1,29 @@
 """Helpers for the scripts, each of which starts in an empty folder."""
+import atexit
 import os
 import re
 import subprocess
-import tempfile
+import time
 
 PROGRAM = os.environ["PROGRAM"]
-runtime = tempfile.TemporaryDirectory()
-os.environ["XDG_RUNTIME_DIR"] = runtime.name
+os.environ["XDG_RUNTIME_DIR"] = os.path.abspath("runtime")
 
 
 def block(info, body):
     return f"```{info}\n{body}\n```\n"
 
 
+written = set()
+
+
+@atexit.register
+def stop_all():
+    for path in written:
+        subprocess.run([PROGRAM, "stop", path], capture_output=True, timeout=60)
+
+
 def write(*blocks, path="n.md"):
+    written.add(path)
     with open(path, "w") as file:
         file.write("".join(blocks))
 
@@ -42,3 +52,21 @@ def livenotes(*arguments, code=0):
 
 def equal(actual, expected):
     assert actual == expected, f"expected {expected!r:.2000}, but got {actual!r:.2000}"
+
+
+def start(*arguments):
+    return subprocess.Popen([PROGRAM, *arguments], stdout=subprocess.PIPE, stderr=subprocess.STDOUT, text=True)
+
+
+def wait_until(is_done):
+    deadline = time.monotonic() + 30
+    while not is_done():
+        assert time.monotonic() < deadline, "it never happened"
+        time.sleep(0.01)
+
+
+def is_running(pid):
+    try:
+        return read(f"/proc/{pid}/stat").rpartition(")")[2].split()[0] != "Z"
+    except (FileNotFoundError, ProcessLookupError):
+        return False

@@ -1,0 +1,106 @@
+#!/usr/bin/env python3
+"""Checks that consoles live on between runs, and what Ctrl-C, kills and other runs do to them."""
+import signal
+from harness import *
+
+# Its reply is the console's process, and it leaves a line in `runs` each time it's run.
+first = block("sh run pid", "echo >> runs; echo $$")
+stuck = block("sh run", "x=half; touch stuck; while [ -e stuck ]; do sleep 0.05; done; x=whole")
+
+
+def console():
+    return int(results()[0][1])
+
+
+def start_stuck():
+    livenotes("stop", "n.md")
+    write(first, stuck, block("sh run", "echo $x"))
+    running = start("run", "n.md")
+    wait_until(lambda: os.path.exists("stuck"))
+    return running
+
+
+def expect_restart():
+    """The interrupted snippet is taken out, and nothing that it did may be left."""
+    os.remove("stuck")
+    write(first, block("sh run", "echo x is $x."))
+    livenotes("run", "n.md")
+    equal(results()[1:], current("x is ."))
+
+
+# A console carries on, by whatever path the notes are named, and runs in their folder.
+os.mkdir("elsewhere")
+os.symlink("../n.md", "elsewhere/link.md")
+write(first, block("python run", "{{=pid}}"))
+livenotes("run", "elsewhere/link.md")
+pid = console()
+write(read(), block("sh run", "echo $$"))
+livenotes("run", os.path.abspath("n.md"))
+equal(results(), current(*[str(pid)] * 3))
+equal(read("runs"), "\n")
+assert os.path.islink("elsewhere/link.md")
+
+# An edit restarts it, and the console that quoted it follows.
+write(read().replace("```sh run\necho $$", "```sh run\necho $$ # edited"))
+livenotes("run", "n.md")
+assert console() != pid and not is_running(pid)
+equal(results(), current(*[str(console())] * 3))
+
+# A console that was killed between runs is restarted.
+os.kill(console(), signal.SIGKILL)
+wait_until(lambda: not os.path.exists(f"/proc/{console()}"))
+time.sleep(0.5)
+write(read(), block("sh run", "echo $$"))
+livenotes("run", "n.md")
+equal(results(), current(*[str(console())] * 4))
+
+# Ctrl-C keeps the results so far.
+running = start_stuck()
+running.send_signal(signal.SIGINT)
+equal(running.wait(30), -signal.SIGINT)
+equal([mark for mark, _ in results()], ["current", "interrupted"])
+expect_restart()
+
+# Killing the command interrupts the snippet too.
+start_stuck().kill()
+expect_restart()
+
+# stop ends a run, and leaves no console.
+running = start_stuck()
+equal(livenotes("stop", "n.md"), "stopped\n")
+equal(running.wait(30), 1)
+assert not is_running(console())
+equal(livenotes("stop", "n.md"), "no consoles are running\n")
+expect_restart()
+
+# The consoles die with a keeper that's killed, and the next run starts another.
+keeper = console()
+while "keep" not in read(f"/proc/{keeper}/cmdline") or "stet-exec" in read(f"/proc/{keeper}/comm"):
+    keeper = int(read(f"/proc/{keeper}/stat").rpartition(")")[2].split()[1])
+os.kill(keeper, signal.SIGKILL)
+wait_until(lambda: not is_running(console()))
+livenotes("run", "n.md")
+
+# An edit during a run is kept, and the work isn't lost: the next run only recalls it.
+running = start_stuck()
+edited = "A new thought.\n" + read()
+write(edited)
+os.remove("stuck")
+equal(running.wait(30), 3)
+equal(read(), edited)
+equal(livenotes("run", "n.md"), "3 of 3 results current\n")
+
+# Runs that start together share one keeper, and each snippet runs once.
+livenotes("stop", "n.md")
+os.remove("runs")
+write(first)
+equal([each.wait(60) for each in [start("run", "n.md") for _ in range(6)]], [0] * 6)
+equal(read("runs"), "\n")
+
+# Notes that an editor has open for writing aren't replaced under it.
+write(first)
+with open("n.md", "a") as file:
+    livenotes("run", "n.md", code=3)
+    file.write("Typed late.\n")
+equal(read(), first + "Typed late.\n")
+equal(sorted(os.listdir()), ["elsewhere", "n.md", "runs", "runtime"])
