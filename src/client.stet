@@ -7,7 +7,7 @@ import streams { LineReader }
 import tasks
 import unix { Machine, ProcessControl }
 import ./home { Home }
-import ./protocol { Message, Request }
+import ./protocol { Listing, Message, Request }
 import ./results { Outcome }
 import ./session { Progress }
 import ./terminal { Limits }
@@ -60,6 +60,15 @@ pub fn run(home: Home, notes: Str, limits: Limits, show: fn(Progress)) -> List<O
     Net.shutdown(keeper)
     tasks.uncanceled(forever, () => follow(keeper, edit lines, show))
   }
+}
+
+// Returns what each console has been told. It starts no keeper.
+pub fn list(home: Home) -> List<Listing> {
+  keeper = connect(home) else return []
+  protocol.send(keeper, Request.list)
+  var lines = protocol.reader(), listings = List<Listing>()
+  while protocol.receive<Listing>(keeper, edit lines) is some(listing) { listings.push(listing) }
+  listings
 }
 
 // Ends the keeper and its consoles, even during a run. Returns false if there was none.

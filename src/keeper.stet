@@ -9,7 +9,7 @@ import ./home { Home }
 import ./living { Living }
 import ./memory { Consoles }
 import ./notes
-import ./protocol { Message, Request }
+import ./protocol { Listing, Message, Request }
 import ./session { Session }
 import ./terminal { Limits }
 
@@ -36,10 +36,19 @@ fn Keeper.run(edit self, client: net.Conn, text: Str, limits: Limits) {
   tell(client, :finished(outcomes))
 }
 
+fn Keeper.list(edit self, client: net.Conn) {
+  with Consoles = edit @living { @session.check_alive() }
+  for name, known in @session.memories {
+    told = known.told.map(exchange => copy exchange.input)
+    protocol.send(client, Listing { name, is_trusted: known.is_trusted, told })
+  }
+}
+
 fn Keeper.serve(edit self, client: net.Conn) {
   var lines = protocol.reader()
   match protocol.receive<Request>(client, edit lines) else return {
     :run(text, limits) => @run(client, text, limits)
+    :list => @list(client)
   }
 }
 

@@ -1,6 +1,5 @@
 // The livenotes command.
 import cli
-
 import error
 import io
 import printf
@@ -10,7 +9,7 @@ import system
 import tasks
 import ./client
 import ./freshness
-import ./home
+import ./home { Home }
 import ./keeper
 import ./notes { Notes }
 import ./notes_file
@@ -25,6 +24,7 @@ type Action =
   | run(notes: cli.File, RunOptions)  // run what has to be run, and write the results
   | status(notes: cli.File)           // list the results that aren't current
   | mark(notes: cli.File)             // bring the marks in the notes up to date, and run nothing
+  | consoles(notes: cli.File)         // show what each living console has been told
   | stop(notes: cli.File)             // end the notes' consoles
   | keep(notes: cli.File)             // keep the consoles alive (run starts this by itself)
 
@@ -79,9 +79,13 @@ fn show(path: Path, progress: Progress) {
   for line in progress.output.lines() { io.print_error("  | {line}") }
 }
 
+fn take_turn(place: Home, path: Path) -> io.Lock {
+  place.take_turn(() => io.print_error("{path}: waiting for another run"))
+}
+
 fn run(path: Path, options: RunOptions) -> u8 {
   place = home.of(path)
-  _turn = place.take_turn(() => io.print_error("{path}: waiting for another run"))
+  _turn = take_turn(place, path)
   before = notes.parse(io.read_text(path))
   limits = Limits { timeout: options.timeout, max_reply_bytes: options.max_reply }
   outcomes = client.run(place, before.text, limits, progress => show(path, progress))
@@ -98,6 +102,25 @@ fn until_interrupted<E>(work: fn() -> u8 fails E) -> u8 {
   code
 }
 
+fn consoles(path: Path) -> u8 {
+  place = home.of(path)
+  _turn = take_turn(place, path)
+  listings = client.list(place)
+  if listings.is_empty() { Console.print("no consoles are running") }
+  for listing in listings {
+    state = if listing.is_trusted { "can carry on" } else { "has to restart" }
+    Console.print(printable("{listing.name}: {state}"))
+    for at, input in listing.told {
+      for number, line in input.split('\n').list() {
+        margin = if number == 0 { "{at + 1}" } else { "" }
+        Console.print("{margin.pad_start(4)} | {printable(line.replace("\t", "    "))}")
+      }
+    }
+  }
+
+  0
+}
+
 fn stop(path: Path) -> u8 {
   was_running = client.stop(home.of(path))
   Console.print(if was_running { "stopped" } else { "no consoles are running" })
@@ -109,6 +132,7 @@ fn perform(action: Action, path: Path) -> u8 {
     :run(_, options) => until_interrupted(() => run(path, options))
     :status(_) => status(path)
     :mark(_) => mark(path)
+    :consoles(_) => consoles(path)
     :stop(_) => stop(path)
     :keep(_) => {
       keeper.keep(home.of(path))
@@ -137,7 +161,12 @@ fn attempt(action: Action, path: Path) -> u8 {
 fn main() -> u8 {
   options = cli.read<Options>("livenotes") catch e { return cli.report(e) }
   file = match options.command {
-    :run(named, _) | :status(named) | :mark(named) | :stop(named) | :keep(named) => named
+    :run(named, _)
+      | :status(named)
+      | :mark(named)
+      | :consoles(named)
+      | :stop(named)
+      | :keep(named) => named
   }
 
   attempt(options.command, file.path())

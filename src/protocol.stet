@@ -9,12 +9,16 @@ import ./session { Progress }
 import ./terminal { Limits }
 
 // To interrupt a run, a command closes its side of the connection. So does being killed.
-pub type Request = run(notes: Text, limits: Limits)
+pub type Request = run(notes: Text, limits: Limits) | list
 
 pub type Message = progress(Progress) | finished(List<Outcome>)
 
+// The answer to `list` is one of these for each console.
+pub data Listing { name: Text, is_trusted: Bool, told: List<Text> }
+
 pub Request is Json
 pub Message is Json
+pub Listing is Json
 
 pub fn send<T: Json>(connection: net.Conn, value: T) { connection.add(json.encode(value) + "\n") }
 

@@ -26,13 +26,17 @@ fn Session.drop(edit self, name: Str) {
   _ = tasks.uncanceled(forever, () => Consoles.stop(name))
 }
 
+pub fn Session.check_alive(edit self) {
+  for _, edit known in @memories { known.check_alive() }
+}
+
 // Drops the consoles that the notes no longer use or now define differently, and finds dead ones.
 fn Session.prepare(edit self, notes: Notes) {
   for name in @memories.keys() {
     if @memories.get(name)?.console != notes.consoles.get(name) { @drop(name) }
   }
 
-  for _, edit known in @memories { known.check_alive() }
+  @check_alive()
 }
 
 fn why_restart(known: Memory, position: Size, snippet: Snippet) -> Str {

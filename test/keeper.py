@@ -38,6 +38,10 @@ write(read(), block("sh run", "echo $$"))
 livenotes("run", os.path.abspath("n.md"))
 equal(results(), current(*[str(pid)] * 3))
 equal(read("runs"), "\n")
+equal(
+    livenotes("consoles", "n.md"),
+    f"sh: can carry on\n   1 | echo >> runs; echo $$\n   2 | echo $$\npython: can carry on\n   1 | {pid}\n",
+)
 assert os.path.islink("elsewhere/link.md")
 
 # An edit restarts it, and the console that quoted it follows.
@@ -59,6 +63,7 @@ running = start_stuck()
 running.send_signal(signal.SIGINT)
 equal(running.wait(30), -signal.SIGINT)
 equal([mark for mark, _ in results()], ["current", "interrupted"])
+equal(livenotes("consoles", "n.md"), "sh: has to restart\n   1 | echo >> runs; echo $$\n")
 expect_restart()
 
 # Killing the command interrupts the snippet too.
@@ -70,6 +75,7 @@ running = start_stuck()
 equal(livenotes("stop", "n.md"), "stopped\n")
 equal(running.wait(30), 1)
 assert not is_running(console())
+equal(livenotes("consoles", "n.md"), "no consoles are running\n")
 equal(livenotes("stop", "n.md"), "no consoles are running\n")
 expect_restart()
 
