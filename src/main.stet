@@ -51,7 +51,9 @@ fn report(path: Path, notes: Notes) -> u8 {
   }
 
   current = freshness.current_replies(notes).count(reply => reply is not none)
-  Console.print("{current} of {notes.snippets.size.with_noun("result", "results")} current")
+  Console.print(
+    "{current.with_commas()} of {notes.snippets.size.with_noun("result", "results")} current"
+  )
   if findings.is_empty() { all_current } else { some_stale }
 }
 

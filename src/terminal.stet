@@ -164,6 +164,7 @@ fn Terminal.converse(self, text: Str, edit reading: Reading) -> Cue {
 
     if cue is some((kind, shown))
         and (activity is :wants_input or now - last_busy >= prompt_patience) {
+      // allow(slow-guard): it looks at the last few bytes, once for each line that's typed.
       reading.transcript.remove(shown)
       return kind
     }

@@ -69,13 +69,19 @@ pub fn Transcript.add(edit self, printed: [u8]) {
   }
 }
 
+// This is asked after every read, so it looks back no further than a few screen lines of padding.
+// Otherwise a long run of blanks would take quadratic time.
+fn ends_with_padded(bytes: [u8], word: Str) -> Bool {
+  bytes.last_items(word.size + 1000).trim_end().ends_with(word)
+}
+
 // Whether the last line ends with `prompt`, apart from spaces.
 pub fn Transcript.ends_with_prompt(self, prompt: Str) -> Bool {
-  @bytes[@line_start..].trim_end().ends_with(prompt)
+  ends_with_padded(@bytes[@line_start..], prompt)
 }
 
 // Whether `word` is the last thing printed, apart from spaces and line breaks.
-pub fn Transcript.ends_with(self, word: Str) -> Bool { @bytes.trim_end().ends_with(word) }
+pub fn Transcript.ends_with(self, word: Str) -> Bool { ends_with_padded(@bytes, word) }
 
 // Removes a last word or prompt, and the spaces after it.
 pub fn Transcript.remove(edit self, word: Str) {
