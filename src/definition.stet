@@ -18,7 +18,8 @@ pub fn built_in(name: Str) -> Definition? {
   match name {
     "python" => Definition { command: python, signal: prompts }
     "sh" => Definition { command: `ENV= PS1='{token}>' PS2='{token}+' sh -i +m`, signal: prompts }
-    "bc" => Definition { command: "BC_LINE_LENGTH=0 bc -lq", signal: :probe(`print "{token}"`) }
+    // The semicolon keeps the probe from becoming the body of an unfinished `if` or loop.
+    "bc" => Definition { command: "BC_LINE_LENGTH=0 bc -lq", signal: :probe(`; print "{token}"`) }
     "sqlite" => Definition { command: "sqlite3 -batch", signal: :probe(`.print {token}`) }
     else => none
   }

@@ -46,6 +46,11 @@ run(
 )
 equal(results(), [("unfinished", "")] * 4)
 
+# Nor is the probe taken as the end of a statement.
+for opening in ["if (1)", "for (i = 0; i < 3; i++)"]:
+    run(block("bc run", opening), code=1)
+    equal(results(), [("unfinished", "")])
+
 said = run(block("python run", "print('bye'); exit(5)"), block("bc run", "1"), code=1)
 assert "n.md:1: python: the console exited with code 5\n  | bye\n" in said, said
 equal(results(), [("exited", ""), ("current", "1")])
