@@ -17,6 +17,20 @@ fn stamp_before(notes: Notes, at: Size, replies: [Text?]) -> Text? {
 fn current_reply(notes: Notes, at: Size, replies: [Text?]) -> Text? {
   require at < notes.snippets.size, at == replies.size
 
+  // A current result's stamp covers its own text, its snippet's, and the stamp of the one before.
+  claim if result is some(reply) {
+    notes.snippets[at].pasted is some(pasted)
+      and pasted.block.body == reply
+      and notes.snippets[at].input(replies) is some(input)
+      and if notes.previous(at) is some(previous) {
+        notes.snippets[previous].pasted?.stamp is some(earlier)
+          and pasted.stamp == stamps.after(earlier, input, reply)
+      } else {
+        notes.consoles.get(notes.snippets[at].console) is some(console)
+          and pasted.stamp == stamps.after(stamps.origin(console), input, reply)
+      }
+  }
+
   snippet = notes.snippets[at]
   pasted = try snippet.pasted
   if pasted.mark.is_failure() { return none }

@@ -11,11 +11,15 @@ import ./client
 import ./freshness
 import ./home { Home }
 import ./keeper
+import ./memory
 import ./notes { Notes }
 import ./notes_file
 import ./results
 import ./session { Progress }
 import ./terminal { Limits }
+
+// No console is told anything behind its memory's back.
+claim never uses memory.Consoles.enter except [memory.Memory.tell]
 
 // Runs the calculations in Markdown notes, and tracks which results are out of date.
 data Options { command: Action }

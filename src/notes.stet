@@ -31,6 +31,15 @@ pub fn Mark.is_failure(self) -> Bool { self is not :current | :stale }
 // Returns the index of the nearest snippet above that's for the same console.
 pub fn Notes.previous(self, at: Size) -> Size? {
   require at < @snippets.size
+  claim if result is some(found) {
+    found < at and @snippets[found].console == @snippets[at].console
+  }
+
+  claim every between in 0..at {
+    if @snippets[between].console == @snippets[at].console {
+      result is some(found) and between <= found
+    }
+  }
 
   @snippets[..at].find_last_where(other => other.console == @snippets[at].console)
 }
