@@ -29,7 +29,7 @@ fn all_homes() -> Path {
 // Notes are known by their name and their folder's inode, so every path to them gives one home.
 pub fn of(notes: Path) -> Home {
   path = file_details.resolve_link(notes)
-  name = path.name() else fail io.error(notes, :not_file)
+  name = path.name() else fail io.error(notes, :is_folder)
   notes_folder = path.parent() else "."
   found = file_details.metadata(notes_folder, true) else fail io.error(notes, :missing)
   key = codec.hex(sha256.sha256(concat(["{found.device} {found.inode} ", name.bytes]))[..8])

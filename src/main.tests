@@ -1,7 +1,8 @@
 // These tests run the real main on a simulated machine.
 import sim
 import server/scenarios {
-  CommandResult, check_all_or_nothing, check_concurrent, read_file, run_command, write_file,
+  CommandResult, check_all_or_nothing, check_concurrent, read_file, run_command, start_command,
+  write_file,
 }
 import ./samples { block, finished }
 
@@ -80,4 +81,19 @@ test "a crash or a failing disk leaves the old notes or the new" with scenarios 
 test "two commands at once act as if one ran after the other" with scenarios {
   other = each("mark n.md", "status n.md")
   with_notes(edited(), () => check_concurrent("mark n.md", other, busy: ["changed meanwhile"]))
+}
+
+fn with_home(scene: fn()) {
+  scenarios.run(main, autostart: false, settings: ["HOME=/me"], files: [("n.md", "")], scene)
+}
+
+test "a keeper with nothing to keep ends by itself" with scenarios {
+  with_home(() => { expect start_command("keep n.md").wait_for_exit(2m) == 0 })
+}
+
+test "a folder isn't taken for notes" with scenarios {
+  with_home(() => {
+    expect run_command("run .")
+      == CommandResult { exit_code: 2, stderr: "livenotes: .: it's a folder\n" }
+  })
 }
