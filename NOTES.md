@@ -16,3 +16,30 @@ SPEC.md is a brief, so these were decided here. The owner may want them otherwis
 4. Results are never written over notes that changed during the run.
 5. Nothing in my notes changes except the result blocks.
 6. A console carries on, and repeats no work, unless something that it was told has changed.
+
+## Other rules
+- A result is the `result` block directly beneath a snippet. One that's edited by hand is stale. One
+  that has lost its snippet is marked stale, and never removed.
+- A stale result keeps its stamp, so undoing the edit makes it current again.
+- A snippet that's interrupted, unfinished or exits keeps its old text under the new mark. What it
+  printed goes to standard error, and its console is ended, with all that it started.
+- If a snippet ends at a continuation prompt, the console gets one empty line. If it's still there,
+  the snippet is unfinished. So is one that reads its terminal for a second with no prompt, as
+  `input()` does. Where /proc can't show that, the snippet waits for Ctrl-C or `--timeout`.
+- Only an interruption by livenotes is known as one. If someone else sends a console SIGINT and it
+  goes back to its prompt, what it printed is its reply.
+- A failed snippet holds up the later ones on its console, and those that quote any of them. It's
+  tried again by the next `run`.
+- `run` brings every console to its last snippet, even if the results were current already.
+- Removing snippets from a console's end restarts nothing. Removing all of them stops it.
+- A quote is the whole reply, however many lines it has. It can only name a snippet above.
+- Replies are plain text, without colors, redrawn lines or spaces at the ends of lines. What a
+  background job prints between snippets is dropped.
+- Notes are UTF-8. A snippet's fence starts at the left margin, and its text has no control character
+  but tab. Snippets inside an HTML comment are left out.
+- Consoles run in the notes' folder, with the environment of the `run` that started their keeper,
+  until `stop`. The keeper also ends after a minute with no consoles, or with the notes gone.
+- Notes that another program has open for writing count as changed.
+- If the notes are edited twice within the instant of a save, one version is left beside them, and
+  the message names it. On a disk that can't exchange two files, such as NFS, an edit in that instant
+  can be missed.
