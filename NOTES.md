@@ -1,13 +1,7 @@
 # Notes
 
 ## Open questions
-SPEC.md is a brief, so these were decided here. The owner may want them otherwise.
-- **Is a result still current once its console has gone?** Taken as yes, as long as the text above
-  it is what that console ran. So notes can be checked on another machine.
-- **Is an error message a result?** Taken as yes. A console doesn't say which replies are errors, so
-  a traceback is current, and can be quoted, like any other reply.
-- **What about the files and the clock that a snippet reads?** They aren't tracked. After they
-  change, stop the consoles and run the notes again.
+None.
 
 ## Rules that must always hold
 1. A result is marked current only if its console ran exactly the snippets above it, in order.
@@ -18,6 +12,11 @@ SPEC.md is a brief, so these were decided here. The owner may want them otherwis
 6. A console carries on, and repeats no work, unless something that it was told has changed.
 
 ## Other rules
+- A result stays current once its console has gone, as long as the text above it is what that console
+  ran. So notes can be checked on another machine.
+- An error message is a result. A traceback is current, and can be quoted, like any other reply.
+- The files and the clock that a snippet reads aren't tracked. After they change, stop the consoles
+  and run the notes again.
 - A result is the `result` block directly beneath a snippet. One that's edited by hand is stale. One
   that has lost its snippet is marked stale, and never removed.
 - A stale result keeps its stamp, so undoing the edit makes it current again.
