@@ -10,6 +10,7 @@ None.
 4. Results are never written over notes that changed during the run.
 5. Nothing in my notes changes except the result blocks.
 6. A console carries on, and repeats no work, unless something that it was told has changed.
+7. A current `sh` result has all that its snippet printed, and no part of a prompt.
 
 ## Other rules
 - A result stays current once its console has gone, as long as the text above it is what that console
@@ -34,6 +35,8 @@ None.
 - A quote is the whole reply, however many lines it has. It can only name a snippet above.
 - Replies are plain text, without colors, redrawn lines or spaces at the ends of lines. What a
   background job prints between snippets is dropped.
+- `sh` has a few variables named `livenotes_…` in its environment, which its prompts need. Once a
+  prompt has been changed, each prompt runs a subshell, and commands in front of it run twice.
 - Notes are UTF-8. A snippet's fence starts at the left margin, and its text has no control character
   but tab. Snippets inside an HTML comment are left out.
 - Consoles run in the notes' folder, with the environment of the `run` that started their keeper,

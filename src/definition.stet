@@ -1,4 +1,5 @@
 // Says how to start a console, and how it shows that it's ready for more.
+import ./shell
 
 // In every text here, {token} stands for a word that's made up each time the console starts.
 pub data Definition { command: Text, signal: Signal }
@@ -6,6 +7,7 @@ pub data Definition { command: Text, signal: Signal }
 pub type Signal =
   | prompts(ready: Text, continuation: Text?)
   | probe(Text)  // For a console without prompts: a line that makes it print the token.
+  | shell        // The prompts that shell.command sets up.
 
 pub const token_placeholder = `{token}`
 
@@ -13,7 +15,8 @@ pub const token_placeholder = `{token}`
 const python = `python3 -c "import sys; sys.ps1, sys.ps2 = '{token}>', '{token}+'; del sys; `
   + `__import__('code').InteractiveConsole(globals()).interact('')"`
 
-pub fn built_in(name: Str) -> Definition? {
+// Returns the settings that `like` fills in. Each works without the others.
+fn settings_of(name: Str) -> Definition? {
   prompts = Signal.prompts(`{token}>`, `{token}+`)
   match name {
     "python" => Definition { command: python, signal: prompts }
@@ -23,6 +26,11 @@ pub fn built_in(name: Str) -> Definition? {
     "sqlite" => Definition { command: "sqlite3 -batch", signal: :probe(`.print {token}`) }
     else => none
   }
+}
+
+pub fn built_in(name: Str) -> Definition? {
+  if name != "sh" { return settings_of(name) }
+  Definition { command: shell.command(token_placeholder), signal: :shell }
 }
 
 pub data Invalid { reason: Text }
@@ -70,7 +78,8 @@ pub fn parse(body: Str) -> Definition {
   settings = read_settings(body)
   signal = read_signal(settings)
   if settings.get("like") is some(name) {
-    base = built_in(name) else fail Invalid { reason: "{name} isn't a built-in console" }
+    found = if settings.size == 1 { built_in(name) } else { settings_of(name) }
+    base = found else fail Invalid { reason: "{name} isn't a built-in console" }
     return Definition {
       command: settings.get("command") else base.command,
       signal: signal else base.signal,

@@ -11,6 +11,13 @@ test "a definition can start from a built-in one" {
     == Definition { command: "sqlite3 -batch my.db", signal: :probe(`.print {token}`) }
 }
 
+test "sh's own prompts go only with its own command" {
+  expect parse("like: sh") == built_in("sh")
+  expect parse("like: sh\ncommand: ksh")
+    == Definition { command: "ksh", signal: :prompts(`{token}>`, `{token}+`) }
+  expect parse("like: sh\nprompt: >").command == `ENV= PS1='{token}>' PS2='{token}+' sh -i +m`
+}
+
 fn refusal(body: Str) -> Text {
   _ = parse(body) catch e { return e.reason }
   "accepted"

@@ -8,6 +8,7 @@ import ./activity { Observer }
 import ./definition { Definition, Signal, token_placeholder }
 import ./memory { Answer, Trouble, interrupted }
 import ./results { Failure }
+import ./shell { Cue, Sieve }
 import ./transcript { Transcript }
 
 // These apply to each snippet, and to a console's start.
@@ -33,11 +34,11 @@ pub type Terminal {
 }
 
 // One snippet's output so far, and the limits on the rest.
-type Reading { transcript: Transcript, deadline: MonotonicTime?, limits: Limits }
+type Reading { transcript: Transcript, sieve: Sieve, deadline: MonotonicTime?, limits: Limits }
 
-fn Reading.new(limits: Limits) -> Reading {
+fn Reading.new(token: Str, limits: Limits) -> Reading {
   deadline = limits.timeout.map(timeout => Clock.monotonic() + timeout)
-  Reading { transcript: Transcript.new(), deadline, limits }
+  Reading { transcript: Transcript.new(), sieve: Sieve.new(token), deadline, limits }
 }
 
 fn trouble(failure: Failure, reason: Str) -> Trouble { Trouble { failure, reason } }
@@ -48,7 +49,7 @@ fn Reading.check_limits(self) {
     fail trouble(:interrupted, "interrupted: it ran past --timeout")
   }
 
-  if @transcript.size() > @limits.max_reply_bytes {
+  if @transcript.size() + @sieve.size() > @limits.max_reply_bytes {
     fail trouble(:interrupted, "interrupted: it printed more than --max-reply")
   }
 }
@@ -92,30 +93,38 @@ pub fn Terminal.start(console: Definition, readline_settings: Str, limits: Limit
       continuation.map(text => text.replace(token_placeholder, token)),
     )
     :probe(probe) => :probe(probe.replace(token_placeholder, token))
+    :shell => :shell
   }
 
   master = Exec.stream(child, :input) else panic("the input is a terminal")
   observer = Observer.new(Exec.pid(child))
   terminal = Terminal { child, master, observer, signal, token }
-  var banner = Reading.new(limits)
+  var banner = Reading.new(token, limits)
   opening = if terminal.signal is :probe(probe) { "{probe}\n" } else { "" }
   _ = terminal.converse(opening, edit banner) catch e { fail terminal.abandon(e, banner) }
   terminal
 }
 
 // Adds the output that has arrived. Returns whether there was any, or none if the console has gone.
-fn Terminal.read(self, edit transcript: Transcript) -> Bool? {
+fn Terminal.read(self, edit reading: Reading) -> Bool? {
   var printed = List<u8>()
   :ok(count) = Net.read_some(@master, edit printed, chunk_bytes) else return none
-  transcript.add(printed)
+  if @signal is :shell {
+    reading.sieve.add(printed, edit reading.transcript) catch _ {
+      fail trouble(:unfinished, "unfinished: its prompt can't be told from its output")
+    }
+  } else {
+    reading.transcript.add(printed)
+  }
+
   count > 0
 }
 
-type Cue = ready | continuation
-
-// Returns the cue that the output ends with, and its text.
-fn Terminal.cue(self, transcript: Transcript) -> (Cue, Text)? {
+// Returns the cue that the output ends with, and its text if that's in the transcript.
+fn Terminal.cue(self, reading: Reading) -> (Cue, Text?)? {
+  transcript = reading.transcript
   match @signal {
+    :shell => (try reading.sieve.cue, none)
     // A snippet that copies its input prints the whole probe, and that's no answer to it.
     :probe(probe) => {
       is_copy = probe != @token and transcript.ends_with(probe)
@@ -149,9 +158,9 @@ fn Terminal.converse(self, text: Str, edit reading: Reading) -> Cue {
 
     // The look comes before the read. So if the console is waiting and there's then nothing to
     // read, all that it printed before it began to wait is in the transcript.
-    cue = if has_printed and unsent_before == 0 { @cue(reading.transcript) } else { none }
+    cue = if has_printed and unsent_before == 0 { @cue(reading) } else { none }
     activity = if cue is none and pause < longest_pause { :busy } else { @observer.activity() }
-    has_read = @read(edit reading.transcript) else fail trouble(:exited, "the console exited")
+    has_read = @read(edit reading) else fail trouble(:exited, "the console exited")
     now = Clock.monotonic()
     has_moved = has_read or unsent.size < unsent_before
     if has_moved or activity is :busy { last_busy = now }
@@ -165,7 +174,7 @@ fn Terminal.converse(self, text: Str, edit reading: Reading) -> Cue {
     if cue is some((kind, shown))
         and (activity is :wants_input or now - last_busy >= prompt_patience) {
       // allow(slow-guard): it looks at the last few bytes, once for each line that's typed.
-      reading.transcript.remove(shown)
+      if shown is some(word) { reading.transcript.remove(word) } else { reading.sieve.accept_cue() }
       return kind
     }
 
@@ -173,7 +182,7 @@ fn Terminal.converse(self, text: Str, edit reading: Reading) -> Cue {
       fail trouble(:unfinished, "unfinished: the console wants input, and shows no prompt")
     }
 
-    if Exec.has_ended(@child) and @read(edit reading.transcript) != true {
+    if Exec.has_ended(@child) and @read(edit reading) != true {
       fail trouble(:exited, "the console exited")
     }
 
@@ -212,9 +221,9 @@ fn Terminal.type_snippet(self, input: Str, edit reading: Reading) {
 }
 
 // Ends a console that can't be trusted any more. It first gets a Ctrl-C, and a moment to clean up.
-fn Terminal.abandon(self, cause: Trouble, reading: Reading) -> Trouble {
+fn Terminal.abandon(self, cause: Trouble, take reading: Reading) -> Trouble {
   if cause.failure is :interrupted and Exec.signal(@child, :int, true) is :done {
-    var farewell = Reading.new(Limits { ..reading.limits, timeout: 1s })
+    var farewell = Reading.new(@token, Limits { ..reading.limits, timeout: 1s })
     _ = tasks.uncanceled(forever, () => @converse("", edit farewell) catch _ { :ready })
   }
 
@@ -224,6 +233,7 @@ fn Terminal.abandon(self, cause: Trouble, reading: Reading) -> Trouble {
     else => ""
   }
 
+  reading.sieve.flush(edit reading.transcript)
   output = reading.transcript.text().lines().last_items(20).join("\n").last_bytes(2000)
   Trouble { failure: cause.failure, reason: cause.reason + ending, output }
 }
@@ -233,7 +243,7 @@ pub fn Terminal.enter(self, input: Str, limits: Limits) -> Answer {
   // What a background job has printed since the last reply isn't this snippet's.
   var late = List<u8>()
   while late.size < chunk_bytes and Net.read_some(@master, edit late, chunk_bytes) is :ok(1..) {}
-  var reading = Reading.new(limits)
+  var reading = Reading.new(@token, limits)
   @type_snippet(input, edit reading) catch e { return :failed(@abandon(e, reading)) }
   :replied(reading.transcript.text())
 }

@@ -41,3 +41,50 @@ equal(results(), current("", "1"))
 said = run(*sh(lab, "if true; then"), code=1)
 assert said.endswith("n.md:6: sh: unfinished\n1 of 2 results current\n"), said
 equal(results(), [("current", ""), ("unfinished", "")])
+
+# A line that a snippet leaves open isn't erased or hidden by the prompt.
+run(*sh(lab, r"printf 'done\r'", r"printf 'a\033]0;title'"))
+equal(results(), current("", "done", "a"))
+
+# The shell's options, and a shell inside it, work as they do without a change.
+run(*sh(lab, "set -eux", "echo a\nset +eux", "sh\necho b\nexit"))
+equal(results(), current("", "", "+ echo a\na\n+ set +eux", "b"))
+
+# Other changes that leave a prompt recognizable get their right result.
+run(*sh('PS1="(lab) $PS1 "', "PS2='> '", 'PS1="(new) ${PS1#(*) }"', "echo a"))
+equal(results(), current("", "", "", "a"))
+
+# The rest are unfinished, and so is text that never expands the same way, once there are jobs.
+for change in [
+    "PS1='$ '", "PS2=$PS1", "PS1='$(nosuch)'$PS1", "PS1='$((n += 1))'$PS1; true &",
+    r'eval "PS1=\"x $PS1\""', 'PS2="$PS2 "\n' + r'eval "PS2=\"x $PS2\""',
+    r'eval "PS1=\"x $PS1\""' + "; PS1='`'$PS1",
+]:
+    run(*sh(change), code=1)
+    equal(results(), [("unfinished", "")])
+
+# A job that prints while a prompt is being expanded loses nothing. To time that, the front wakes
+# the job and waits for it, the second time that it's expanded.
+front = "$(echo >> count; [ $(wc -l < count) = 2 ] && echo > go && read x < gone; echo lab) "
+job = "mkfifo go gone; { read x < go; echo job; echo > gone; } &"
+run(*sh(f"{job} PS1='{front}'$PS1\nwait\necho end"))
+equal(results(), current("job\nend"))
+
+# The console carries on, with its environment.
+write(*sh(f"{lab}; echo >> runs; x=1"))
+livenotes("run", "n.md")
+run(read(), *sh("echo $x ${PS1%% *}"))
+equal((results(), read("runs")), (current("", "1 (lab)"), "\n"))
+
+# Of the results that were saved while sh had plain prompts, only its own are stale.
+write(
+    block("given define", "like: sh\ncommand: PS1='{token}>' PS2='{token}+' sh -i +m"),
+    block("calc define", "like: bc"),
+    block("python run", "1"), block("result current 4a6b667c15c298ea", "1"),
+    block("calc run", "2"), block("result current 0b3f1c018060e6bb", "2"),
+    block("sqlite run", "select 3;"), block("result current b4696422b295f7ca", "3"),
+    block("given run", "echo 4"), block("result current 85db52738f46973f", "4"),
+    block("sh run", lab), block("result current 139bb2817e247497", "(lab)"),
+)
+livenotes("mark", "n.md", code=1)
+equal(results(), current("1", "2", "3", "4") + [("stale", "(lab)")])

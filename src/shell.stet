@@ -1,0 +1,147 @@
+// Gives the built-in sh its prompts, and sifts them out of what it prints.
+//
+// A snippet can put text in front of a prompt, and on a terminal that looks just like output. So
+// each prompt says what's in front of it. With M for the mark, the ready prompt is one of these:
+//
+//   M""M>                 Nothing is in front.
+//   M(TEXT M""?=COPY.M>   COPY is in front. Any more of TEXT came from a background job.
+//   M(TEXT M""?*M>        All of TEXT is in front.
+//
+// The continuation prompt ends with + instead.
+//
+// A prompt that a snippet has expanded and then saved can't describe its front any more, so it
+// mustn't be recognized. That's why it has quotes, which eval removes, and $$ in its mark, which
+// the next expansion replaces.
+import ./transcript { Transcript }
+
+const backtick = "\\`"
+
+// The shell expands all of a prompt before it prints any, so this runs first, in a subshell. Its
+// arguments are $?, the prompt, and our own part of that. Descriptor 3 is the terminal.
+const describe_front = [
+  `set +euv`,
+  // It says nothing if the prompts have been mixed or doubled, or if a command follows our part.
+  `case ${PS1%"$livenotes_ps1"*}${PS2%"$livenotes_ps2"*} in *\$livenotes_mark*) exit;; esac`,
+  `case ${2#*"$3"} in *\$\(* | *` + backtick + `*) exit;; esac`,
+  `set -- "$1" "${2%"$3"*}"`,
+  `command printf "<%s(" "$livenotes_mark" >&3`,
+  // Plain text is its own copy. In bash, \ and ! aren't plain.
+  `case $2 in *[\$\\!` + backtick + `]*) ;; *) command printf =%s. "$2"; exit;; esac`,
+  // Other text may never expand the same way twice, so it's only copied if a job could be printing.
+  `if [ "$!" ]; then command printf =; exec 3>&1; else command printf \*; exec 3>/dev/null; fi`,
+  // It's expanded again either way. Errors from that have already been printed once, before the
+  // first mark, so here they spoil the description.
+  `set -- "$1" "$(command printf "<<%s 2>/dev/null\n%s.\n%s" livenotes_end "$2" livenotes_end)"`,
+  `(exit "$1")`,
+  `eval "{ command -p cat >&3; } $2" 2>&1`,
+].join("; ")
+
+// Returns the settings for PS1 or PS2, and for a copy of it that snippets leave alone.
+fn prompt_settings(number: Int, ending: Str) -> Text {
+  // This only gives the mark. But on the way it notices a changed prompt, and until there has been
+  // one, no subshell is needed. With # in place of ##, the match would take quadratic time.
+  watchful_mark =
+    `${livenotes_mark#".${livenotes_changed:=${PS1##"$livenotes_ps1"}${PS2##"$livenotes_ps2"}}"}`
+  subshell = "(set -- \"$?\" \"$PS{number}\" \"$livenotes_ps{number}\"; eval \"$livenotes_front\")"
+  description = "$\{livenotes_changed:+?$( {subshell} 3>&2 2>/dev/null)}"
+  prompt = "<{watchful_mark}\"\"{description}<$livenotes_mark{ending}"
+  "PS{number}='{prompt}' livenotes_ps{number}='{prompt}'"
+}
+
+// The mark is < and this.
+fn mark_word(token: Str) -> Text { "{token}$$" }
+
+// Returns the line that starts the shell.
+pub fn command(token: Str) -> Text {
+  [
+    "ENV= livenotes_changed= livenotes_mark='{mark_word(token)}'",
+    "livenotes_front='{describe_front}'",
+    prompt_settings(1, ">"),
+    prompt_settings(2, "+"),
+    "sh -i +m",
+  ].join(" ")
+}
+
+pub type Cue = ready | continuation
+
+// A prompt that doesn't say how much of the text before it is its own.
+pub data Garbled {}
+
+// Returns the part of a prompt's opening that background jobs printed, or none if there's no
+// telling.
+fn printed_by_jobs(opening: [u8], description: [u8], mark: Str) -> [u8]? {
+  if opening.is_empty() and description.is_empty() { return opening }
+  text = try opening.strip_prefix("{mark}(")
+
+  // A snippet that expands a prompt itself, as by eval, prints an opening of its own.
+  if text.contains(mark) { return none }
+  if description == "?*".bytes { return text[..0] }
+  front = try (try description.strip_prefix("?=")).strip_suffix(".")
+  text.strip_suffix(front)
+}
+
+data Prompt { from_jobs: [u8], cue: Cue, rest: [u8] }
+
+// `bytes` starts with the mark. Returns none if the prompt hasn't all arrived.
+fn read_prompt(bytes: [u8], mark: Str) -> Prompt? {
+  (opening, some(tail)) = bytes.cut_bytes(mark + `""`) else return none
+  (description, some(end)) = tail.cut_bytes(mark) else return none
+  cue: Cue = match try end.first() {
+    '>' => :ready
+    '+' => :continuation
+    else => fail Garbled {}
+  }
+
+  from_jobs = printed_by_jobs(opening, description, mark) else fail Garbled {}
+  Prompt { from_jobs, cue, rest: end[1..] }
+}
+
+// Whether these are a few spaces or colors, as may follow a prompt.
+fn is_padding(bytes: [u8]) -> Bool {
+  if bytes.size > 1000 or bytes.has('\n') { return false }
+  var seen = Transcript.new()
+  seen.add(bytes)
+  seen.text().is_empty()
+}
+
+// Keeps prompts out of a transcript altogether, since a carriage return in one could erase output.
+pub type Sieve {
+  mark: Text,
+  held: List<u8> = [],            // what may yet turn out to belong to a prompt
+  pub readonly cue: Cue? = none,  // the prompt that the output ends with
+}
+
+pub fn Sieve.new(token: Str) -> Sieve { Sieve { mark: "<{mark_word(token)}" } }
+
+pub fn Sieve.size(self) -> Size { @held.size }
+
+fn Sieve.pass(edit self, count: Size, edit transcript: Transcript) {
+  transcript.add(@held[..count])
+  @held.remove_range(0, count)
+}
+
+pub fn Sieve.add(edit self, printed: [u8], edit transcript: Transcript) {
+  @held.extend(printed)
+  while @cue is none or not is_padding(@held) {
+    @cue = none
+    start = @held.find_bytes(@mark) else {
+      @pass(max(@held.size - @mark.size, 0), edit transcript)
+      return
+    }
+
+    @pass(start, edit transcript)
+    prompt = read_prompt(@held, @mark) else return
+    transcript.add(prompt.from_jobs)
+    @cue = prompt.cue
+    @held = copy prompt.rest
+  }
+}
+
+// Call this once the shell is known to be waiting at `cue`.
+pub fn Sieve.accept_cue(edit self) {
+  @held.clear()
+  @cue = none
+}
+
+// Passes on what's held, when no prompt is coming.
+pub fn Sieve.flush(edit self, edit transcript: Transcript) { @pass(@held.size, edit transcript) }
