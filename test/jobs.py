@@ -1,0 +1,49 @@
+#!/usr/bin/env python3
+"""Runs snippets that start work in the background."""
+from harness import *
+
+
+def run(*blocks, code=0):
+    write(*blocks)
+    said = livenotes("run", "n.md", "--timeout", "20s", code=code)
+    livenotes("stop", "n.md")
+    return said
+
+
+def sh(*snippets):
+    return [block("sh run", snippet) for snippet in snippets]
+
+
+# A job that's started on one line and waited for on a later one prints into the result.
+run(*sh("echo a &\nwait"))
+equal(results(), current("a"))
+
+run(*sh("for i in 1 2 3; do\n  echo $i &\ndone\nwait\necho end"))
+[(_, text)] = results()
+equal(sorted(text.split("\n")[:3]) + text.split("\n")[3:], ["1", "2", "3", "end"])
+
+run(*sh('PS1="(lab) $PS1"', "(echo a; exit 3) &\nwait $!\necho $?"))
+equal(results(), current("", "a\n3"))
+
+echo = 'import subprocess\np = subprocess.Popen(["echo", "42"])\nstatus = p.wait()'
+run(block("python run n", echo), block("bc run", "{{=n}} + 1"))
+equal(results(), current("42", "43"))
+
+thread = "t = threading.Thread(target=lambda: print(sum(range(10**6))))"
+run(block("python run", f"import threading\n{thread}\nt.start()\nt.join()"))
+equal(results(), current("499999500000"))
+
+process = 'p = multiprocessing.Process(target=print, args=(4,), kwargs={"end": ""})'
+run(
+    block("scratch define", "like: python"),
+    block("scratch run", f"import multiprocessing\n{process}\np.start()\np.join()\nprint(2)"),
+)
+equal(results(), current("42"))
+
+# A job can be waited for in a later snippet. What it printed is then in one result at most.
+run(*sh("echo a &", "wait", "echo b"))
+assert results() in [current("a", "", "b"), current("", "a", "b"), current("", "", "b")], results()
+
+# A snippet that goes on to want input is unfinished.
+said = run(block("python run", f"{echo}\nname = input()"), code=1)
+assert said.endswith("n.md:1: python: unfinished\n0 of 1 result current\n"), said
