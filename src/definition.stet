@@ -7,7 +7,9 @@ pub data Definition { command: Text, signal: Signal }
 pub type Signal =
   | prompts(ready: Text, continuation: Text?)
   | probe(Text)  // For a console without prompts: a line that makes it print the token.
-  | shell        // The prompts that shell.command sets up.
+  // A built-in console whose prompts a Sieve can find. `origin` is its first stamp. That's given,
+  // and not worked out from the command, so that a new way to show prompts leaves results current.
+  | marked(origin: Text)
 
 pub const token_placeholder = `{token}`
 
@@ -30,7 +32,7 @@ fn settings_of(name: Str) -> Definition? {
 
 pub fn built_in(name: Str) -> Definition? {
   if name != "sh" { return settings_of(name) }
-  Definition { command: shell.command(token_placeholder), signal: :shell }
+  Definition { command: shell.command(token_placeholder), signal: :marked("7d012ccbdd6b586b") }
 }
 
 pub data Invalid { reason: Text }

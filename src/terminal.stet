@@ -93,7 +93,7 @@ pub fn Terminal.start(console: Definition, readline_settings: Str, limits: Limit
       continuation.map(text => text.replace(token_placeholder, token)),
     )
     :probe(probe) => :probe(probe.replace(token_placeholder, token))
-    :shell => :shell
+    :marked(origin) => :marked(origin)
   }
 
   master = Exec.stream(child, :input) else panic("the input is a terminal")
@@ -109,7 +109,7 @@ pub fn Terminal.start(console: Definition, readline_settings: Str, limits: Limit
 fn Terminal.read(self, edit reading: Reading) -> Bool? {
   var printed = List<u8>()
   :ok(count) = Net.read_some(@master, edit printed, chunk_bytes) else return none
-  if @signal is :shell {
+  if @signal is :marked(_) {
     reading.sieve.add(printed, edit reading.transcript) catch _ {
       fail trouble(:unfinished, "unfinished: its prompt can't be told from its output")
     }
@@ -124,7 +124,7 @@ fn Terminal.read(self, edit reading: Reading) -> Bool? {
 fn Terminal.cue(self, reading: Reading) -> (Cue, Text?)? {
   transcript = reading.transcript
   match @signal {
-    :shell => (try reading.sieve.cue, none)
+    :marked(_) => (try reading.sieve.cue, none)
     // A snippet that copies its input prints the whole probe, and that's no answer to it.
     :probe(probe) => {
       is_copy = probe != @token and transcript.ends_with(probe)

@@ -47,3 +47,14 @@ assert results() in [current("a", "", "b"), current("", "a", "b"), current("", "
 # A snippet that goes on to want input is unfinished.
 said = run(block("python run", f"{echo}\nname = input()"), code=1)
 assert said.endswith("n.md:1: python: unfinished\n0 of 1 result current\n"), said
+
+# Results that were saved before jobs were told from prompts are current, and come out the same.
+saved = [
+    block("python run", "1"), block("result current 4a6b667c15c298ea", "1"),
+    block("sh run", "echo 2"), block("result current 99e5766b90d0843e", "2"),
+    block("sqlite run", "select 3;"), block("result current b4696422b295f7ca", "3"),
+]
+write(*saved)
+livenotes("status", "n.md")
+run(*saved)
+equal(read(), "".join(saved))
