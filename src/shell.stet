@@ -7,7 +7,10 @@
 //   M(TEXT M""?=COPY.M>   COPY is in front. Any more of TEXT came from a background job.
 //   M(TEXT M""?*M>        All of TEXT is in front.
 //
-// The continuation prompt ends with + instead.
+// The continuation prompt ends with + instead. Two more things may come straight after the ?:
+//
+//   ~                     This shell isn't reading the terminal, so its prompt asks nothing of us.
+//   .,BACK:NEWLINE        BACK follows the prompt. Anything after that came from a background job.
 //
 // A prompt that a snippet has expanded and then saved can't describe its front any more, so it
 // mustn't be recognized. That's why it has quotes, which eval removes, and $$ in its mark, which
@@ -23,6 +26,10 @@ const describe_front = [
   // It says nothing if the prompts have been mixed or doubled, or if a command follows our part.
   `case ${PS1%"$livenotes_ps1"*}${PS2%"$livenotes_ps2"*} in *\$livenotes_mark*) exit;; esac`,
   `case ${2#*"$3"} in *\$\(* | *` + backtick + `*) exit;; esac`,
+  `[ -t 0 ] || command printf \~`,
+  // A trace of : expands the text after our part just as a prompt does. bash repeats the dot.
+  `case $2 in *"$3") ;; *) (set +x; exec 2>&1; PS4=.,${2#*"$3"}`,
+  `{ set -x; (exit "$1"); } 2>/dev/null; :);; esac`,
   `set -- "$1" "${2%"$3"*}"`,
   `command printf "<%s(" "$livenotes_mark" >&3`,
   // Plain text is its own copy. In bash, \ and ! aren't plain.
@@ -38,10 +45,12 @@ const describe_front = [
 
 // Returns the settings for PS1 or PS2, and for a copy of it that snippets leave alone.
 fn prompt_settings(number: Int, ending: Str) -> Text {
-  // This only gives the mark. But on the way it notices a changed prompt, and until there has been
-  // one, no subshell is needed. With # in place of ##, the match would take quadratic time.
-  watchful_mark =
-    `${livenotes_mark#".${livenotes_changed:=${PS1##"$livenotes_ps1"}${PS2##"$livenotes_ps2"}}"}`
+  // With # in place of ##, the match would take quadratic time.
+  changes = `${PS1##"$livenotes_ps1"}${PS2##"$livenotes_ps2"}${livenotes_pid#$$}`
+
+  // This only gives the mark. But on the way it notices a changed prompt or an inner shell, and
+  // until there has been one, no subshell is needed.
+  watchful_mark = `${livenotes_mark#".${livenotes_changed:=` + changes + `}"}`
   subshell = "(set -- \"$?\" \"$PS{number}\" \"$livenotes_ps{number}\"; eval \"$livenotes_front\")"
   description = "$\{livenotes_changed:+?$( {subshell} 3>&2 2>/dev/null)}"
   prompt = "<{watchful_mark}\"\"{description}<$livenotes_mark{ending}"
@@ -54,33 +63,56 @@ fn mark_word(token: Str) -> Text { "{token}$$" }
 // Returns the line that starts the shell.
 pub fn command(token: Str) -> Text {
   [
-    "ENV= livenotes_changed= livenotes_mark='{mark_word(token)}'",
+    "ENV= livenotes_changed= livenotes_pid=$$ livenotes_mark='{mark_word(token)}'",
     "livenotes_front='{describe_front}'",
     prompt_settings(1, ">"),
     prompt_settings(2, "+"),
-    "sh -i +m",
+    "exec sh -i +m",
   ].join(" ")
 }
 
 pub type Cue = ready | continuation
 
-// A prompt that doesn't say how much of the text before it is its own.
+// A prompt that doesn't say how much of the text around it is its own.
 pub data Garbled {}
+
+// Whether these are a few spaces or colors, as may follow a prompt.
+fn is_padding(bytes: [u8]) -> Bool {
+  if bytes.size > 1000 or bytes.has('\n') { return false }
+  var seen = Transcript.new()
+  seen.add(bytes)
+  seen.text().is_empty()
+}
+
+// What a prompt says about itself. `front` is none if all the text in its opening is in front.
+data Description { is_asking: Bool, back: [u8], front: [u8]? }
+
+fn read_description(bytes: [u8]) -> Description? {
+  body = try bytes.strip_prefix("?")
+  is_asking = not body.starts_with("~")
+  var rest = body.strip_prefix("~") else body, back = bytes[..0]
+  if rest.starts_with(".") {
+    (traced, after) = rest.cut_bytes(":\n")
+    back = try traced.cut(',').1
+    rest = try after
+  }
+
+  if not is_padding(back) { return none }
+  if rest == "*".bytes { return Description { is_asking, back, front: none } }
+  Description { is_asking, back, front: try (try rest.strip_prefix("=")).strip_suffix(".") }
+}
 
 // Returns the part of a prompt's opening that background jobs printed, or none if there's no
 // telling.
-fn printed_by_jobs(opening: [u8], description: [u8], mark: Str) -> [u8]? {
-  if opening.is_empty() and description.is_empty() { return opening }
+fn printed_by_jobs(opening: [u8], front: [u8]?, mark: Str) -> [u8]? {
   text = try opening.strip_prefix("{mark}(")
 
   // A snippet that expands a prompt itself, as by eval, prints an opening of its own.
   if text.contains(mark) { return none }
-  if description == "?*".bytes { return text[..0] }
-  front = try (try description.strip_prefix("?=")).strip_suffix(".")
-  text.strip_suffix(front)
+  text.strip_suffix(front else text)
 }
 
-data Prompt { from_jobs: [u8], cue: Cue, rest: [u8] }
+data Prompt { from_jobs: [u8], cue: Cue?, rest: [u8] }
 
 // `bytes` starts with the mark. Returns none if the prompt hasn't all arrived.
 fn read_prompt(bytes: [u8], mark: Str) -> Prompt? {
@@ -92,56 +124,63 @@ fn read_prompt(bytes: [u8], mark: Str) -> Prompt? {
     else => fail Garbled {}
   }
 
-  from_jobs = printed_by_jobs(opening, description, mark) else fail Garbled {}
-  Prompt { from_jobs, cue, rest: end[1..] }
-}
+  after = end[1..]
+  if opening.is_empty() and description.is_empty() {
+    return Prompt { from_jobs: opening, cue, rest: after }
+  }
 
-// Whether these are a few spaces or colors, as may follow a prompt.
-fn is_padding(bytes: [u8]) -> Bool {
-  if bytes.size > 1000 or bytes.has('\n') { return false }
-  var seen = Transcript.new()
-  seen.add(bytes)
-  seen.text().is_empty()
+  said = read_description(description) else fail Garbled {}
+  from_jobs = printed_by_jobs(opening, said.front, mark) else fail Garbled {}
+  if after.size < said.back.size and said.back.starts_with(after) { return none }
+  rest = after.strip_prefix(said.back) else fail Garbled {}
+  Prompt { from_jobs, cue: if said.is_asking { cue } else { none }, rest }
 }
 
 // Keeps prompts out of a transcript altogether, since a carriage return in one could erase output.
 pub type Sieve {
   mark: Text,
   held: List<u8> = [],            // what may yet turn out to belong to a prompt
-  pub readonly cue: Cue? = none,  // the prompt that the output ends with
+  pub readonly cue: Cue? = none,  // the latest prompt, until it's accepted
+  // What jobs have printed since that prompt. It's only the snippet's if another prompt follows.
+  late: List<u8> = [],
 }
 
 pub fn Sieve.new(token: Str) -> Sieve { Sieve { mark: "<{mark_word(token)}" } }
 
-pub fn Sieve.size(self) -> Size { @held.size }
+pub fn Sieve.size(self) -> Int { @held.size + @late.size }
+
+fn Sieve.release(edit self, edit transcript: Transcript) {
+  transcript.add(@late)
+  @late.clear()
+}
 
 fn Sieve.pass(edit self, count: Size, edit transcript: Transcript) {
-  transcript.add(@held[..count])
+  @late.extend(@held[..count])
   @held.remove_range(0, count)
+  if @cue is none { @release(edit transcript) }
 }
 
 pub fn Sieve.add(edit self, printed: [u8], edit transcript: Transcript) {
   @held.extend(printed)
-  while @cue is none or not is_padding(@held) {
-    @cue = none
-    start = @held.find_bytes(@mark) else {
-      @pass(max(@held.size - @mark.size, 0), edit transcript)
-      return
-    }
-
+  while @held.find_bytes(@mark) is some(start) {
     @pass(start, edit transcript)
     prompt = read_prompt(@held, @mark) else return
-    transcript.add(prompt.from_jobs)
-    @cue = prompt.cue
+    @late.extend(prompt.from_jobs)
+    cue = prompt.cue
     @held = copy prompt.rest
+    if cue is none { continue }
+    @release(edit transcript)
+    @cue = cue
   }
+
+  @pass(max(@held.size - @mark.size, 0), edit transcript)
 }
 
-// Call this once the shell is known to be waiting at `cue`.
-pub fn Sieve.accept_cue(edit self) {
-  @held.clear()
+// Call this once the console is known to be waiting at `cue`.
+pub fn Sieve.accept_cue(edit self) { @cue = none }
+
+// Passes on all that's left, when no prompt is coming.
+pub fn Sieve.flush(edit self, edit transcript: Transcript) {
   @cue = none
+  @pass(@held.size, edit transcript)
 }
-
-// Passes on what's held, when no prompt is coming.
-pub fn Sieve.flush(edit self, edit transcript: Transcript) { @pass(@held.size, edit transcript) }

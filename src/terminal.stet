@@ -105,10 +105,24 @@ pub fn Terminal.start(console: Definition, readline_settings: Str, limits: Limit
   terminal
 }
 
+// Returns all the output that had arrived, or none if the console has gone. A job may keep adding
+// to it, so this stops at a chunk, which is more than a terminal holds.
+fn Terminal.drain(self) -> List<u8>? {
+  var printed = List<u8>()
+  while printed.size < chunk_bytes {
+    match Net.read_some(@master, edit printed, chunk_bytes) {
+      :ok(1..) => {}
+      :closed | :broken if printed.is_empty() => return none
+      else => break
+    }
+  }
+
+  printed
+}
+
 // Adds the output that has arrived. Returns whether there was any, or none if the console has gone.
 fn Terminal.read(self, edit reading: Reading) -> Bool? {
-  var printed = List<u8>()
-  :ok(count) = Net.read_some(@master, edit printed, chunk_bytes) else return none
+  printed = try @drain()
   if @signal is :marked(_) {
     reading.sieve.add(printed, edit reading.transcript) catch _ {
       fail trouble(:unfinished, "unfinished: its prompt can't be told from its output")
@@ -117,10 +131,11 @@ fn Terminal.read(self, edit reading: Reading) -> Bool? {
     reading.transcript.add(printed)
   }
 
-  count > 0
+  not printed.is_empty()
 }
 
-// Returns the cue that the output ends with, and its text if that's in the transcript.
+// Returns the cue that the console seems to be at, and its text if that's in the transcript. Unless
+// it's marked, it has to be the last thing printed.
 fn Terminal.cue(self, reading: Reading) -> (Cue, Text?)? {
   transcript = reading.transcript
   match @signal {
@@ -156,13 +171,17 @@ fn Terminal.converse(self, text: Str, edit reading: Reading) -> Cue {
       unsent = unsent[count..]
     }
 
-    // The look comes before the read. So if the console is waiting and there's then nothing to
-    // read, all that it printed before it began to wait is in the transcript.
+    // The look comes before the read. So if the console is waiting, all that it printed before it
+    // began to wait has then been read.
     cue = if has_printed and unsent_before == 0 { @cue(reading) } else { none }
     activity = if cue is none and pause < longest_pause { :busy } else { @observer.activity() }
     has_read = @read(edit reading) else fail trouble(:exited, "the console exited")
     now = Clock.monotonic()
-    has_moved = has_read or unsent.size < unsent_before
+
+    // A job may never stop printing. So what follows a marked prompt doesn't count, and only the
+    // look says whether the console is at work.
+    is_from_job = @signal is :marked(_) and cue is not none
+    has_moved = (has_read and not is_from_job) or unsent.size < unsent_before
     if has_moved or activity is :busy { last_busy = now }
     if has_moved or activity is not :wants_input { last_not_stuck = now }
     if has_moved {
@@ -171,8 +190,9 @@ fn Terminal.converse(self, text: Str, edit reading: Reading) -> Cue {
       continue
     }
 
-    if cue is some((kind, shown))
-        and (activity is :wants_input or now - last_busy >= prompt_patience) {
+    if cue is not none
+        and (activity is :wants_input or now - last_busy >= prompt_patience)
+        and @cue(reading) is some((kind, shown)) {
       // allow(slow-guard): it looks at the last few bytes, once for each line that's typed.
       if shown is some(word) { reading.transcript.remove(word) } else { reading.sieve.accept_cue() }
       return kind
@@ -188,7 +208,7 @@ fn Terminal.converse(self, text: Str, edit reading: Reading) -> Cue {
 
     to_write: List<net.ConnId> = if unsent.is_empty() { [] } else { [@master] }
     _ = tasks.limit_waits(pause, () => Net.wait_for_any([@master], to_write))
-    pause = min(pause * 2, longest_pause)
+    if not has_read { pause = min(pause * 2, longest_pause) }
   }
 }
 
@@ -241,8 +261,7 @@ fn Terminal.abandon(self, cause: Trouble, take reading: Reading) -> Trouble {
 // After any answer but a reply, the console is gone.
 pub fn Terminal.enter(self, input: Str, limits: Limits) -> Answer {
   // What a background job has printed since the last reply isn't this snippet's.
-  var late = List<u8>()
-  while late.size < chunk_bytes and Net.read_some(@master, edit late, chunk_bytes) is :ok(1..) {}
+  _ = @drain()
   var reading = Reading.new(@token, limits)
   @type_snippet(input, edit reading) catch e { return :failed(@abandon(e, reading)) }
   :replied(reading.transcript.text())

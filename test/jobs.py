@@ -40,6 +40,15 @@ run(
 )
 equal(results(), current("42"))
 
+# A job's spaces are kept, and those after a prompt aren't.
+run(*sh('PS1="$PS1 "', "printf a; printf ' ' &\nwait\nprintf b"))
+equal(results(), current("", "a b"))
+
+# An inner shell that reads from elsewhere shows prompts, but they don't end the line.
+run(*sh("echo 'printf a' | sh -i; sleep 0.2; echo b", "sh -i < /dev/null; read x"), code=1)
+[(mark, text), last] = results()
+equal((mark, text[0], text[-1], "<" in text, last), ("current", "a", "b", False, ("unfinished", "")))
+
 # A job can be waited for in a later snippet. What it printed is then in one result at most.
 run(*sh("echo a &", "wait", "echo b"))
 assert results() in [current("a", "", "b"), current("", "a", "b"), current("", "", "b")], results()
