@@ -17,6 +17,18 @@ pub const token_placeholder = `{token}`
 const python = `python3 -c "import sys; sys.ps1, sys.ps2 = '{token}>', '{token}+'; del sys; `
   + `__import__('code').InteractiveConsole(globals()).interact('')"`
 
+// The same, but it shows marked prompts in place of sys.ps1 and sys.ps2, which a snippet can print.
+// It runs among the snippets' variables, so it has to leave no name there, and later use none.
+fn marked_python() -> Text {
+  start = shell.escaped_prompt(token_placeholder)
+  [
+    `python3 -c 'import code, sys; sys.ps1, sys.ps2 = "{token}>", "{token}+";`,
+    `code.InteractiveConsole.raw_input = lambda self, prompt="", read=input: read(`,
+    "\"{start}\"" + ` + ("+" if self.buffer else ">") if "{token}" in f"{prompt}" else prompt);`,
+    `del code, sys; __import__("code").InteractiveConsole(globals()).interact("")'`,
+  ].join(" ")
+}
+
 // Returns the settings that `like` fills in. Each works without the others.
 fn settings_of(name: Str) -> Definition? {
   prompts = Signal.prompts(`{token}>`, `{token}+`)
@@ -31,8 +43,14 @@ fn settings_of(name: Str) -> Definition? {
 }
 
 pub fn built_in(name: Str) -> Definition? {
-  if name != "sh" { return settings_of(name) }
-  Definition { command: shell.command(token_placeholder), signal: :marked("7d012ccbdd6b586b") }
+  match name {
+    "python" => Definition { command: marked_python(), signal: :marked("b3c88f96af913e58") }
+    "sh" => Definition {
+      command: shell.command(token_placeholder),
+      signal: :marked("7d012ccbdd6b586b"),
+    }
+    else => settings_of(name)
+  }
 }
 
 pub data Invalid { reason: Text }

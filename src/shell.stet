@@ -1,4 +1,5 @@
-// Gives the built-in sh its prompts, and sifts them out of what it prints.
+// Gives the built-in sh its prompts, and sifts them out of what it prints. The other consoles that
+// can start jobs borrow their plainest form.
 //
 // A snippet can put text in front of a prompt, and on a terminal that looks just like output. So
 // each prompt says what's in front of it. With M for the mark, the ready prompt is one of these:
@@ -59,6 +60,13 @@ fn prompt_settings(number: Int, ending: Str) -> Text {
 
 // The mark is < and this.
 fn mark_word(token: Str) -> Text { "{token}$$" }
+
+// Returns M""M, for a double-quoted string that takes octal escapes. With those, the mark isn't in
+// any text that a snippet could print, such as the console's command line.
+pub fn escaped_prompt(token: Str) -> Text {
+  mark = `\074` + mark_word(token)
+  mark + `\042\042` + mark
+}
 
 // Returns the line that starts the shell.
 pub fn command(token: Str) -> Text {

@@ -57,6 +57,16 @@ assert results() in [current("a", "", "b"), current("", "a", "b"), current("", "
 said = run(block("python run", f"{echo}\nname = input()"), code=1)
 assert said.endswith("n.md:1: python: unfinished\n0 of 1 result current\n"), said
 
+# Nor can a snippet pass for finished by printing what it knows of its prompt.
+for text in ["sys.ps1", "open('/proc/self/cmdline').read()"]:
+    run(block("python run", f"import sys\nprint({text}, end=''); name = input()"), code=1)
+    equal(results(), [("unfinished", "")])
+
+# A job that redraws its line takes no prompt with it, and a snippet's names don't disturb one.
+redraw = r"""p = subprocess.Popen(["printf", r"\r1\r2\r"])"""
+run(block("python run", f"import subprocess\ninput = str = code = 0\n{redraw}\n_ = p.wait()"))
+equal(results(), current("2"))
+
 # Results that were saved before jobs were told from prompts are current, and come out the same.
 saved = [
     block("python run", "1"), block("result current 4a6b667c15c298ea", "1"),
