@@ -9,7 +9,16 @@ pub type Signal =
   | probe(Text)  // For a console without prompts: a line that makes it print the token.
   // A built-in console whose prompts a Sieve can find. `origin` is its first stamp. That's given,
   // and not worked out from the command, so that a new way to show prompts leaves results current.
-  | marked(origin: Text)
+  // If it has a probe, that's what makes it show a prompt.
+  | marked(origin: Text, probe: Text?)
+
+// Returns the line to type after a snippet, if the console has no prompts of its own.
+pub fn Signal.probe_line(self) -> Str? {
+  match self {
+    :probe(probe) | :marked(_, some(probe)) => probe
+    :prompts(_, _) | :marked(_, none) => none
+  }
+}
 
 pub const token_placeholder = `{token}`
 
@@ -19,8 +28,7 @@ const python = `python3 -c "import sys; sys.ps1, sys.ps2 = '{token}>', '{token}+
 
 // The same, but it shows marked prompts in place of sys.ps1 and sys.ps2, which a snippet can print.
 // It runs among the snippets' variables, so it has to leave no name there, and later use none.
-fn marked_python() -> Text {
-  start = shell.escaped_prompt(token_placeholder)
+fn marked_python(start: Str) -> Text {
   [
     `python3 -c 'import code, sys; sys.ps1, sys.ps2 = "{token}>", "{token}+";`,
     `code.InteractiveConsole.raw_input = lambda self, prompt="", read=input: read(`,
@@ -28,6 +36,8 @@ fn marked_python() -> Text {
     `del code, sys; __import__("code").InteractiveConsole(globals()).interact("")'`,
   ].join(" ")
 }
+
+const sqlite = "sqlite3 -batch"
 
 // Returns the settings that `like` fills in. Each works without the others.
 fn settings_of(name: Str) -> Definition? {
@@ -37,19 +47,22 @@ fn settings_of(name: Str) -> Definition? {
     "sh" => Definition { command: `ENV= PS1='{token}>' PS2='{token}+' sh -i +m`, signal: prompts }
     // The semicolon keeps the probe from becoming the body of an unfinished `if` or loop.
     "bc" => Definition { command: "BC_LINE_LENGTH=0 bc -lq", signal: :probe(`; print "{token}"`) }
-    "sqlite" => Definition { command: "sqlite3 -batch", signal: :probe(`.print {token}`) }
+    "sqlite" => Definition { command: sqlite, signal: :probe(`.print {token}`) }
     else => none
   }
 }
 
+fn marked(command: Str, origin: Str, probe: Text? = none) -> Definition {
+  Definition { command, signal: :marked(origin, probe) }
+}
+
 pub fn built_in(name: Str) -> Definition? {
+  start = shell.escaped_prompt(token_placeholder)
   match name {
-    "python" => Definition { command: marked_python(), signal: :marked("b3c88f96af913e58") }
-    "sh" => Definition {
-      command: shell.command(token_placeholder),
-      signal: :marked("7d012ccbdd6b586b"),
-    }
-    else => settings_of(name)
+    "python" => marked(marked_python(start), "b3c88f96af913e58")
+    "sh" => marked(shell.command(token_placeholder), "7d012ccbdd6b586b")
+    "sqlite" => marked(sqlite, "e9cb65c07bf7d2d2", probe: ".print \"{start}>\"")
+    else => settings_of(name)  // bc can't start a job.
   }
 }
 

@@ -23,7 +23,7 @@ pub fn origin(console: Definition) -> Text {
   match console.signal {
     :prompts(ready, continuation) => hash(["prompts", console.command, ready, continuation else ""])
     :probe(probe) => hash(["probe", console.command, probe])
-    :marked(given) => given
+    :marked(given, _) => given
   }
 }
 

@@ -93,14 +93,15 @@ pub fn Terminal.start(console: Definition, readline_settings: Str, limits: Limit
       continuation.map(text => text.replace(token_placeholder, token)),
     )
     :probe(probe) => :probe(probe.replace(token_placeholder, token))
-    :marked(origin) => :marked(origin)
+    :marked(origin, probe) =>
+      :marked(origin, probe.map(text => text.replace(token_placeholder, token)))
   }
 
   master = Exec.stream(child, :input) else panic("the input is a terminal")
   observer = Observer.new(Exec.pid(child))
   terminal = Terminal { child, master, observer, signal, token }
   var banner = Reading.new(token, limits)
-  opening = if terminal.signal is :probe(probe) { "{probe}\n" } else { "" }
+  opening = if terminal.signal.probe_line() is some(probe) { "{probe}\n" } else { "" }
   _ = terminal.converse(opening, edit banner) catch e { fail terminal.abandon(e, banner) }
   terminal
 }
@@ -123,7 +124,7 @@ fn Terminal.drain(self) -> List<u8>? {
 // Adds the output that has arrived. Returns whether there was any, or none if the console has gone.
 fn Terminal.read(self, edit reading: Reading) -> Bool? {
   printed = try @drain()
-  if @signal is :marked(_) {
+  if @signal is :marked(_, _) {
     reading.sieve.add(printed, edit reading.transcript) catch _ {
       fail trouble(:unfinished, "unfinished: its prompt can't be told from its output")
     }
@@ -139,7 +140,7 @@ fn Terminal.read(self, edit reading: Reading) -> Bool? {
 fn Terminal.cue(self, reading: Reading) -> (Cue, Text?)? {
   transcript = reading.transcript
   match @signal {
-    :marked(_) => (try reading.sieve.cue, none)
+    :marked(_, _) => (try reading.sieve.cue, none)
     // A snippet that copies its input prints the whole probe, and that's no answer to it.
     :probe(probe) => {
       is_copy = probe != @token and transcript.ends_with(probe)
@@ -180,7 +181,7 @@ fn Terminal.converse(self, text: Str, edit reading: Reading) -> Cue {
 
     // A job may never stop printing. So what follows a marked prompt doesn't count, and only the
     // look says whether the console is at work.
-    is_from_job = @signal is :marked(_) and cue is not none
+    is_from_job = @signal is :marked(_, _) and cue is not none
     has_moved = (has_read and not is_from_job) or unsent.size < unsent_before
     if has_moved or activity is :busy { last_busy = now }
     if has_moved or activity is not :wants_input { last_not_stuck = now }
@@ -226,7 +227,7 @@ fn Terminal.type_text(self, text: Str, edit reading: Reading) -> Cue {
 }
 
 fn Terminal.type_snippet(self, input: Str, edit reading: Reading) {
-  if @signal is :probe(probe) {
+  if @signal.probe_line() is some(probe) {
     _ = @type_text("{input}\n{probe}\n", edit reading)
     return
   }

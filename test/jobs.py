@@ -67,6 +67,10 @@ redraw = r"""p = subprocess.Popen(["printf", r"\r1\r2\r"])"""
 run(block("python run", f"import subprocess\ninput = str = code = 0\n{redraw}\n_ = p.wait()"))
 equal(results(), current("2"))
 
+# sqlite can start a job too. This one never stops printing.
+run(block("sqlite run", "select 'a';\n.system while :; do printf b; done &"), block("sqlite run", "select 1;"))
+equal([(mark, text.replace("b", "").strip()) for mark, text in results()], current("a", "1"))
+
 # Results that were saved before jobs were told from prompts are current, and come out the same.
 saved = [
     block("python run", "1"), block("result current 4a6b667c15c298ea", "1"),
