@@ -28,11 +28,14 @@ table arm_call(number: Int) -> Call? {
   else                   => none
 }
 
-type Thread = reads_terminal | may_read | waits_for_others | works
+// A thread that polls the terminal has a time limit, so it goes on even if nothing is typed.
+type Thread = reads_terminal | polls_terminal | may_read | waits_for_others | works
 
 fn summarize(threads: [Thread]) -> Activity {
   // A console that's still at work is never taken to be stuck, waiting for input.
-  claim if result is :wants_input { threads.has(:reads_terminal) and not threads.has(:works) }
+  claim if result is :wants_input {
+    (threads.has(:reads_terminal) or threads.has(:polls_terminal)) and not threads.has(:works)
+  }
 
   if threads.all(thread => thread is :waits_for_others | :works) { return :busy }
   if threads.any(thread => thread is :may_read | :works) { :may_listen } else { :wants_input }
@@ -63,7 +66,8 @@ fn Observer.is_terminal(self, pid: Int, descriptor: Int) -> Bool {
 
 // `line` is "running", or a system call's number followed by its arguments in hexadecimal.
 fn Observer.classify(self, pid: Int, line: Str) -> Thread {
-  [word, argument, ..] = line.words().list() else return :works
+  words = line.words().list()
+  [word, argument, ..] = words else return :works
   number = word.to_int() else return :may_read
   call = match @machine {
     "x86_64" => x86_call(number)
@@ -76,21 +80,44 @@ fn Observer.classify(self, pid: Int, line: Str) -> Thread {
     (some(:wait), _) => :waits_for_others
     (some(:read), some(descriptor)) if @is_terminal(pid, descriptor) => :reads_terminal
     // The first argument of select is a count of descriptors. With 0 it's a sleep, and with 1 it
-    // can only be about standard input, which is how readline waits.
+    // can only be about standard input, which is how readline waits. Its fifth is the time limit.
     (some(:select), some(0)) => :works
-    (some(:select), some(1)) if @is_terminal(pid, 0) => :reads_terminal
+    (some(:select), some(1)) if @is_terminal(pid, 0) => {
+      if words.get(5) == "0x0" { :reads_terminal } else { :polls_terminal }
+    }
     (some(:read | :select | :poll), _) => :may_read
   }
+}
+
+fn Observer.thread(self, pid: Int, id: Int) -> Thread? {
+  thread = read_proc("/proc/{pid}/task/{id}/syscall").map(line => @classify(pid, line))
+
+  // A job that has ended, but hasn't been waited for, looks as if it's at work, or is hidden.
+  if thread is none | some(:works) and has_ended(pid, id) { :waits_for_others } else { thread }
+}
+
+fn has_ended(pid: Int, id: Int) -> Bool {
+  status = read_proc("/proc/{pid}/task/{id}/status") else return false
+  status.contains("\nState:\tZ")
+}
+
+fn children(pid: Int, id: Int) -> List<Int>? {
+  listed = try read_proc("/proc/{pid}/task/{id}/children")
+  listed.words().filter_map(child => child.to_int())
+}
+
+fn thread_ids(pid: Int) -> List<Int>? {
+  names = io.list_names("/proc/{pid}/task") catch _ { return none }
+  names.filter_map(name => name.to_int())
 }
 
 // Returns none if any part of the console can't be seen.
 fn Observer.threads(self) -> List<Thread>? {
   var threads = List<Thread>(), pending: List<Int> = [@pid]
   while pending.pop() is some(pid) {
-    for id in (io.list_names("/proc/{pid}/task") catch _ { return none }) {
-      threads.push(@classify(pid, try read_proc("/proc/{pid}/task/{id}/syscall")))
-      children = try read_proc("/proc/{pid}/task/{id}/children")
-      pending.append(children.words().filter_map(child => child.to_int()))
+    for id in (try thread_ids(pid)) {
+      threads.push(try @thread(pid, id))
+      pending.append(try children(pid, id))
     }
   }
 
@@ -99,4 +126,20 @@ fn Observer.threads(self) -> List<Thread>? {
 
 pub fn Observer.activity(self) -> Activity {
   if @threads() is some(threads) { summarize(threads) } else { :may_listen }
+}
+
+// Whether the console can't go on without input, whatever its jobs do. That's when its main thread
+// is reading the terminal, or waiting for a program that is. This is only for built-in consoles,
+// since another one's main thread may read while a second one does the work.
+pub fn Observer.is_blocked(self) -> Bool {
+  var pending: List<Int> = [@pid]
+  while pending.pop() is some(pid) {
+    match @thread(pid, pid) {
+      some(:reads_terminal) if pid == @pid or thread_ids(pid)?.size == 1 => return true
+      some(:waits_for_others) => pending.append(children(pid, pid) else [])
+      else => {}
+    }
+  }
+
+  false
 }

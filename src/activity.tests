@@ -48,3 +48,41 @@ test "each processor has its own numbers, and what's unknown may be listening" {
   add_thread(10, 10, "63 0x0 0x55bf")
   expect [observed(), observed("aarch64"), observed("vax")] == [:busy, :wants_input, :may_listen]
 }
+
+test "a job that has ended isn't at work, even if it's hidden" {
+  add_thread(10, 10, "0 0x0 0x55bf", children: "11 ")
+  add_thread(11, 11, "-1 0x0 0x0")
+  if each(false, true) { _ = Fs.files.swap_remove("/proc/11/task/11/syscall") }
+  expect observed() == :may_listen
+  Fs.files["/proc/11/task/11/status"] = copy "Name:\techo\nState:\tZ (zombie)\n".bytes
+  expect observed() == :wants_input
+}
+
+fn is_blocked() -> Bool {
+  Observer { pid: 10, machine: "x86_64", terminal: file_identity(10, 0) }.is_blocked()
+}
+
+const reading = "0 0x0 0x55bf"
+
+test "a console that reads its terminal is blocked, whatever its jobs do" {
+  add_thread(10, 10, each(reading, "270 0x1 0x7ffe 0x0 0x0 0x0 0x0"), children: "11 ")
+  add_thread(10, 12, "running")
+  add_thread(11, 11, "running")
+  expect is_blocked()
+}
+
+test "so is one that waits for a program that only reads it" {
+  add_thread(10, 10, "61 0xffffffff 0x7ffe", children: "11 12 ")
+  add_thread(11, 11, reading)
+  add_thread(12, 12, "running")
+  expect is_blocked()
+  add_thread(11, 13, "running")
+  expect not is_blocked()
+}
+
+test "one that will go on by itself isn't, even if a job reads the terminal" {
+  call = each("running", "230 0x1 0x1", "270 0x1 0x7ffe 0x0 0x0 0x7ffd 0x0")
+  add_thread(10, 10, call, children: "11 ")
+  add_thread(11, 11, reading)
+  expect not is_blocked()
+}

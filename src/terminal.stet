@@ -4,7 +4,7 @@ import exec
 import net
 import tasks
 import time
-import ./activity { Observer }
+import ./activity { Activity, Observer }
 import ./definition { Definition, Signal, token_placeholder }
 import ./memory { Answer, Trouble, interrupted }
 import ./results { Failure }
@@ -20,7 +20,7 @@ const prompt_patience = 50ms
 // How long a console has to want input, with no prompt, before its snippet counts as unfinished.
 const input_patience = 1s
 
-// The longest wait between two looks at a silent console.
+// The longest wait between two looks at a console.
 const longest_pause = 100ms
 
 const chunk_bytes = 1 << 16
@@ -165,6 +165,8 @@ fn Terminal.cue(self, reading: Reading) -> (Cue, Text?)? {
 fn Terminal.converse(self, text: Str, edit reading: Reading) -> Cue {
   var unsent = text.bytes, has_printed = false, pause = 200us
   var last_busy = Clock.monotonic(), last_not_stuck = Clock.monotonic()
+  var last_look = Clock.monotonic(), activity = Activity.busy, is_blocked = false
+  is_marked = @signal is :marked(_, _)
   loop {
     reading.check_limits()
     unsent_before = unsent.size
@@ -175,18 +177,22 @@ fn Terminal.converse(self, text: Str, edit reading: Reading) -> Cue {
     // The look comes before the read. So if the console is waiting, all that it printed before it
     // began to wait has then been read.
     cue = if has_printed and unsent_before == 0 { @cue(reading) } else { none }
-    activity = if cue is none and pause < longest_pause { :busy } else { @observer.activity() }
+    if cue is not none or Clock.monotonic() - last_look >= longest_pause {
+      last_look = Clock.monotonic()
+      is_blocked = is_marked and @observer.is_blocked()
+      activity = if is_blocked { :wants_input } else { @observer.activity() }
+    }
+
     has_read = @read(edit reading) else fail trouble(:exited, "the console exited")
     now = Clock.monotonic()
 
-    // A job may never stop printing. So what follows a marked prompt doesn't count, and only the
-    // look says whether the console is at work.
-    is_from_job = @signal is :marked(_, _) and cue is not none
+    // A job may never stop printing, so its output is no sign that the console is at work.
+    is_from_job = is_blocked or (is_marked and cue is not none)
     has_moved = (has_read and not is_from_job) or unsent.size < unsent_before
     if has_moved or activity is :busy { last_busy = now }
     if has_moved or activity is not :wants_input { last_not_stuck = now }
+    has_printed = has_printed or has_read
     if has_moved {
-      has_printed = has_printed or has_read
       pause = 200us
       continue
     }

@@ -57,7 +57,12 @@ assert results() in [current("a", "", "b"), current("", "a", "b"), current("", "
 said = run(block("python run", f"{echo}\nname = input()"), code=1)
 assert said.endswith("n.md:1: python: unfinished\n0 of 1 result current\n"), said
 
-# Nor can a snippet pass for finished by printing what it knows of its prompt.
+# One that only polls for input while its job works isn't.
+poll = "while p.poll() is None: _ = select.select([0], [], [], 0.1)\n"
+run(block("python run", f"import select, subprocess\np = subprocess.Popen(['sleep', '1.5'])\n{poll}\n1"))
+equal(results(), current("1"))
+
+# A snippet can't pass for finished by printing what it knows of its prompt.
 for text in ["sys.ps1", "open('/proc/self/cmdline').read()"]:
     run(block("python run", f"import sys\nprint({text}, end=''); name = input()"), code=1)
     equal(results(), [("unfinished", "")])
@@ -70,6 +75,15 @@ equal(results(), current("2"))
 # sqlite can start a job too. This one never stops printing.
 run(block("sqlite run", "select 'a';\n.system while :; do printf b; done &"), block("sqlite run", "select 1;"))
 equal([(mark, text.replace("b", "").strip()) for mark, text in results()], current("a", "1"))
+
+# In other consoles, a prompt counts only if it's the last thing printed.
+plain = block("plain define", "command: python3 -q -I\nprompt: >>>\ncontinuation: ...")
+popen = "import subprocess; p = subprocess.Popen(['echo', '42'])"
+run(plain, block("plain run", f"{popen}; _ = p.wait()"))
+equal(results(), current("42"))
+
+run(plain, block("plain run", f"print('>>> ', end='', flush=True); {popen}; name = input()"), code=1)
+equal(results(), [("unfinished", "")])
 
 # Results that were saved before jobs were told from prompts are current, and come out the same.
 saved = [
