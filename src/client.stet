@@ -32,7 +32,8 @@ fn start_keeper(home: Home) -> net.Conn {
   command: Command = "/proc/self/exe keep -- {any_argument(home.notes_name)}"
   if exec.start_detached(command, options) is :started(keeper) {
     while not Exec.has_ended(keeper) and tasks.sleep(5ms) is :woke {
-      if connect(home) is some(connection) { return connection }
+      // While it replaces the last keeper's socket, a connection may be denied and not refused.
+      if (connect(home) catch _ { none }) is some(connection) { return connection }
     }
   }
 
