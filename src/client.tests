@@ -12,5 +12,6 @@ test "a keeper that's starting is waited for, however it turns a command away" w
     _listener = net.listen_at(home.socket())
     Net.connect.answer_next(each(:denied, :refused(:not_listening)))
     _ = start_keeper(home)
+    expect Net.connect.calls.size == 2
   })
 }
