@@ -62,6 +62,14 @@ poll = "while p.poll() is None: _ = select.select([0], [], [], 0.1)\n"
 run(block("python run", f"import select, subprocess\np = subprocess.Popen(['sleep', '1.5'])\n{poll}\n1"))
 equal(results(), current("1"))
 
+# However much of a line a job would take from the terminal, the console doesn't run the rest.
+for reader in ["read x", "head -c 1", "head -c 4", "cat"]:
+    job = f"touch started; exec < /dev/tty > /dev/null; {reader}"
+    pause = "until [ -e started ]; do sleep 0.01; done; rm started; sleep 0.5"
+    popen = f"import os, subprocess; p = subprocess.Popen({job!r}, shell=True); _ = os.system({pause!r})"
+    run(block("python run", f"{popen}\n123456"), *sh(f"( {job} ) & {pause}\necho 123456"), code=1)
+    equal(results(), [("unfinished", "")] * 2)
+
 # A snippet can't pass for finished by printing what it knows of its prompt.
 for text in ["sys.ps1", "open('/proc/self/cmdline').read()"]:
     run(block("python run", f"import sys\nprint({text}, end=''); name = input()"), code=1)
