@@ -1,5 +1,6 @@
 // Asks the kernel what a console is doing. A prompt is only text, which a snippet can print too,
 // but /proc shows which system call each of the console's threads is blocked in.
+import file_details
 import io
 import unix { Process }
 
@@ -42,12 +43,12 @@ fn summarize(threads: [Thread]) -> Activity {
 }
 
 // Watches one console, along with all the processes that it starts.
-pub type Observer { pid: Int, machine: Text, terminal: Text? }
+pub type Observer { pid: Int, machine: Text, terminal: Text?, dev_tty: Text? = none }
 
 // Call this as soon as the console has started, while its standard input is still its terminal.
 pub fn Observer.new(pid: Int) -> Observer {
   machine = if Process.uname(:machine) is :ok(name) { name } else { "unknown" }
-  Observer { pid, machine, terminal: file_identity(pid, 0) }
+  Observer { pid, machine, terminal: file_identity(pid, 0), dev_tty: dev_tty_identity() }
 }
 
 // Returns none if the process has gone, or is hidden from this user.
@@ -60,8 +61,25 @@ fn file_identity(pid: Int, descriptor: Int) -> Text? {
   details.lines().filter(line => line.starts_with("mnt_id:") or line.starts_with("ino:")).join(" ")
 }
 
+// Returns what file_identity would for /dev/tty, which a process with no terminal can't open.
+fn dev_tty_identity() -> Text? {
+  file = try (file_details.metadata("/dev/tty", true) catch _ { none })
+  mounts = try read_proc("/proc/{Process.pid()}/mountinfo")
+  mount = try mounts.lines().last_where(line => line.words().get(4) is some("/dev" | "/dev/tty"))
+  "mnt_id:\t{mount.cut(' ').0} ino:\t{file.inode}"
+}
+
+// Returns the number of the terminal that /dev/tty stands for in this process.
+fn controlling_terminal(pid: Int) -> Int? {
+  status = try read_proc("/proc/{pid}/stat")
+  (_, after_name) = status.cut_last(')')
+  (try (try after_name).words().get(4)).to_int()
+}
+
 fn Observer.is_terminal(self, pid: Int, descriptor: Int) -> Bool {
-  @terminal is not none and file_identity(pid, descriptor) == @terminal
+  file = file_identity(pid, descriptor) else return false
+  file == @terminal
+    or (file == @dev_tty and controlling_terminal(pid) == controlling_terminal(@pid))
 }
 
 // `line` is "running", or a system call's number followed by its arguments in hexadecimal.
@@ -142,4 +160,10 @@ pub fn Observer.is_blocked(self) -> Bool {
   }
 
   false
+}
+
+// Whether two threads are reading the terminal, so that either could get what's typed.
+pub fn Observer.has_rival_readers(self) -> Bool {
+  threads = @threads() else return false
+  threads.count(thread => thread is :reads_terminal | :polls_terminal) > 1
 }

@@ -58,8 +58,8 @@ test "a job that has ended isn't at work, even if it's hidden" {
   expect observed() == :wants_input
 }
 
-fn is_blocked() -> Bool {
-  Observer { pid: 10, machine: "x86_64", terminal: file_identity(10, 0) }.is_blocked()
+fn observer() -> Observer {
+  Observer { pid: 10, machine: "x86_64", terminal: file_identity(10, 0) }
 }
 
 const reading = "0 0x0 0x55bf"
@@ -68,21 +68,40 @@ test "a console that reads its terminal is blocked, whatever its jobs do" {
   add_thread(10, 10, each(reading, "270 0x1 0x7ffe 0x0 0x0 0x0 0x0"), children: "11 ")
   add_thread(10, 12, "running")
   add_thread(11, 11, "running")
-  expect is_blocked()
+  expect observer().is_blocked()
 }
 
 test "so is one that waits for a program that only reads it" {
   add_thread(10, 10, "61 0xffffffff 0x7ffe", children: "11 12 ")
   add_thread(11, 11, reading)
   add_thread(12, 12, "running")
-  expect is_blocked()
+  expect observer().is_blocked()
   add_thread(11, 13, "running")
-  expect not is_blocked()
+  expect not observer().is_blocked()
 }
 
 test "one that will go on by itself isn't, even if a job reads the terminal" {
   call = each("running", "230 0x1 0x1", "270 0x1 0x7ffe 0x0 0x0 0x7ffd 0x0")
   add_thread(10, 10, call, children: "11 ")
   add_thread(11, 11, reading)
-  expect not is_blocked()
+  expect not observer().is_blocked()
+}
+
+test "a job is a rival only if it reads the terminal too" {
+  add_thread(10, 10, reading, children: "11 ")
+  add_thread(11, 11, reading, input: pipe_details)
+  expect not observer().has_rival_readers()
+  add_thread(11, 11, reading)
+  expect observer().has_rival_readers()
+}
+
+test "/dev/tty is the console's terminal only in a process that has the same one" {
+  tty_details = "mnt_id:\t28\nino:\t9\n"
+  add_thread(10, 10, "61 0xffffffff 0x7ffe", children: "11 ")
+  add_thread(11, 11, reading, input: tty_details)
+  number = each(34816, 34817)
+  Fs.files["/proc/10/stat"] = copy "10 (sh) S 9 10 10 34816 10".bytes
+  Fs.files["/proc/11/stat"] = copy "11 (a) b) S 10 10 10 {number} 10".bytes
+  watcher = Observer { ..observer(), dev_tty: file_identity(11, 0) }
+  expect watcher.is_blocked() == (number == 34816)
 }

@@ -220,6 +220,10 @@ fn Terminal.converse(self, text: Str, edit reading: Reading) -> Cue {
 }
 
 fn Terminal.type_text(self, text: Str, edit reading: Reading) -> Cue {
+  if @signal is :marked(_, _) and @observer.has_rival_readers() {
+    fail trouble(:unfinished, "unfinished: a job wants input, and could take part of a line")
+  }
+
   // A snippet may have changed the modes, as `stty sane` does.
   if Exec.modes(@master) is :ok(found) and (found.has(:echo) or found.has(:icanon)) {
     var modes = copy found

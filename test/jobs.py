@@ -1,5 +1,6 @@
 #!/usr/bin/env python3
 """Runs snippets that start work in the background."""
+from itertools import product
 from harness import *
 
 
@@ -63,11 +64,12 @@ run(block("python run", f"import select, subprocess\np = subprocess.Popen(['slee
 equal(results(), current("1"))
 
 # However much of a line a job would take from the terminal, the console doesn't run the rest.
-for reader in ["read x", "head -c 1", "head -c 4", "cat"]:
-    job = f"touch started; exec < /dev/tty > /dev/null; {reader}"
-    pause = "until [ -e started ]; do sleep 0.01; done; rm started; sleep 0.5"
+readers = ["read x", "exec head -c 1", "exec head -c 4", "exec cat"]
+pause = "until [ -s pid ] && grep -q ') S' /proc/$(cat pid)/stat; do sleep 0.01; done; rm pid"
+for reader, terminal in product(readers, ["/dev/tty", "/dev/stderr"]):
+    job = f"exec < {terminal} > /dev/null; echo $$ > pid; {reader}"
     popen = f"import os, subprocess; p = subprocess.Popen({job!r}, shell=True); _ = os.system({pause!r})"
-    run(block("python run", f"{popen}\n123456"), *sh(f"( {job} ) & {pause}\necho 123456"), code=1)
+    run(block("python run", f"{popen}\n123456"), *sh(f"sh -c '{job}' & {pause}\necho 123456"), code=1)
     equal(results(), [("unfinished", "")] * 2)
 
 # A snippet can't pass for finished by printing what it knows of its prompt.
