@@ -22,11 +22,12 @@ const backtick = "\\`"
 
 // The shell expands all of a prompt before it prints any, so this runs first, in a subshell. Its
 // arguments are $?, the prompt, and our own part of that. Descriptor 3 is the terminal.
-const describe_front = [
+const describe_prompt = [
   `set +euv`,
   // It says nothing if the prompts have been mixed or doubled, or if a command follows our part.
   `case ${PS1%"$livenotes_ps1"*}${PS2%"$livenotes_ps2"*} in *\$livenotes_mark*) exit;; esac`,
   `case ${2#*"$3"} in *\$\(* | *` + backtick + `*) exit;; esac`,
+  // An inner shell may be reading a pipe or a file.
   `[ -t 0 ] || command printf \~`,
   // A trace of : expands the text after our part just as a prompt does. bash repeats the dot.
   `case $2 in *"$3") ;; *) (set +x; exec 2>&1; PS4=.,${2#*"$3"}`,
@@ -52,7 +53,8 @@ fn prompt_settings(number: Int, ending: Str) -> Text {
   // This only gives the mark. But on the way it notices a changed prompt or an inner shell, and
   // until there has been one, no subshell is needed.
   watchful_mark = `${livenotes_mark#".${livenotes_changed:=` + changes + `}"}`
-  subshell = "(set -- \"$?\" \"$PS{number}\" \"$livenotes_ps{number}\"; eval \"$livenotes_front\")"
+  subshell =
+    "(set -- \"$?\" \"$PS{number}\" \"$livenotes_ps{number}\"; eval \"$livenotes_describe\")"
   description = "$\{livenotes_changed:+?$( {subshell} 3>&2 2>/dev/null)}"
   prompt = "<{watchful_mark}\"\"{description}<$livenotes_mark{ending}"
   "PS{number}='{prompt}' livenotes_ps{number}='{prompt}'"
@@ -72,7 +74,7 @@ pub fn escaped_prompt(token: Str) -> Text {
 pub fn command(token: Str) -> Text {
   [
     "ENV= livenotes_changed= livenotes_pid=$$ livenotes_mark='{mark_word(token)}'",
-    "livenotes_front='{describe_front}'",
+    "livenotes_describe='{describe_prompt}'",
     prompt_settings(1, ">"),
     prompt_settings(2, "+"),
     "exec sh -i +m",
