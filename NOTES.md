@@ -1,16 +1,21 @@
 # Notes
 
 ## Open questions
-None.
+- Is it right that a `sh` snippet with jobs is unfinished if the text in front of its prompt expands
+  differently each time, as a clock does? That text can't be told from a job's output, so rules 7 and
+  8 clash there. Rule 7 is kept.
 
 ## Rules that must always hold
-1. A result is marked current only if its console ran exactly the snippets above it, in order.
+1. A result is marked current only if its console ran exactly the snippets above it, in order, and
+   finished every line of its own snippet, in order.
 2. A result that quotes a stale result is stale too.
 3. A console whose snippet was interrupted or left unfinished is never told anything again.
 4. Results are never written over notes that changed during the run.
 5. Nothing in my notes changes except the result blocks.
 6. A console carries on, and repeats no work, unless something that it was told has changed.
 7. A current `sh` result has all that its snippet printed, and no part of a prompt.
+8. In a built-in console, a snippet that waits for its jobs finishes, and its result has all that they
+   printed.
 
 ## Other rules
 - A result stays current once its console has gone, as long as the text above it is what that console
@@ -25,7 +30,8 @@ None.
   printed goes to standard error, and its console is ended, with all that it started.
 - If a snippet ends at a continuation prompt, the console gets one empty line. If it's still there,
   the snippet is unfinished. So is one that reads its terminal for a second with no prompt, as
-  `input()` does. Where /proc can't show that, the snippet waits for Ctrl-C or `--timeout`.
+  `input()` does. In a built-in console, that's so even while a job works or prints. Where /proc can't
+  show it, the snippet waits for Ctrl-C or `--timeout`.
 - Only an interruption by livenotes is known as one. If someone else sends a console SIGINT and it
   goes back to its prompt, what it printed is its reply.
 - A failed snippet holds up the later ones on its console, and those that quote any of them. It's
@@ -33,10 +39,10 @@ None.
 - `run` brings every console to its last snippet, even if the results were current already.
 - Removing snippets from a console's end restarts nothing. Removing all of them stops it.
 - A quote is the whole reply, however many lines it has. It can only name a snippet above.
-- Replies are plain text, without colors, redrawn lines or spaces at the ends of lines. What a
-  background job prints between snippets is dropped.
+- Replies are plain text, without colors, redrawn lines or spaces at the ends of lines.
 - `sh` has a few variables named `livenotes_…` in its environment, which its prompts need. Once a
-  prompt has been changed, each prompt runs a subshell, and commands in front of it run twice.
+  prompt has been changed, and in an inner shell, each prompt runs a subshell, and commands in front
+  of it run twice.
 - Notes are UTF-8. A snippet's fence starts at the left margin, and its text has no control character
   but tab. Snippets inside an HTML comment are left out.
 - Consoles run in the notes' folder, with the environment of the `run` that started their keeper,
