@@ -30,6 +30,7 @@ class Sh:
     silent = [":", "", "for i in 1 2\ndo :\ndone", ": 'a\nb'", "sleep 0.01"]
     unfinished = ["read x", "if true; then", "cat", 'echo "$PS1"; read x', "sh -i < /dev/null; read x"]
     wait = "wait"
+    threads = []
 
     def leave(command):
         return f"{{ {command}; }} &"
@@ -48,6 +49,12 @@ class Python:
     silent = ["pass", "", "for i in 1, 2:\n    pass\n", "x = (1,\n2)", "time.sleep(0.01)"]
     unfinished = ["x = input()", "x = (1 +", "subprocess.run('cat')", "print(sys.ps1); x = input()"]
     wait = "while jobs: _ = jobs.pop()()\n"
+
+    # These never end. One sleeps, one prints, and one computes.
+    threads = [
+        f"threading.Thread(target=lambda: any({work} for _ in iter(int, 1)), daemon=True).start()"
+        for work in ["time.sleep(0.01)", "os.write(1, b'~') and time.sleep(0.02)", "None"]
+    ]
 
     def leave(command):
         return f"p = subprocess.Popen({command!r}, shell=True)"
@@ -76,6 +83,7 @@ class Sqlite:
     setups = [""]
     silent = ["", "select 1\nwhere 0;", ".system sleep 0.01"]
     unfinished = ["select 1", ".system cat"]
+    threads = []
     wait = system("while [ -n \"$(ls running)\" ]; do sleep 0.005; done")
 
     def leave(command):
@@ -145,5 +153,5 @@ for console in Sh, Python, Sqlite:
         check([(mark, text.replace("~", "")) for mark, text in found], current(plain(printed + "."), "end"))
 
     # Nor does a job, ended or not, make an unfinished snippet hang or pass for finished.
-    jobs = [console.start(rng.choice(pieces), 1, delay=0.02), console.leave(trickle)]
+    jobs = [console.start(rng.choice(pieces), 1, delay=0.02), console.leave(trickle), *console.threads]
     check_unfinished(console, [f"{job}\n{ending}" for job in jobs for ending in console.unfinished])

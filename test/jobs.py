@@ -58,6 +58,16 @@ assert results() in [current("a", "", "b"), current("", "a", "b"), current("", "
 said = run(block("python run", f"{echo}\nname = input()"), code=1)
 assert said.endswith("n.md:1: python: unfinished\n0 of 1 result current\n"), said
 
+# So is one that wants input while a thread of its own goes on working.
+loop = "import threading, time\ndef w():\n    while True: time.sleep(.01)\n"
+worker = f"{loop}\nthreading.Thread(target=w, daemon=True).start()"
+run(
+    block("python run", worker), block("python run", "input()"),
+    block("scratch define", "like: python"), block("scratch run", f"{worker}\ninput()"),
+    code=1,
+)
+equal(results(), [("current", ""), ("unfinished", ""), ("unfinished", "")])
+
 # One that only polls for input while its job works isn't.
 poll = "while p.poll() is None: _ = select.select([0], [], [], 0.1)\n"
 run(block("python run", f"import select, subprocess\np = subprocess.Popen(['sleep', '1.5'])\n{poll}\n1"))
