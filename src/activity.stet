@@ -33,10 +33,16 @@ table arm_call(number: Int) -> Call? {
 type Thread = reads_terminal | polls_terminal | may_read | waits_for_others | works
 
 fn summarize(threads: [Thread]) -> Activity {
-  // A console that's still at work is never taken to be stuck, waiting for input.
-  claim if result is :wants_input {
-    (threads.has(:reads_terminal) or threads.has(:polls_terminal)) and not threads.has(:works)
-  }
+  // Threads want input just when one is at the terminal, and none is at work or may be. A built-in
+  // console can also be found to want it by `is_blocked`.
+  claim (result is :wants_input)
+    == ((threads.has(:reads_terminal) or threads.has(:polls_terminal))
+      and not threads.has(:works)
+      and not threads.has(:may_read))
+
+  // They're busy just when none could be reading it.
+  claim (result is :busy)
+    == not (threads.has(:reads_terminal) or threads.has(:polls_terminal) or threads.has(:may_read))
 
   if threads.all(thread => thread is :waits_for_others | :works) { return :busy }
   if threads.any(thread => thread is :may_read | :works) { :may_listen } else { :wants_input }
@@ -146,12 +152,44 @@ pub fn Observer.activity(self) -> Activity {
   if @threads() is some(threads) { summarize(threads) } else { :may_listen }
 }
 
+// Whether this is the console, or was started by a main thread that was seen to be waiting.
+spec fn is_waited_for(console: Int, pid: Int) -> Bool {
+  pid == console or any children(parent, _) returned some(started) {
+    started.has(pid) and Observer.thread(pid: parent, id: parent) returned some(:waits_for_others)
+  }
+}
+
 // Whether the console can't go on without input, whatever its jobs do. That's when its main thread
 // is reading the terminal, or waiting for a program that is. This is only for built-in consoles,
 // since another one's main thread may read while a second one does the work.
 pub fn Observer.is_blocked(self) -> Bool {
+  // A console whose main thread is at work, or will go on by itself, is never taken to be blocked.
+  claim if result {
+    Observer.thread(pid: @pid, id: @pid) returned some(:reads_terminal | :waits_for_others)
+  }
+
+  // Nor is one in which nothing reads the terminal, or only a program that has other threads.
+  claim if result {
+    any Observer.thread(_, pid, _) returned some(:reads_terminal) {
+      pid == @pid or any thread_ids(owner) returned some(ids) { owner == pid and ids.size == 1 }
+    }
+  }
+
+  // It looks only at main threads, and only below those that wait. So a job of a process that's at
+  // work doesn't count.
+  claim before Observer.thread(_, pid, id) { id == pid and is_waited_for(@pid, pid) }
+
+  // A console whose main thread reads the terminal always is, whatever else goes on in it.
+  claim Observer.thread(pid: @pid, id: @pid) called
+  claim every Observer.thread(_, pid, _) returned seen {
+    result or pid != @pid or seen != :reads_terminal
+  }
+
   var pending: List<Int> = [@pid]
   while pending.pop() is some(pid) {
+    invariant pending.all(each => each == @pid)
+      or Observer.thread(pid: @pid, id: @pid) returned some(:waits_for_others)
+
     match @thread(pid, pid) {
       some(:reads_terminal) if pid == @pid or thread_ids(pid)?.size == 1 => return true
       some(:waits_for_others) => pending.append(children(pid, pid) else [])

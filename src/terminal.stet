@@ -163,6 +163,9 @@ fn Terminal.cue(self, reading: Reading) -> (Cue, Text?)? {
 
 // Types `text`, and reads until the console is waiting at a cue, which is left out of the reply.
 fn Terminal.converse(self, text: Str, edit reading: Reading) -> Cue {
+  // Only a built-in console is judged by its main thread alone.
+  claim before Observer.is_blocked(_) { @signal is :marked(_, _) }
+
   var unsent = text.bytes, has_printed = false, pause = 200us
   var last_busy = Clock.monotonic(), last_not_stuck = Clock.monotonic()
   var last_look = Clock.monotonic(), activity = Activity.busy, is_blocked = false
