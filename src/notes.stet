@@ -48,23 +48,81 @@ pub data Mistake { line: Int, reason: Text }
 
 fn mistake(block: Block, reason: Str) -> Mistake { Mistake { line: block.line, reason } }
 
+spec fn spells_label(word: [u8]) -> Bool {
+  word.size > 0 and every c in word { c is 'a'..='z' | 'A'..='Z' | '0'..='9' | '_' | '-' }
+}
+
 fn is_label(word: Str) -> Bool {
+  claim result == spells_label(word)
+
   not word.is_empty() and word.bytes.all(c => c.is_letter() or c.is_digit() or c is '_' | '-')
+}
+
+// How these parts are written in the notes.
+spec fn written(parts: [Part]) -> [u8] {
+  parts.flat_map(part => match part {
+    :text(text) => text.bytes
+    :quote(label, _) => `{{=`.bytes + label.bytes + `}}`.bytes
+  })
+}
+
+// Whether a {{=LABEL}} starts at `at`.
+spec fn has_quote_at(body: [u8], at: Int) -> Bool {
+  appears_at(body, `{{=`, at) and any end in at + 3..body.size {
+    spells_label(body[at + 3..end]) and appears_at(body, `}}`, end)
+  }
+}
+
+// Whether each {{=LABEL}} that starts within these parts of `body` is a quote, and not text.
+spec fn misses_no_quote(body: [u8], parts: [Part]) -> Bool {
+  last = parts.last() else return true
+  earlier = parts[..parts.size - 1]
+  misses_no_quote(body, earlier)
+    and (last is :quote(_, _)
+      or every at in written(earlier).size..written(parts).size { not has_quote_at(body, at) })
 }
 
 // Splits a snippet at each {{=LABEL}}.
 fn parts_of(body: Str, labels: Map<Text, Size>) -> List<Part> {
+  // Nothing is lost, added or moved, and no quote is left as text.
+  claim written(result) == body
+  claim misses_no_quote(body, result)
+
+  // Each quote names a label, and leads to the snippet that has it.
+  claim every part in result {
+    if part is :quote(label, source) { spells_label(label) and source == labels.get(label) }
+  }
+
   var parts = List<Part>(), rest = body
   while rest.cut_text(`{{=`) is (before, some(after)) {
+    invariant written(parts) + rest == body
+    invariant misses_no_quote(body, parts)
+
+    spec start = body.size - rest.size
+    prove rest == body[start..]
+    prove every at in 0..before.size { not appears_at(rest, `{{=`, at) }
+
     parts.push(:text(before))
     if after.cut_text(`}}`) is (label, some(tail)) and is_label(label) {
       parts.push(:quote(label, labels.get(label)))
       rest = tail
     } else {
+      // A label has no }, so if the first }} doesn't end one, no later one does.
+      spec open = start + before.size
+      prove every end in 0..after.size {
+        not (spells_label(after[..end]) and appears_at(after, `}}`, end))
+      }
+
+      prove every end in open + 3..body.size {
+        not (spells_label(body[open + 3..end]) and appears_at(body, `}}`, end))
+      }
+
       parts.push(:text(`{{=`))
       rest = after
     }
   }
+
+  prove every at in 0..rest.size { not appears_at(rest, `{{=`, at) }
 
   parts.push(:text(rest))
   parts
@@ -82,8 +140,24 @@ pub fn Snippet.missing_quote(self, replies: [Text?]) -> Text? {
   none
 }
 
+// What a part stands for, if anything.
+spec fn meaning(part: Part, replies: [Text?]) -> Text? {
+  match part {
+    :text(text) => text
+    :quote(_, some(source)) if source < replies.size => replies[source]
+    :quote(_, _) => none
+  }
+}
+
 // Returns what the console is to be told, or none if a quote has no reply.
 pub fn Snippet.input(self, replies: [Text?]) -> Text? {
+  claim (result is not none) == every part in @parts { meaning(part, replies) is not none }
+
+  // It's the snippet's own text, with the whole reply in place of each quote.
+  claim if result is some(input) {
+    input == @parts.flat_map(part => (meaning(part, replies) else "").bytes)
+  }
+
   var input = ""
   for part in @parts {
     match part {

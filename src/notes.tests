@@ -37,6 +37,27 @@ test "a quote is replaced by the reply, which isn't searched for more quotes" {
   expect notes.snippets[1].missing_quote([none]) == "a"
 }
 
+table Scrap | text: Str {
+  quote     | `{{=a}}`
+  opening   | `{{=`
+  closing   | `}}`
+  left      | `{`
+  right     | `}`
+  equals    | "="
+  letter    | "a"
+  newline   | "\n"
+}
+
+test "each quote is filled in, whatever is around it" (scraps: List<Scrap>) {
+  body = scraps.map(scrap => scrap.text).join("")
+  input = parse(block("bc run a", "1") + block("sh run", body)).snippets[1].input(["é"])
+  has_other_label = body.split_text(`{{=aa`)
+    .list()[1..]
+    .any(rest => { rest[rest.skip(0, "a")..].starts_with(`}}`) })
+
+  expect input == if has_other_label { none } else { body.replace(`{{=a}}`, "é") }
+}
+
 test "a snippet can't quote itself or one below" {
   notes = parse(block("bc run a", `{{=a}}`) + block("bc run", `{{=b}}`) + block("bc run b", "1"))
   expect notes.snippets[0].input(["1", "2", "3"]) is none
