@@ -83,7 +83,7 @@ fn why_stale(notes: Notes, at: Size, replies: [Text?]) -> Text {
   if snippet.pasted is some(pasted) and pasted.mark.is_failure() { return pasted.mark.name }
   word = if snippet.pasted is none { "no result" } else { "stale" }
   if notes.previous(at) is some(previous) and replies[previous] is none {
-    "{word}: it follows line {notes.snippets[previous].line}, which isn't current"
+    "{word}: it follows line {notes.snippets[previous].block.line}, which isn't current"
   } else if snippet.missing_quote(replies) is some(label) {
     "{word}: it quotes {label}, which has no current result above it"
   } else if snippet.pasted is none {
@@ -106,7 +106,7 @@ pub fn findings(notes: Notes) -> List<Finding> {
   for at, snippet in notes.snippets {
     if replies[at] is none {
       text = "{snippet.console}: {why_stale(notes, at, replies)}"
-      found.push(Finding { line: snippet.line, text })
+      found.push(Finding { line: snippet.block.line, text })
     }
   }
 

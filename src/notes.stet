@@ -2,21 +2,29 @@
 import ./definition { Definition }
 import ./markdown { Block }
 
-pub data Notes {
-  text: Text,
-  consoles: Map<Text, Definition>,  // those that have snippets
-  snippets: List<Snippet>,
-  orphans: List<Pasted>,  // results that no longer have a snippet directly above them
+pub type Notes {
+  pub readonly text: Text,
+  pub readonly consoles: Map<Text, Definition>,  // those that have snippets
+  pub readonly snippets: List<Snippet>,
+  pub readonly orphans: List<Pasted>,  // results that no longer have a snippet directly above them
 }
+  // A snippet's parts are its block's text, split at every quote.
+  claim every snippet in @snippets {
+    written(snippet.parts) == snippet.block.body
+      and misses_no_quote(snippet.block.body, snippet.parts)
+  }
 
-pub data Snippet {
-  line: Int,
-  console: Text,
-  parts: List<Part>,
-  end: Size,  // the offset just after its block
-  newline: Text,
-  pasted: Pasted?,
-}
+  // A quote leads to the snippet above that has its label, and nowhere only if there's none.
+  claim every at, snippet in @snippets {
+    every part in snippet.parts {
+      if part is :quote(label, source) {
+        (source is not some(quoted) or quoted < at)
+          and every above in 0..at { (source == above) == (@snippets[above].label == label) }
+      }
+    }
+  }
+
+pub data Snippet { block: Block, console: Text, label: Text?, parts: List<Part>, pasted: Pasted? }
 
 // A quote's `source` is the index of the snippet above that has its label, if there is one.
 pub type Part = text(Text) | quote(label: Text, source: Size?)
@@ -109,9 +117,6 @@ fn parts_of(body: Str, labels: Map<Text, Size>) -> List<Part> {
     } else {
       // A label has no }, so if the first }} doesn't end one, no later one does.
       spec open = start + before.size
-      prove every end in 0..after.size {
-        not (spells_label(after[..end]) and appears_at(after, `}}`, end))
-      }
 
       prove every end in open + 3..body.size {
         not (spells_label(body[open + 3..end]) and appears_at(body, `}}`, end))
@@ -174,6 +179,13 @@ type Reader {
   defined: Map<Text, Definition> = Map(),
   labels: Map<Text, Size> = Map(),
 }
+  claim every label, at in @labels {
+    at < @notes.snippets.size and @notes.snippets[at].label == label
+  }
+
+  claim every at, snippet in @notes.snippets {
+    if snippet.label is some(label) { @labels.get(label) == at }
+  }
 
 fn check_fences(block: Block) {
   if not block.is_closed { fail mistake(block, "this block is never closed") }
@@ -192,6 +204,16 @@ fn Reader.add_definition(edit self, block: Block, name: Str) {
 }
 
 fn Reader.add_snippet(edit self, block: Block, console: Str, label: Str?) {
+  claim @notes.text == old @notes.text and @notes.orphans == old @notes.orphans
+  claim if succeeds {
+    @notes.snippets.last() is some(new)
+      and @notes.snippets == old @notes.snippets + [new]
+      and new.block == block
+      and new.console == console
+      and new.label == label
+      and new.pasted is none
+  }
+
   check_fences(block)
 
   // A terminal would take these as keys such as Ctrl-C, and not as text.
@@ -218,17 +240,21 @@ fn Reader.add_snippet(edit self, block: Block, console: Str, label: Str?) {
     @labels[name] = @notes.snippets.size
   }
 
-  @notes.snippets.push(Snippet {
-    line: block.line,
-    console,
-    parts,
-    end: block.end,
-    newline: block.newline,
-    pasted: none,
-  })
+  @notes.snippets.push(Snippet { block, console, label, parts, pasted: none })
 }
 
 fn Reader.add_result(edit self, block: Block, mark: Mark?, word: Str?) {
+  claim @notes.text == old @notes.text and @notes.snippets.size == old @notes.snippets.size
+  claim every at, snippet in @notes.snippets {
+    snippet == Snippet { ..old @notes.snippets[at], pasted: snippet.pasted }
+  }
+
+  claim every other: Block {
+    if @notes.has_result(other) {
+      (old @notes).has_result(other) or (other == block and block.is_closed)
+    }
+  }
+
   stamp = if word is some(hex) and hex.bytes.all(c => c.to_digit(16) is not none) {
     word
   } else {
@@ -237,7 +263,7 @@ fn Reader.add_result(edit self, block: Block, mark: Mark?, word: Str?) {
 
   pasted = Pasted { block, mark: mark else :stale, stamp }
   if edit @notes.snippets.last() is some(snippet)
-      and @notes.text[snippet.end..block.start].is_blank() {
+      and @notes.text[snippet.block.end..block.start].is_blank() {
     check_fences(block)
     snippet.pasted = pasted
   } else if mark is not none {
@@ -246,10 +272,55 @@ fn Reader.add_result(edit self, block: Block, mark: Mark?, word: Str?) {
   }
 }
 
+// The word at `at` after a block's opening fence, or nothing.
+spec fn word_of(block: Block, at: Int) -> [u8] { block.info.word_list().get(at) else [] }
+
+spec fn is_snippet(block: Block) -> Bool {
+  word_of(block, 1) == "run" and word_of(block, 0) != "result"
+}
+
+// Whether the snippets are those among `blocks`, in order, each for the console that it names.
+spec fn has_snippets_of(notes: Notes, blocks: [Block]) -> Bool {
+  notes.snippets.map(snippet => snippet.block) == blocks.filter(is_snippet)
+    and every snippet in notes.snippets {
+      snippet.console == word_of(snippet.block, 0)
+        and (snippet.label else "") == word_of(snippet.block, 2)
+    }
+}
+
+// Whether this block is one of the notes' results.
+pub spec fn Notes.has_result(self, block: Block) -> Bool {
+  (any orphan in @orphans { orphan.block == block })
+    or any snippet in @snippets { snippet.pasted?.block == block }
+}
+
 pub fn parse(text: Str) -> Notes {
+  claim if succeeds {
+    result.text == text and has_snippets_of(result, markdown.blocks(text))
+  }
+
+  // Nothing is taken for a result but a closed block that says it's one.
+  claim every block: Block {
+    if succeeds and result.has_result(block) {
+      markdown.blocks(text).has(block) and block.is_closed and word_of(block, 0) == "result"
+    }
+  }
+
   var reader = Reader { notes: Notes { text, consoles: Map(), snippets: [], orphans: [] } }
-  for block in markdown.blocks(text) {
+  blocks = markdown.blocks(text)
+  for at, block in blocks {
+    invariant reader.notes.text == text and has_snippets_of(reader.notes, blocks[..at])
+    invariant every other: Block {
+      if reader.notes.has_result(other) {
+        blocks.has(other) and other.is_closed and word_of(other, 0) == "result"
+      }
+    }
+
     words = block.info.words().list()
+    prove words.size == block.info.word_list().size
+    prove every i in 0..words.size { words[i] == word_of(block, i) }
+    prove blocks[..at + 1].filter(is_snippet)
+      == blocks[..at].filter(is_snippet) + if is_snippet(block) { [block] } else { [] }
     match words {
       ["result"] => reader.add_result(block, none, none)
       ["result", mark, ..] => reader.add_result(block, Mark.from_name(mark), words.get(2))

@@ -3,7 +3,7 @@ import ./samples { block }
 test "only blocks that say run are snippets" {
   notes =
     parse("prose\n" + block("python", "no") + block("bc run", "1 + 1") + block("sh run x", ":"))
-  expect notes.snippets.map(snippet => (snippet.line, copy snippet.console))
+  expect notes.snippets.map(snippet => (snippet.block.line, copy snippet.console))
     == [(5, "bc"), (8, "sh")]
   expect notes.consoles.keys() == ["bc", "sh"]
 }

@@ -81,9 +81,14 @@ pub fn placed(before: Notes, outcomes: [Outcome]) -> Text {
     if snippet.pasted is some(pasted) {
       edits.push(replacing(pasted, mark, stamp, body))
     } else {
-      gap = if before.text[..snippet.end].ends_with("\n") { "" } else { snippet.newline[..] }
-      text = gap + result_block(mark, stamp, body, snippet.newline)
-      edits.push(Edit { start: snippet.end, end: snippet.end, text })
+      gap = if before.text[..snippet.block.end].ends_with("\n") {
+        ""
+      } else {
+        snippet.block.newline[..]
+      }
+
+      text = gap + result_block(mark, stamp, body, snippet.block.newline)
+      edits.push(Edit { start: snippet.block.end, end: snippet.block.end, text })
     }
   }
 

@@ -12,7 +12,7 @@ pub fn Session.new() -> Session { Session {} }
 pub data Progress { line: Int, console: Text, text: Text, output: Text = "" }
 
 fn progress(snippet: Snippet, text: Str, output: Str = "") -> Progress {
-  Progress { line: snippet.line, console: snippet.console, text, output }
+  Progress { line: snippet.block.line, console: snippet.console, text, output }
 }
 
 // What has gone wrong in this run. A console that has failed isn't tried again until the next.
