@@ -18,8 +18,11 @@ import ./results
 import ./session { Progress }
 import ./terminal { Limits }
 
-// No console is told anything behind its memory's back.
+// No console is started or told anything behind its memory's back, or outside a pass of the notes.
 claim never uses memory.Consoles.enter except [memory.Memory.tell]
+claim never uses memory.Consoles.start except [memory.Memory.start]
+claim never uses memory.Memory.tell except [session.Session.answer]
+claim never uses memory.Memory.start except [session.Session.answer]
 
 // Runs the calculations in Markdown notes, and tracks which results are out of date.
 data Options { command: Action }

@@ -39,6 +39,8 @@ pub type Memory {
     @told.starts_with(old @told) and (old @is_trusted or (not @is_trusted and @told == old @told))
   }
 
+  claim every method { @name == old @name and @console == old @console }
+
 fn stamp_of(console: Definition, told: [Exchange]) -> Text {
   if told.last() is some(last) { last.stamp } else { stamps.origin(console) }
 }

@@ -154,14 +154,21 @@ spec fn meaning(part: Part, replies: [Text?]) -> Text? {
   }
 }
 
+pub spec fn Snippet.can_be_filled(self, replies: [Text?]) -> Bool {
+  opaque
+  every part in @parts { meaning(part, replies) is not none }
+}
+
+// The snippet's own text, with the whole reply in place of each quote.
+pub spec fn Snippet.filled(self, replies: [Text?]) -> [u8] {
+  opaque
+  @parts.flat_map(part => (meaning(part, replies) else "").bytes)
+}
+
 // Returns what the console is to be told, or none if a quote has no reply.
 pub fn Snippet.input(self, replies: [Text?]) -> Text? {
-  claim (result is not none) == every part in @parts { meaning(part, replies) is not none }
-
-  // It's the snippet's own text, with the whole reply in place of each quote.
-  claim if result is some(input) {
-    input == @parts.flat_map(part => (meaning(part, replies) else "").bytes)
-  }
+  claim (result is not none) == @can_be_filled(replies)
+  claim if result is some(input) { input == @filled(replies) }
 
   var input = ""
   for part in @parts {

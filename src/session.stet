@@ -5,6 +5,8 @@ import ./notes { Notes, Snippet }
 import ./results { Failure, Outcome }
 
 pub type Session { pub readonly memories: Map<Text, Memory> = Map() }
+  // No console has two memories.
+  claim every name, known in @memories { known.name == name }
 
 pub fn Session.new() -> Session { Session {} }
 
@@ -20,6 +22,56 @@ type Setbacks { consoles: Set<Text> = Set(), snippets: Map<Size, Failure> = Map(
 
 // A console has been dropped, so its replies so far no longer count.
 data StartOver {}
+
+spec data Turn { input: [u8], reply: [u8], stamp: [u8] }
+
+// All that a console has been told since it started, and what came of that.
+spec fn history(known: Memory) -> [Turn] {
+  known.told.map(said => Turn {
+    input: said.input.bytes,
+    reply: said.reply.bytes,
+    stamp: said.stamp.bytes,
+  })
+}
+
+spec fn Session.history_of(self, name: Str) -> [Turn] {
+  if @memories.get(name) is some(known) { history(known) } else { [] }
+}
+
+spec fn replies_in(outcomes: [Outcome]) -> [Text?] {
+  outcomes.map(outcome => if outcome is :replied(reply, _) { reply } else { none })
+}
+
+// The history that the notes show for a console, once the first snippets have these outcomes.
+spec fn shown(notes: Notes, outcomes: [Outcome], name: Str) -> [Turn] {
+  outcome = outcomes.last() else return []
+  above = outcomes[..outcomes.size - 1]
+  if notes.snippets.get(above.size) is some(snippet)
+      and snippet.console == name
+      and outcome is :replied(reply, stamp) {
+    turn = Turn { input: snippet.filled(replies_in(above)), reply: reply.bytes, stamp: stamp.bytes }
+    shown(notes, above, name) + [turn]
+  } else {
+    shown(notes, above, name)
+  }
+}
+
+// Whether the next snippet has a reply for each quote, and follows none on its console without one.
+spec fn is_due(notes: Notes, above: [Outcome]) -> Bool {
+  notes.snippets.get(above.size) is some(snippet)
+    and snippet.can_be_filled(replies_in(above))
+    and every at, outcome in above {
+      if notes.snippets[at].console == snippet.console { outcome is :replied(_, _) }
+    }
+}
+
+// Whether each reply is from a console that ran exactly the snippets down to it, in order.
+spec fn Session.accounts_for(self, notes: Notes, outcomes: [Outcome]) -> Bool {
+  (every name: Text { shown(notes, outcomes, name).is_prefix_of(@history_of(name)) })
+    and every at, outcome in outcomes {
+      if outcome is :replied(_, _) { is_due(notes, outcomes[..at]) }
+    }
+}
 
 fn Session.drop(edit self, name: Str) {
   @memories.retain((other, _) => other != name)
@@ -48,17 +100,41 @@ fn why_restart(known: Memory, position: Size, snippet: Snippet) -> Str {
   }
 }
 
-// Gets the reply to the snippet at `at`, which is its console's number `position`.
+// Gets the reply to the snippet after those `above`, which is its console's number `position`.
 fn Session.answer(
   edit self,
   notes: Notes,
-  at: Size,
+  above: [Outcome],
   position: Size,
   input: Str,
   edit setbacks: Setbacks,
   say: fn(Progress),
 ) -> Outcome {
-  snippet = notes.snippets[at]
+  proved require is_due(notes, above)
+    and input == notes.snippets[above.size].filled(replies_in(above))
+  proved require position == shown(notes, above, notes.snippets[above.size].console).size
+  proved require shown(notes, above, notes.snippets[above.size].console)
+    .is_prefix_of(@history_of(notes.snippets[above.size].console))
+
+  // A console is told a snippet only when it has been told exactly the ones above, in order.
+  claim before Memory.tell(known, typed) {
+    known.name == notes.snippets[above.size].console
+      and history(known) == shown(notes, above, known.name)
+      and typed == notes.snippets[above.size].filled(replies_in(above))
+  }
+
+  // A reply is the one that the console gave to this input, at this position.
+  claim if succeeds and result is :replied(reply, stamp) {
+    @history_of(notes.snippets[above.size].console).get(position)
+      == Turn { input: input.bytes, reply: reply.bytes, stamp: stamp.bytes }
+  }
+
+  // Nothing is forgotten without starting over.
+  claim every name: Text {
+    if succeeds { (old self).history_of(name).is_prefix_of(@history_of(name)) }
+  }
+
+  snippet = notes.snippets[above.size]
   name = snippet.console
   may_act = not setbacks.consoles.has(name) and not tasks.is_canceled()
   if may_act and not @memories.has(name) {
@@ -85,7 +161,7 @@ fn Session.answer(
       if known.tell(input) is some(trouble) {
         say(progress(snippet, trouble.reason, trouble.output))
         setbacks.consoles.add(name)
-        setbacks.snippets[at] = trouble.failure
+        setbacks.snippets[above.size] = trouble.failure
         return :not_run
       }
     }
@@ -102,19 +178,38 @@ fn Session.pass(
   edit setbacks: Setbacks,
   say: fn(Progress),
 ) -> List<Outcome> {
+  claim if succeeds {
+    result.size == notes.snippets.size and @accounts_for(notes, result)
+  }
+
   var outcomes = List<Outcome>(), replies = List<Text?>(), answered = Map<Text, Size>()
   for at, snippet in notes.snippets {
+    invariant outcomes.size == at and replies == replies_in(outcomes)
+    invariant every name: Text { shown(notes, outcomes, name).is_prefix_of(@history_of(name)) }
+    invariant every i, outcome in outcomes {
+      if outcome is :replied(_, _) { is_due(notes, outcomes[..i]) }
+    }
+
+    invariant every name: Text {
+      (answered.get(name) else 0) == shown(notes, outcomes, name).size
+    }
+
     var outcome = Outcome.not_run
+    position = answered.get(snippet.console) else 0
     is_next = notes.previous(at) is not some(previous) or replies[previous] is not none
     if is_next and snippet.input(replies) is some(input) {
-      position = answered.get(snippet.console) else 0
-      outcome = @answer(notes, at, position, input, edit setbacks, say)
-      answered[snippet.console] = position + 1
+      prove if notes.previous(at) is some(previous) { is_due(notes, outcomes[..previous]) }
+      prove is_due(notes, outcomes)
+      outcome = @answer(notes, outcomes, position, input, edit setbacks, say)
     }
 
     if setbacks.snippets.get(at) is some(failure) { outcome = :failed(failure) }
+    if outcome is :replied(_, _) { answered[snippet.console] = position + 1 }
+    spec above = outcomes
     replies.push(if outcome is :replied(reply, _) { reply } else { none })
     outcomes.push(outcome)
+    prove outcomes[..at] == above
+    prove every i in 0..at { outcomes[..i] == above[..i] }
   }
 
   outcomes
@@ -127,6 +222,9 @@ fn Session.pass(
 // is only recalled. That ends: a restart forgets the exchange at which it happens, and the only
 // ones that are added before the pass gets back there are above it.
 pub fn Session.run(edit self, notes: Notes, say: fn(Progress)) -> List<Outcome> {
+  // This holds whatever the consoles were told before, and whichever of them fail or die.
+  claim result.size == notes.snippets.size and @accounts_for(notes, result)
+
   @prepare(notes)
   var setbacks = Setbacks {}
   loop {
