@@ -120,5 +120,8 @@ pub fn Memory.tell(edit self, input: Str) -> Trouble? {
 
 // Notices a console that has died since it was last told something.
 pub fn Memory.check_alive(edit self) {
+  claim @told == old @told
+  claim @is_trusted == (old @is_trusted and Consoles.is_alive(old @name) returned true)
+
   if not Consoles.is_alive(@name) { @is_trusted = false }
 }

@@ -20,6 +20,8 @@ fn progress(snippet: Snippet, text: Str, output: Str = "") -> Progress {
 // What has gone wrong in this run. A console that has failed isn't tried again until the next.
 type Setbacks { consoles: Set<Text> = Set(), snippets: Map<Size, Failure> = Map() }
 
+spec fn Setbacks.is_empty(self) -> Bool { @consoles.size == 0 and @snippets.size == 0 }
+
 // A console has been dropped, so its replies so far no longer count.
 data StartOver {}
 
@@ -73,17 +75,54 @@ spec fn Session.accounts_for(self, notes: Notes, outcomes: [Outcome]) -> Bool {
     }
 }
 
+// Whether each console was started as the notes define it.
+spec fn Session.is_defined_by(self, notes: Notes) -> Bool {
+  every name, known in @memories { notes.consoles.get(name) == known.console }
+}
+
+// A claim can't ask about the calls of `tasks`, but it can about these.
+fn is_canceled() -> Bool { tasks.is_canceled() }
+
+spec fn has_gone_well() -> Bool {
+  Memory.start never failed
+    and Memory.tell never returned some(_)
+    and is_canceled never returned true
+}
+
+// Whether every snippet that could be run has a reply.
+spec fn is_complete(notes: Notes, outcomes: [Outcome]) -> Bool {
+  every at, outcome in outcomes {
+    if is_due(notes, outcomes[..at]) { outcome is :replied(_, _) }
+  }
+}
+
 fn Session.drop(edit self, name: Str) {
+  claim every other: Text {
+    @memories.get(other) == if other == name { none } else { (old @memories).get(other) }
+  }
+
   @memories.retain((other, _) => other != name)
   _ = tasks.uncanceled(forever, () => Consoles.stop(name))
 }
 
 pub fn Session.check_alive(edit self) {
+  claim every name: Text {
+    @memories.get(name)?.console == (old @memories).get(name)?.console
+      and @memories.get(name)?.told == (old @memories).get(name)?.told
+  }
+
   for _, edit known in @memories { known.check_alive() }
 }
 
 // Drops the consoles that the notes no longer use or now define differently, and finds dead ones.
 fn Session.prepare(edit self, notes: Notes) {
+  claim @is_defined_by(notes)
+
+  // The others keep all that they've been told.
+  claim every name, was in old @memories {
+    if notes.consoles.get(name) == was.console { @memories.get(name)?.told == was.told }
+  }
+
   for name in @memories.keys() {
     if @memories.get(name)?.console != notes.consoles.get(name) { @drop(name) }
   }
@@ -134,9 +173,36 @@ fn Session.answer(
     if succeeds { (old self).history_of(name).is_prefix_of(@history_of(name)) }
   }
 
+  // A console is dropped only if it was told something else here, or can't be trusted with more.
+  claim before Session.drop(_, name) {
+    name == notes.snippets[above.size].console
+      and (old @memories).get(name) is some(known)
+      and if known.told.get(position) is some(said) {
+        said.input != input
+      } else {
+        not known.is_trusted
+      }
+  }
+
+  // No console is replaced or forgotten in any other way.
+  claim before Memory.start(name, _) { not (old @memories).has(name) }
+  claim every name, was in old @memories {
+    Session.drop(name: name) called or history(was).is_prefix_of(@history_of(name))
+  }
+
+  // A console that gave no reply is remembered as one that can't be told more.
+  claim if Memory.tell returned some(_) {
+    @memories.get(notes.snippets[above.size].console)?.is_trusted == false
+  }
+
+  claim if (old self).is_defined_by(notes) { @is_defined_by(notes) }
+  claim if (old setbacks).is_empty() and has_gone_well() {
+    setbacks.is_empty() and (fails or result is :replied(_, _))
+  }
+
   snippet = notes.snippets[above.size]
   name = snippet.console
-  may_act = not setbacks.consoles.has(name) and not tasks.is_canceled()
+  may_act = not setbacks.consoles.has(name) and not is_canceled()
   if may_act and not @memories.has(name) {
     say(progress(snippet, "starting"))
     console = notes.consoles.get(name) else panic("every snippet's console is defined")
@@ -182,6 +248,11 @@ fn Session.pass(
     result.size == notes.snippets.size and @accounts_for(notes, result)
   }
 
+  claim if (old self).is_defined_by(notes) { @is_defined_by(notes) }
+  claim if (old setbacks).is_empty() and has_gone_well() {
+    setbacks.is_empty() and (fails or is_complete(notes, result))
+  }
+
   var outcomes = List<Outcome>(), replies = List<Text?>(), answered = Map<Text, Size>()
   for at, snippet in notes.snippets {
     invariant outcomes.size == at and replies == replies_in(outcomes)
@@ -194,12 +265,15 @@ fn Session.pass(
       (answered.get(name) else 0) == shown(notes, outcomes, name).size
     }
 
+    invariant if (old setbacks).is_empty() and has_gone_well() {
+      setbacks.is_empty() and is_complete(notes, outcomes)
+    }
+
     var outcome = Outcome.not_run
     position = answered.get(snippet.console) else 0
     is_next = notes.previous(at) is not some(previous) or replies[previous] is not none
     if is_next and snippet.input(replies) is some(input) {
       prove if notes.previous(at) is some(previous) { is_due(notes, outcomes[..previous]) }
-      prove is_due(notes, outcomes)
       outcome = @answer(notes, outcomes, position, input, edit setbacks, say)
     }
 
@@ -209,7 +283,6 @@ fn Session.pass(
     replies.push(if outcome is :replied(reply, _) { reply } else { none })
     outcomes.push(outcome)
     prove outcomes[..at] == above
-    prove every i in 0..at { outcomes[..i] == above[..i] }
   }
 
   outcomes
@@ -224,10 +297,16 @@ fn Session.pass(
 pub fn Session.run(edit self, notes: Notes, say: fn(Progress)) -> List<Outcome> {
   // This holds whatever the consoles were told before, and whichever of them fail or die.
   claim result.size == notes.snippets.size and @accounts_for(notes, result)
+  claim @is_defined_by(notes)
+
+  // Unless a console fails or the run is canceled, nothing is left out.
+  claim if has_gone_well() { is_complete(notes, result) }
 
   @prepare(notes)
   var setbacks = Setbacks {}
   loop {
+    invariant @is_defined_by(notes) and (setbacks.is_empty() or not has_gone_well())
+
     return @pass(notes, edit setbacks, say) catch StartOver(_) { continue }
   }
 }
