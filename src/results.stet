@@ -1,6 +1,6 @@
 // Writes results and their marks into the text of the notes.
 import ./freshness
-import ./markdown
+import ./markdown { Block }
 import ./notes { Mark, Notes, Pasted }
 
 // What a run found out about one snippet.
@@ -12,18 +12,55 @@ pub table Failure | mark: Mark {
   exited          | :exited
 }
 
-type Edit { start: Size, end: Size, text: Text }
+type Edit { start: Size, end: Size, text: Text } where start <= end
 
-fn apply(text: Str, take edits: List<Edit>) -> Text {
+// Whether this replaces one whole result block, or only adds text beneath a snippet that has none.
+spec fn is_for_result(notes: Notes, change: Edit) -> Bool {
+  (any block: Block {
+    notes.has_result(block) and change.start == block.start and change.end == block.end
+  })
+    or any snippet in notes.snippets {
+      snippet.pasted is none and change.start == change.end == snippet.block.end
+    }
+}
+
+// What `text[..end]` becomes, or none if these edits aren't all within it, in order and apart.
+spec fn edited(text: [u8], edits: [Edit], end: Int) -> [u8]? {
+  if end < 0 or end > text.size { return none }
+  last = edits.last() else return text[..end]
+  if last.end > end { return none }
+  (try edited(text, edits[..edits.size - 1], last.start)) + last.text.bytes + text[last.end..end]
+}
+
+// Whether `after` has every byte of the notes that's outside a result block, in the same order.
+spec fn changes_only_results(notes: Notes, after: [u8]) -> Bool {
+  any edits: List<Edit> {
+    edited(notes.text, edits, notes.text.size) == after
+      and every change in edits { is_for_result(notes, change) }
+  }
+}
+
+fn apply(notes: Notes, take edits: List<Edit>) -> Text {
+  proved require every change in edits { is_for_result(notes, change) }
+  claim changes_only_results(notes, result)
+
   edits.sort_by(change => change.start)
-  var edited = "", at = 0
-  for change in edits {
-    edited.add(text[at..change.start])
-    edited.add(change.text)
+  var done = "", at = 0
+  for count, change in edits {
+    invariant every end in at..=notes.text.size {
+      edited(notes.text, edits[..count], end) == done.bytes + notes.text.bytes[at..end]
+    }
+
+    done.add(notes.text[at..change.start])
+    done.add(change.text)
     at = change.end
   }
 
-  edited + text[at..]
+  prove if at <= notes.text.size {
+    edited(notes.text, edits, notes.text.size) == done.bytes + notes.text.bytes[at..]
+  }
+
+  done + notes.text[at..]
 }
 
 fn result_block(mark: Mark, stamp: Str?, body: Str, newline: Str) -> Text {
@@ -53,6 +90,17 @@ fn marks(notes: Notes) -> List<Mark> {
 // Returns the notes with every mark brought up to date. A stale result keeps its stamp, so it's
 // current again if the edit is undone.
 pub fn marked(notes: Notes) -> Text {
+  claim changes_only_results(notes, result)
+
+  // A result keeps its stamp and its text, and is only given the mark `current` if it is.
+  claim before replacing(pasted, mark, stamp, body) {
+    stamp == pasted.stamp
+      and body == pasted.block.body
+      and (mark is not :current or any at, snippet in notes.snippets {
+        snippet.pasted == pasted and freshness.current_replies(notes)[at] is not none
+      })
+  }
+
   var edits =
     notes.orphans.map(orphan => replacing(orphan, :stale, orphan.stamp, orphan.block.body))
   for at, mark in marks(notes) {
@@ -61,13 +109,16 @@ pub fn marked(notes: Notes) -> Text {
     }
   }
 
-  apply(notes.text, edits)
+  apply(notes, edits)
 }
 
 // Returns the notes with a run's outcomes beneath their snippets. Even a new reply is put in as
 // stale, and then has to earn its mark from the text as it reads back, like any other result.
 pub fn placed(before: Notes, outcomes: [Outcome]) -> Text {
   require outcomes.size == before.snippets.size
+  claim any unmarked: Notes {
+    changes_only_results(before, unmarked.text) and changes_only_results(unmarked, result)
+  }
 
   var edits = List<Edit>()
   for at, snippet in before.snippets {
@@ -92,5 +143,5 @@ pub fn placed(before: Notes, outcomes: [Outcome]) -> Text {
     }
   }
 
-  marked(notes.parse(apply(before.text, edits)) catch _ { panic("results broke the notes") })
+  marked(notes.parse(apply(before, edits)) catch _ { panic("results broke the notes") })
 }
