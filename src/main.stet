@@ -72,8 +72,18 @@ fn complain(code: u8, message: Str) -> u8 {
 
 // Replaces the notes with `text`, and reports on that.
 fn save(path: Path, before: Notes, text: Str) -> u8 {
-  if text != before.text { notes_file.replace_if_unchanged(path, before.text, text) }
-  report(path, notes.parse(text))
+  // That only result blocks were replaced is proved, but not that the new ones read back as such.
+  claim before notes_file.replace_if_unchanged(_, _, saved) {
+    last notes.parse(saved) returned after and after.without_results() == before.without_results()
+  }
+
+  after = notes.parse(text)
+  if text != before.text {
+    if after.without_results() != before.without_results() { panic("more than results changed") }
+    notes_file.replace_if_unchanged(path, before.text, text)
+  }
+
+  report(path, after)
 }
 
 fn status(path: Path) -> u8 { report(path, notes.parse(io.read_text(path))) }

@@ -52,6 +52,26 @@ pub fn Notes.previous(self, at: Size) -> Size? {
   @snippets[..at].find_last_where(other => other.console == @snippets[at].console)
 }
 
+// Returns the text without its result blocks. A result can only go on a new line, so a snippet at
+// the very end counts as having its line ending.
+pub fn Notes.without_results(self) -> Text {
+  results = @snippets.filter_map(snippet => snippet.pasted) + @orphans
+  var rest = "", at = 0
+  for pasted in results.sorted_by(each => each.block.start) {
+    rest.add(@text[at..pasted.block.start])
+    at = pasted.block.end
+  }
+
+  rest.add(@text[at..])
+  if @snippets.last()?.block is some(last)
+      and last.end == @text.size
+      and not @text.ends_with("\n") {
+    rest.add(last.newline)
+  }
+
+  rest
+}
+
 pub data Mistake { line: Int, reason: Text }
 
 fn mistake(block: Block, reason: Str) -> Mistake { Mistake { line: block.line, reason } }

@@ -23,6 +23,12 @@ test "a result belongs to the snippet directly above it" {
   expect notes.orphans.map(orphan => orphan.block.line) == [8, 15]
 }
 
+test "without their results, notes keep all else" {
+  kept = ["\u{feff}a\r\n" + block("bc run", "1") + "\n", "b\n", block("result", "prose") + "c"]
+  expect parse(kept.join(block("result current 0", "2"))).without_results() == kept.join("")
+  expect parse("```bc run\r\n1\r\n```").without_results() == "```bc run\r\n1\r\n```\r\n"
+}
+
 test "an unmarked result is stale under a snippet, and prose anywhere else" {
   notes = parse(block("bc run", "1") + block("result", "1") + block("result", "2"))
   expect notes.snippets[0].pasted?.mark == :stale

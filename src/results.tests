@@ -47,6 +47,10 @@ table Line | text: Str {
   pasted   | "```result current 00\nold\n```"
   comment  | "<!--"
   end      | "-->"
+  wide     | "````"
+  unmarked | "~~~result\n```\n~~~"
+  padded   | " ``` "
+  accented | "é"
 }
 
 fn without_results(text: Str) -> Text {
@@ -69,4 +73,38 @@ test "only results change, whatever the notes and the replies hold" (lines: [Lin
   expect without_results(after) == without_results(text)
   expect notes.parse(after).snippets.all(snippet => snippet.pasted?.block.body == reply)
   expect marked(notes.parse(after)) == after
+}
+
+table Prose | text: Str {
+  nothing   | ""
+  spaces    | "é \t\r\r\n\n"
+  example   | "````\n```result current 00\n```\n````\n"
+  comment   | "<!--\n```result current 00\n```\n-->\n"
+  unmarked  | "so\n```result\n```\n"
+}
+
+// This builds the notes, so it knows what's not a result without reading any Markdown.
+test "any outcomes leave the rest of the notes byte for byte" (
+  slots: [(Prose, Bool, Outcome)],
+  is_crlf: Bool,
+  ends_with_snippet: Bool,
+) {
+  newline = if is_crlf { "\r\n" } else { "\n" }
+  snippet = block("bc run", "1").replace("\n", newline)
+  var text = "\u{feff}", kept = "\u{feff}", outcomes = List<Outcome>()
+  for (prose, has_result, outcome) in slots {
+    kept.add(prose.text + snippet)
+    text.add(prose.text + snippet + if has_result { block("result current 00", "old") } else { "" })
+    outcomes.push(if outcome is :replied(reply, _) { reply_to("1", reply) } else { outcome })
+  }
+
+  if ends_with_snippet {
+    kept.add(snippet)
+    text.add(snippet.trim_end())
+    outcomes.push(reply_to("1", "1"))
+  }
+
+  before = notes.parse(text)
+  expect before.without_results() == kept
+  expect notes.parse(placed(before, outcomes)).without_results() == kept
 }
