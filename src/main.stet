@@ -2,6 +2,7 @@
 import cli
 import error
 import io
+import net
 import printf
 import settings
 import sockets
@@ -11,6 +12,7 @@ import ./client
 import ./freshness
 import ./home { Home }
 import ./keeper
+import ./living
 import ./memory
 import ./notes { Notes }
 import ./notes_file
@@ -23,6 +25,31 @@ claim never uses memory.Consoles.enter except [memory.Memory.tell]
 claim never uses memory.Consoles.start except [memory.Memory.start]
 claim never uses memory.Memory.tell except [session.Session.answer]
 claim never uses memory.Memory.start except [session.Session.answer]
+
+// Only a save writes the notes. The rest are for the keeper's private folder, and to start
+// consoles.
+claim never uses files except [
+  files.read,
+  notes_file.replace_if_unchanged,
+  home.of,
+  Home.take_turn,
+  client.start_keeper,
+  living.Living.new,
+  io.lock,
+  net.listen_at,
+  terminal.Terminal.start,
+]
+
+// A save goes to the file that this command read, once, and expects to find just what it read.
+claim before notes_file.replace_if_unchanged(path, seen, _) {
+  read_notes.calls.size == 1
+    and any read_notes(from) returned read { from == path and read.text == seen }
+}
+
+// That's also the text that the consoles run, so the run can't have begun before it was read.
+claim before client.run(_, text, _, _) {
+  any read_notes(_) returned read { read.text == text }
+}
 
 // Runs the calculations in Markdown notes, and tracks which results are out of date.
 data Options { command: Action }
@@ -70,6 +97,14 @@ fn complain(code: u8, message: Str) -> u8 {
   io.report(code, "livenotes: {system.unquoted_line(message)}")
 }
 
+fn read_notes(path: Path) -> Notes {
+  claim if succeeds {
+    any io.read_text(from, _) returned text { from == path and text == result.text }
+  }
+
+  notes.parse(io.read_text(path))
+}
+
 // Replaces the notes with `text`, and reports on that.
 fn save(path: Path, before: Notes, text: Str) -> u8 {
   // That only result blocks were replaced is proved, but not that the new ones read back as such.
@@ -86,10 +121,10 @@ fn save(path: Path, before: Notes, text: Str) -> u8 {
   report(path, after)
 }
 
-fn status(path: Path) -> u8 { report(path, notes.parse(io.read_text(path))) }
+fn status(path: Path) -> u8 { report(path, read_notes(path)) }
 
 fn mark(path: Path) -> u8 {
-  before = notes.parse(io.read_text(path))
+  before = read_notes(path)
   save(path, before, results.marked(before))
 }
 
@@ -105,7 +140,7 @@ fn take_turn(place: Home, path: Path) -> io.Lock {
 fn run(path: Path, options: RunOptions) -> u8 {
   place = home.of(path)
   _turn = take_turn(place, path)
-  before = notes.parse(io.read_text(path))
+  before = read_notes(path)
   limits = Limits { timeout: options.timeout, max_reply_bytes: options.max_reply }
   outcomes = client.run(place, before.text, limits, progress => show(path, progress))
   code = tasks.uncanceled(forever, () => save(path, before, results.placed(before, outcomes)))

@@ -15,7 +15,22 @@ pub data SetAside { path: Text }
 
 // Whether the file has these contents, and nobody is partway through writing it.
 fn is_settled(path: Path, contents: Str) -> Bool {
+  claim never uses files except [files.read]
+  claim if succeeds {
+    result
+      == (io.is_open_for_writing(path) returned none | some(false)
+        and any io.read(from, _) returned bytes { from == path and bytes == contents })
+  }
+
+  // The other way round, a writer could add to the file and close it between the two.
+  claim before io.read(from, _) { io.is_open_for_writing(from) returned none | some(false) }
+
   io.is_open_for_writing(path) != true and io.read(path) == contents.bytes
+}
+
+// Whether the latest look at any file was at this one, and found it settled with these contents.
+spec fn was_just_seen(path: Path, contents: Str) -> Bool {
+  last is_settled(file, expected) returned true and file == path and expected == contents
 }
 
 // Exchanges the two files, or returns false if the disk can't.
@@ -31,14 +46,46 @@ fn put_back(spare: Path, path: Path, text: Str) -> Bool {
 
 // Replaces the notes with `text` if they still hold `seen`.
 pub fn replace_if_unchanged(named: Path, seen: Str, text: Str) {
-  // Files are only exchanged straight after the notes were seen to hold what they should.
-  claim before io.swap(_, target, _) {
-    last is_settled(target, seen) returned true or last is_settled(target, text) returned true
+  // The rules below cover every way in which this changes a file.
+  claim never uses files except [
+    files.read,
+    io.stage,
+    io.swap,
+    io.remove,
+    file_changes.Snapshot.replace_if_unchanged,
+  ]
+
+  claim before io.stage(_, staged, _, _) { staged == text }
+
+  // The notes are only exchanged for the spare file straight after they were seen to hold the old
+  // text, or if that's being undone, the new.
+  claim before io.swap(spare, target, _) {
+    io.stage(at: spare) returned _
+      and file_details.resolve_link(named) returned target
+      and was_just_seen(target, if io.swap called { text } else { seen })
   }
 
-  // No file is removed unless it was just seen to hold the old text or the new, and so no edit.
+  // Only the spare file is removed, straight after it was seen to hold the old text or the new.
   claim before io.remove(removed, _) {
-    last is_settled(removed, seen) returned true or last is_settled(removed, text) returned true
+    io.stage(at: removed) returned _
+      and (was_just_seen(removed, seen) or was_just_seen(removed, text))
+  }
+
+  // Only a disk that can't exchange files gets a plain save, on condition that it finds the old
+  // text.
+  claim before file_changes.Snapshot.replace_if_unchanged(snapshot, target, saved, _) {
+    last io.swap returned false
+      and is_settled(target, seen) returned true
+      and snapshot.bytes is some(expected)
+      and expected == seen
+      and saved == text
+  }
+
+  // If it succeeds, the new text was put in, and what it replaced was the old.
+  claim if succeeds {
+    file_changes.Snapshot.replace_if_unchanged returned _
+      or (io.swap.calls.size == 1
+        and any io.swap(spare, _, _) returned true { was_just_seen(spare, seen) })
   }
 
   path = file_details.resolve_link(named)
