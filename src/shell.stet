@@ -97,7 +97,23 @@ fn is_padding(bytes: [u8]) -> Bool {
 // What a prompt says about itself. `front` is none if all the text in its opening is in front.
 data Description { is_asking: Bool, back: [u8], front: [u8]? }
 
+// Whether these bytes, from a prompt's ? to its last mark, say this.
+spec fn describes(bytes: [u8], is_asking: Bool, back: [u8], front: [u8]?) -> Bool {
+  head = if is_asking { "?".bytes } else { "?~".bytes }
+  tail = if front is some(text) { "=".bytes + text + ".".bytes } else { "*".bytes }
+  if bytes.size < head.size + tail.size { return false }
+  middle = bytes[head.size..bytes.size - tail.size]
+  bytes == head + middle + tail
+    and if middle.is_empty() {
+      back.is_empty()
+    } else {
+      middle[0] == '.' and middle.ends_with(",".bytes + back + ":\n".bytes)
+    }
+}
+
 fn read_description(bytes: [u8]) -> Description? {
+  claim if result is some(said) { describes(bytes, said.is_asking, said.back, said.front) }
+
   body = try bytes.strip_prefix("?")
   is_asking = not body.starts_with("~")
   var rest = body.strip_prefix("~") else body, back = bytes[..0]
@@ -115,6 +131,15 @@ fn read_description(bytes: [u8]) -> Description? {
 // Returns the part of a prompt's opening that background jobs printed, or none if there's no
 // telling.
 fn printed_by_jobs(opening: [u8], front: [u8]?, mark: Str) -> [u8]? {
+  claim if result is some(from_jobs) {
+    opening.starts_with(mark.bytes + "(".bytes)
+      and not opening[mark.size + 1..].contains(mark)
+      and match front {
+        some(text) => opening[mark.size + 1..] == from_jobs + text
+        none => from_jobs.is_empty()
+      }
+  }
+
   text = try opening.strip_prefix("{mark}(")
 
   // A snippet that expands a prompt itself, as by eval, prints an opening of its own.
@@ -122,10 +147,53 @@ fn printed_by_jobs(opening: [u8], front: [u8]?, mark: Str) -> [u8]? {
   text.strip_suffix(front else text)
 }
 
-data Prompt { from_jobs: [u8], cue: Cue?, rest: [u8] }
+// The parts of a prompt, as the top of this file gives them.
+spec data Form {
+  from_jobs: [u8] = [],
+  front: [u8] = [],
+  is_copied: Bool = false,
+  description: [u8] = [],
+  is_asking: Bool = true,
+  ending: u8,
+  back: [u8] = [],
+}
+
+spec fn Form.is_valid(self, mark: [u8]) -> Bool {
+  opaque
+  @ending is '>' | '+'
+    and (@is_copied or @from_jobs.is_empty())
+    and not (@from_jobs + @front).contains(mark)
+    and not @description.contains(mark)
+    and if @description.is_empty() {
+      @is_asking and @from_jobs.is_empty() and @front.is_empty() and @back.is_empty()
+    } else {
+      describes(@description, @is_asking, @back, if @is_copied { @front } else { none })
+    }
+}
+
+// What the terminal shows for it.
+spec fn Form.printed(self, mark: [u8]) -> [u8] {
+  opaque
+  opening: [u8] = if @description.is_empty() { [] } else { mark + "(".bytes + @from_jobs + @front }
+  opening + mark + `""`.bytes + @description + mark + [@ending] + @back
+}
+
+spec fn Form.cue(self) -> Cue? {
+  if not @is_asking { none } else if @ending == '>' { :ready } else { :continuation }
+}
+
+data Prompt { from_jobs: [u8], cue: Cue?, rest: [u8], form: ProofOnly<Form> }
 
 // `bytes` starts with the mark. Returns none if the prompt hasn't all arrived.
 fn read_prompt(bytes: [u8], mark: Str) -> Prompt? {
+  proved require mark.size > 0
+  claim if succeeds and result is some(prompt) {
+    prompt.form.is_valid(mark)
+      and bytes == prompt.form.printed(mark) + prompt.rest
+      and prompt.from_jobs == prompt.form.from_jobs
+      and prompt.cue == prompt.form.cue()
+  }
+
   (opening, some(tail)) = bytes.cut_bytes(mark + `""`) else return none
   (description, some(end)) = tail.cut_bytes(mark) else return none
   cue: Cue = match try end.first() {
@@ -136,14 +204,29 @@ fn read_prompt(bytes: [u8], mark: Str) -> Prompt? {
 
   after = end[1..]
   if opening.is_empty() and description.is_empty() {
-    return Prompt { from_jobs: opening, cue, rest: after }
+    return Prompt {
+      from_jobs: opening,
+      cue,
+      rest: after,
+      form: proof_only(Form { ending: end[0] }),
+    }
   }
 
   said = read_description(description) else fail Garbled {}
   from_jobs = printed_by_jobs(opening, said.front, mark) else fail Garbled {}
   if after.size < said.back.size and said.back.starts_with(after) { return none }
   rest = after.strip_prefix(said.back) else fail Garbled {}
-  Prompt { from_jobs, cue: if said.is_asking { cue } else { none }, rest }
+  spec form = Form {
+    from_jobs,
+    front: opening[mark.size + 1 + from_jobs.size..],
+    is_copied: said.front is not none,
+    description,
+    is_asking: said.is_asking,
+    ending: end[0],
+    back: said.back,
+  }
+
+  Prompt { from_jobs, cue: if said.is_asking { cue } else { none }, rest, form: proof_only(form) }
 }
 
 // Keeps prompts out of a transcript altogether, since a carriage return in one could erase output.
@@ -154,6 +237,7 @@ pub type Sieve {
   // What jobs have printed since that prompt. It's only the snippet's if another prompt follows.
   late: List<u8> = [],
 }
+  claim @mark.size > 0
 
 pub fn Sieve.new(token: Str) -> Sieve { Sieve { mark: "<{mark_word(token)}" } }
 
