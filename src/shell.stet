@@ -229,6 +229,17 @@ fn read_prompt(bytes: [u8], mark: Str) -> Prompt? {
   Prompt { from_jobs, cue: if said.is_asking { cue } else { none }, rest, form: proof_only(form) }
 }
 
+// A prompt, and the output between it and the one before.
+spec data Stretch { output: [u8], prompt: Form }
+
+spec fn printed_in(stretches: [Stretch], mark: [u8]) -> [u8] {
+  stretches.flat_map(stretch => stretch.output + stretch.prompt.printed(mark))
+}
+
+spec fn output_in(stretches: [Stretch]) -> [u8] {
+  stretches.flat_map(stretch => stretch.output + stretch.prompt.from_jobs)
+}
+
 // Keeps prompts out of a transcript altogether, since a carriage return in one could erase output.
 pub type Sieve {
   mark: Text,
@@ -236,10 +247,35 @@ pub type Sieve {
   pub readonly cue: Cue? = none,  // the latest prompt, until it's accepted
   // What jobs have printed since that prompt. It's only the snippet's if another prompt follows.
   late: List<u8> = [],
+  stretches: ProofOnly<List<Stretch>> = proof_only([]),
+  since: ProofOnly<List<u8>> = proof_only([]),  // the output between the last prompt and `held`
 }
   claim @mark.size > 0
 
-pub fn Sieve.new(token: Str) -> Sieve { Sieve { mark: "<{mark_word(token)}" } }
+  // Only whole prompts are taken out, and no prompt starts in what's taken for output.
+  claim every stretch in @stretches {
+    stretch.prompt.is_valid(@mark) and not stretch.output.contains(@mark)
+  }
+
+  claim every at in 0..@since.size { not appears_at(@since + @held, @mark, at) }
+  claim @since.is_empty() or @held.size >= @mark.size
+
+// All that the console has printed.
+pub spec fn Sieve.printed(self) -> [u8] { printed_in(@stretches, @mark) + @since + @held }
+
+// Whether the transcript was given all of that but the prompts, in order, apart from what's waiting
+// here. Nothing is waiting from before a prompt that asks for input.
+pub spec fn Sieve.has_filled(self, transcript: Transcript) -> Bool {
+  transcript.given + @late == output_in(@stretches) + @since and every at, stretch in @stretches {
+    if stretch.prompt.is_asking { output_in(@stretches[..=at]).size <= transcript.given.size }
+  }
+}
+
+pub fn Sieve.new(token: Str) -> Sieve {
+  claim result.printed().is_empty() and result.has_filled(Transcript.new())
+
+  Sieve { mark: "<{mark_word(token)}" }
+}
 
 pub fn Sieve.size(self) -> Int { @held.size + @late.size }
 
@@ -249,16 +285,39 @@ fn Sieve.release(edit self, edit transcript: Transcript) {
 }
 
 fn Sieve.pass(edit self, count: Size, edit transcript: Transcript) {
+  proved require count == 0 or count + @mark.size <= @held.size
+  proved require every at in 0..count { not appears_at(@held, @mark, at) }
+  claim @printed() == (old self).printed() and @held == (old @held)[count..]
+  claim if (old self).has_filled(old transcript) { @has_filled(transcript) }
+
+  spec waiting = @since + @held
+  prove every at in @since.size..@since.size + count { not appears_at(waiting, @mark, at) }
+
+  @since = proof_only(@since + @held[..count])
   @late.extend(@held[..count])
   @held.remove_range(0, count)
   if @cue is none { @release(edit transcript) }
 }
 
 pub fn Sieve.add(edit self, printed: [u8], edit transcript: Transcript) {
+  // Every byte is accounted for, however the output is cut into pieces.
+  claim @printed() == (old self).printed() + printed
+  claim if (old self).has_filled(old transcript) { @has_filled(transcript) }
+
+  // The cue only changes to what a prompt has asked for.
+  claim @cue == old @cue
+    or any stretch in @stretches[(old @stretches).size..] { stretch.prompt.cue() == @cue }
+
   @held.extend(printed)
   while @held.find_bytes(@mark) is some(start) {
+    invariant @printed() == (old self).printed() + printed
+    invariant if (old self).has_filled(old transcript) { @has_filled(transcript) }
+
     @pass(start, edit transcript)
     prompt = read_prompt(@held, @mark) else return
+    prove not @since.contains(@mark)
+    @stretches = proof_only(@stretches + [Stretch { output: @since, prompt: prompt.form }])
+    @since = proof_only([])
     @late.extend(prompt.from_jobs)
     cue = prompt.cue
     @held = copy prompt.rest
@@ -274,7 +333,7 @@ pub fn Sieve.add(edit self, printed: [u8], edit transcript: Transcript) {
 pub fn Sieve.accept_cue(edit self) { @cue = none }
 
 // Passes on all that's left, when no prompt is coming.
-pub fn Sieve.flush(edit self, edit transcript: Transcript) {
-  @cue = none
-  @pass(@held.size, edit transcript)
+pub fn Sieve.flush(self, edit transcript: Transcript) {
+  transcript.add(@late)
+  transcript.add(@held)
 }

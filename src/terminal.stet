@@ -123,6 +123,17 @@ fn Terminal.drain(self) -> List<u8>? {
 
 // Adds the output that has arrived. Returns whether there was any, or none if the console has gone.
 fn Terminal.read(self, edit reading: Reading) -> Bool? {
+  // All that a built-in console prints goes through the sieve, and nothing goes round it.
+  claim if @signal is :marked(_, _) and (old reading.sieve).has_filled(old reading.transcript) {
+    reading.sieve.has_filled(reading.transcript)
+  }
+
+  claim every Terminal.drain returned drained {
+    if @signal is :marked(_, _) {
+      reading.sieve.printed() == (old reading.sieve).printed() + (drained else [])
+    }
+  }
+
   printed = try @drain()
   if @signal is :marked(_, _) {
     reading.sieve.add(printed, edit reading.transcript) catch _ {

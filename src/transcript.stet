@@ -11,6 +11,7 @@ pub type Transcript {
   line_start: Size = 0,
   state: State = :text,
   is_returned: Bool = false,  // whether there's been a carriage return since the last text
+  pub readonly given: ProofOnly<List<u8>> = proof_only([]),  // all the bytes that were added
 } where line_start <= bytes.size
 
 pub fn Transcript.new() -> Transcript { Transcript {} }
@@ -48,7 +49,20 @@ fn Transcript.add_text(edit self, byte: u8) {
   }
 }
 
+spec fn is_plain(byte: u8) -> Bool { byte is '\t' | '\n' | ' '..='~' | 0x80..=0xff }
+
+// Whether the next byte is neither in a sequence nor drawn over its line.
+spec fn Transcript.is_at_rest(self) -> Bool { @state is :text and not @is_returned }
+
 pub fn Transcript.add(edit self, printed: [u8]) {
+  claim @given == old @given + printed
+
+  // Text without controls is kept as it is.
+  claim if (old self).is_at_rest() and every byte in printed { is_plain(byte) } {
+    @is_at_rest() and @bytes == old @bytes + printed
+  }
+
+  @given = proof_only(@given + printed)
   for byte in printed {
     // A sequence that's never ended can't hide more than its own line.
     if byte == '\n' { @state = :text }
@@ -86,6 +100,8 @@ pub fn Transcript.ends_with(self, word: Str) -> Bool { ends_with_padded(@bytes, 
 // Removes a last word or prompt, and the spaces after it.
 pub fn Transcript.remove(edit self, word: Str) {
   require @ends_with(word)
+  claim (old @bytes).starts_with(@bytes + word)
+  claim every byte in (old @bytes)[@bytes.size + word.size..] { byte.is_space() }
 
   size = @bytes.trim_end().size - word.size
   @line_start = if @bytes[..size].find_last('\n') is some(at) { at + 1 } else { 0 }
