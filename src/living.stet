@@ -40,6 +40,9 @@ pub Living is Consoles {
   }
 
   fn enter(edit self, name: Str, input: Str) -> Consoles.enter {
+    claim Terminal.enter.calls.size == 1
+    claim result is :answered(answer) and Terminal.enter(input: input) returned answer
+
     terminal = @terminals.get(name) else panic("a console is started before it's told anything")
     answer = terminal.enter(input, @limits)
     if answer is :failed(_) { _ = @terminals.swap_remove(name) }

@@ -172,10 +172,24 @@ fn Terminal.cue(self, reading: Reading) -> (Cue, Text?)? {
   }
 }
 
+// All that the terminal has taken so far.
+spec fn typed() -> [u8] {
+  Net.write_some.calls.flat_map(call => {
+    if call.result is some(:sent(count)) and 0 <= count <= call.args.bytes.size {
+      call.args.bytes[..count]
+    } else {
+      []
+    }
+  })
+}
+
 // Types `text`, and reads until the console is waiting at a cue, which is left out of the reply.
 fn Terminal.converse(self, text: Str, edit reading: Reading) -> Cue {
   // Only a built-in console is judged by its main thread alone.
   claim before Observer.is_blocked(_) { @signal is :marked(_, _) }
+
+  // No cue counts until all of the text has been typed, once and in order.
+  claim if succeeds { typed() == text }
 
   var unsent = text.bytes, has_printed = false, pause = 200us
   var last_busy = Clock.monotonic(), last_not_stuck = Clock.monotonic()
@@ -234,6 +248,10 @@ fn Terminal.converse(self, text: Str, edit reading: Reading) -> Cue {
 }
 
 fn Terminal.type_text(self, text: Str, edit reading: Reading) -> Cue {
+  claim if succeeds {
+    Terminal.converse.calls.size == 1 and Terminal.converse(text: text) returned result
+  }
+
   if @signal is :marked(_, _) and @observer.has_rival_readers() {
     fail trouble(:unfinished, "unfinished: a job wants input, and could take part of a line")
   }
@@ -251,6 +269,26 @@ fn Terminal.type_text(self, text: Str, edit reading: Reading) -> Cue {
 }
 
 fn Terminal.type_snippet(self, input: Str, edit reading: Reading) {
+  // Each line is typed once, in order, and all that may follow is the probe or one empty line.
+  claim before Terminal.type_text(_, text, _) {
+    done = Terminal.type_text.calls.size
+    match @signal.probe_line() {
+      some(probe) => done == 0 and text == "{input}\n{probe}\n"
+      none => done <= input.lines().size and text == "{input.lines().get(done) else ""}\n"
+    }
+  }
+
+  // A snippet has only finished if none was left out, and it didn't end at a continuation prompt.
+  claim if succeeds {
+    Terminal.type_text never failed
+      and if @signal.probe_line() is none {
+        Terminal.type_text.calls.size >= input.lines().size
+          and (input.lines().is_empty() or last Terminal.type_text returned :ready)
+      } else {
+        Terminal.type_text called
+      }
+  }
+
   if @signal.probe_line() is some(probe) {
     _ = @type_text("{input}\n{probe}\n", edit reading)
     return
@@ -285,6 +323,11 @@ fn Terminal.abandon(self, cause: Trouble, take reading: Reading) -> Trouble {
 
 // After any answer but a reply, the console is gone.
 pub fn Terminal.enter(self, input: Str, limits: Limits) -> Answer {
+  // There's only a reply if the whole snippet was typed and finished.
+  claim if result is :replied(_) {
+    Terminal.type_snippet.calls.size == 1 and Terminal.type_snippet(input: input) returned _
+  }
+
   // What a background job has printed since the last reply isn't this snippet's.
   _ = @drain()
   var reading = Reading.new(@token, limits)
