@@ -148,6 +148,19 @@ fn Observer.threads(self) -> List<Thread>? {
   threads
 }
 
+// The shell or a script that started the console may still be there, waiting for it. Call this at
+// the first prompt, so that the console isn't taken for a program that it has started.
+pub fn Observer.find_console(edit self) {
+  claim @pid == old @pid or Observer.thread(pid: @pid, id: @pid) returned some(:reads_terminal)
+
+  var pid = @pid
+  while @thread(pid, pid) == :waits_for_others and children(pid, pid) is some([child]) {
+    pid = child
+  }
+
+  if @thread(pid, pid) == :reads_terminal { @pid = pid }
+}
+
 pub fn Observer.activity(self) -> Activity {
   if @threads() is some(threads) { summarize(threads) } else { :may_listen }
 }

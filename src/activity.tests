@@ -80,6 +80,18 @@ test "so is one that waits for a program that only reads it" {
   expect not observer().is_blocked()
 }
 
+test "the console is what reads at the first prompt, below whatever started it" {
+  add_thread(10, 10, "61 0xffffffff 0x7ffe", children: "11 ")
+  add_thread(11, 11, "61 0xffffffff 0x7ffe", children: "12 ")
+  call = each(reading, "running")
+  add_thread(12, 12, call)
+  var watcher = observer()
+  watcher.find_console()
+  add_thread(12, 12, reading)
+  add_thread(12, 13, "running")
+  expect watcher.is_blocked() == (call == reading)
+}
+
 test "one that will go on by itself isn't, even if a job reads the terminal" {
   call = each("running", "230 0x1 0x1", "270 0x1 0x7ffe 0x0 0x0 0x7ffd 0x0")
   add_thread(10, 10, call, children: "11 ")

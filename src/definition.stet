@@ -30,7 +30,7 @@ const python = `python3 -c "import sys; sys.ps1, sys.ps2 = '{token}>', '{token}+
 // It runs among the snippets' variables, so it has to leave no name there, and later use none.
 fn marked_python(start: Str) -> Text {
   [
-    `exec python3 -c 'import code, sys; sys.ps1, sys.ps2 = "{token}>", "{token}+";`,
+    `python3 -c 'import code, sys; sys.ps1, sys.ps2 = "{token}>", "{token}+";`,
     `code.InteractiveConsole.raw_input = lambda self, prompt="", read=input: read(`,
     "\"{start}\"" + ` + ("+" if self.buffer else ">") if "{token}" in f"{prompt}" else prompt);`,
     `del code, sys; __import__("code").InteractiveConsole(globals()).interact("")'`,
@@ -52,8 +52,6 @@ fn settings_of(name: Str) -> Definition? {
   }
 }
 
-// `command` has to exec the console. Otherwise the Observer takes the shell that started it for the
-// console, and the console for a program that it's waiting for.
 fn marked(command: Str, origin: Str, probe: Text? = none) -> Definition {
   Definition { command, signal: :marked(origin, probe) }
 }
@@ -63,7 +61,7 @@ pub fn built_in(name: Str) -> Definition? {
   match name {
     "python" => marked(marked_python(start), "b3c88f96af913e58")
     "sh" => marked(shell.command(token_placeholder), "7d012ccbdd6b586b")
-    "sqlite" => marked("exec {sqlite}", "e9cb65c07bf7d2d2", probe: ".print \"{start}>\"")
+    "sqlite" => marked(sqlite, "e9cb65c07bf7d2d2", probe: ".print \"{start}>\"")
     else => settings_of(name)  // bc can't start a job.
   }
 }

@@ -99,10 +99,11 @@ pub fn Terminal.start(console: Definition, readline_settings: Str, limits: Limit
 
   master = Exec.stream(child, :input) else panic("the input is a terminal")
   observer = Observer.new(Exec.pid(child))
-  terminal = Terminal { child, master, observer, signal, token }
+  var terminal = Terminal { child, master, observer, signal, token }
   var banner = Reading.new(token, limits)
   opening = if terminal.signal.probe_line() is some(probe) { "{probe}\n" } else { "" }
   _ = terminal.converse(opening, edit banner) catch e { fail terminal.abandon(e, banner) }
+  if terminal.signal is :marked(_, _) { terminal.observer.find_console() }
   terminal
 }
 

@@ -1,6 +1,8 @@
 #!/usr/bin/env python3
 """Runs snippets that start work in the background."""
+import sys
 from itertools import product
+from unittest.mock import patch
 from harness import *
 
 
@@ -67,6 +69,19 @@ run(
     code=1,
 )
 equal(results(), [("current", ""), ("unfinished", ""), ("unfinished", "")])
+
+# That's so even if python3 is a script that stays to wait for the real one.
+os.mkdir("bin")
+with open("bin/python3", "w") as file:
+    file.write(f'#!/bin/sh\n"{sys.executable}" "$@"\nexit\n')
+os.chmod("bin/python3", 0o755)
+with patch.dict(os.environ, PATH=f"{os.path.abspath('bin')}:{os.environ['PATH']}"):
+    run(block("python run", worker), block("python run", "input()"), code=1)
+equal(results(), [("current", ""), ("unfinished", "")])
+
+# A snippet that's only slow beside a thread isn't.
+run(block("python run", f"{worker}\ntime.sleep(1.5); 1"))
+equal(results(), current("1"))
 
 # One that only polls for input while its job works isn't.
 poll = "while p.poll() is None: _ = select.select([0], [], [], 0.1)\n"
