@@ -52,7 +52,10 @@ pub fn interrupted() -> Trouble { Trouble { failure: :interrupted, reason: "inte
 // Starts a console. This is the only way to get a Memory, so an empty one means a new process.
 pub fn Memory.start(name: Str, console: Definition) -> Memory {
   claim if succeeds {
-    result.told.is_empty() and last Consoles.start(name, _) returned :started
+    result.told.is_empty()
+      and result.name == name
+      and result.console == console
+      and last Consoles.start(name, console) returned :started
   }
 
   match Consoles.start(name, console) {

@@ -80,6 +80,13 @@ spec fn Session.is_defined_by(self, notes: Notes) -> Bool {
   every name, known in @memories { notes.consoles.get(name) == known.console }
 }
 
+// Whether it still has all the history that `earlier` had, but for consoles that were dropped.
+spec fn Session.has_kept(self, earlier: Session) -> Bool {
+  every name: Text {
+    Session.drop(name: name) called or earlier.history_of(name).is_prefix_of(@history_of(name))
+  }
+}
+
 // A claim can't ask about the calls of `tasks`, but it can about these.
 fn is_canceled() -> Bool { tasks.is_canceled() }
 
@@ -116,7 +123,7 @@ pub fn Session.check_alive(edit self) {
 
 // Drops the consoles that the notes no longer use or now define differently, and finds dead ones.
 fn Session.prepare(edit self, notes: Notes) {
-  claim @is_defined_by(notes)
+  claim @is_defined_by(notes) and @has_kept(old self)
 
   // The others keep all that they've been told.
   claim every name, was in old @memories {
@@ -124,6 +131,10 @@ fn Session.prepare(edit self, notes: Notes) {
   }
 
   for name in @memories.keys() {
+    invariant every other: Text {
+      Session.drop(name: other) called or @memories.get(other) == (old @memories).get(other)
+    }
+
     if @memories.get(name)?.console != notes.consoles.get(name) { @drop(name) }
   }
 
@@ -186,9 +197,7 @@ fn Session.answer(
 
   // No console is replaced or forgotten in any other way.
   claim before Memory.start(name, _) { not (old @memories).has(name) }
-  claim every name, was in old @memories {
-    Session.drop(name: name) called or history(was).is_prefix_of(@history_of(name))
-  }
+  claim @has_kept(old self)
 
   // A console that gave no reply is remembered as one that can't be told more.
   claim if Memory.tell returned some(_) {
@@ -248,6 +257,7 @@ fn Session.pass(
     result.size == notes.snippets.size and @accounts_for(notes, result)
   }
 
+  claim @has_kept(old self)
   claim if (old self).is_defined_by(notes) { @is_defined_by(notes) }
   claim if (old setbacks).is_empty() and has_gone_well() {
     setbacks.is_empty() and (fails or is_complete(notes, result))
@@ -255,6 +265,7 @@ fn Session.pass(
 
   var outcomes = List<Outcome>(), replies = List<Text?>(), answered = Map<Text, Size>()
   for at, snippet in notes.snippets {
+    invariant @has_kept(old self)
     invariant outcomes.size == at and replies == replies_in(outcomes)
     invariant every name: Text { shown(notes, outcomes, name).is_prefix_of(@history_of(name)) }
     invariant every i, outcome in outcomes {
@@ -302,9 +313,14 @@ pub fn Session.run(edit self, notes: Notes, say: fn(Progress)) -> List<Outcome> 
   // Unless a console fails or the run is canceled, nothing is left out.
   claim if has_gone_well() { is_complete(notes, result) }
 
+  // Nothing is forgotten, and so run again, unless `prepare` or `answer` has found a reason.
+  claim never uses Session.drop except [Session.prepare, Session.answer]
+  claim @has_kept(old self)
+
   @prepare(notes)
   var setbacks = Setbacks {}
   loop {
+    invariant @has_kept(old self)
     invariant @is_defined_by(notes) and (setbacks.is_empty() or not has_gone_well())
 
     return @pass(notes, edit setbacks, say) catch StartOver(_) { continue }
