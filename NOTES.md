@@ -30,8 +30,11 @@
   printed goes to standard error, and its console is ended, with all that it started.
 - If a snippet ends at a continuation prompt, the console gets one empty line. If it's still there,
   the snippet is unfinished. So is one that reads its terminal for a second with no prompt, as
-  `input()` does. In a built-in console, that's so even while a job works or prints. Where /proc can't
-  show it, the snippet waits for Ctrl-C or `--timeout`.
+  `input()` does. In a built-in console, that's so even while a job or one of its own threads works or
+  prints.
+- Where /proc can't show that a snippet is stuck, it waits for Ctrl-C or `--timeout`. That's so if the
+  reader's output is being captured, as in `x=$(cat)`. It's also so if a thread is at work in the
+  reader's process, unless the reader is a built-in console's main thread.
 - Only an interruption by livenotes is known as one. If someone else sends a console SIGINT and it
   goes back to its prompt, what it printed is its reply.
 - A failed snippet holds up the later ones on its console, and those that quote any of them. It's
