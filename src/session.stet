@@ -116,6 +116,7 @@ pub fn Session.check_alive(edit self) {
   claim every name: Text {
     @memories.get(name)?.console == (old @memories).get(name)?.console
       and @memories.get(name)?.told == (old @memories).get(name)?.told
+      and @memories.has(name) == (old @memories).has(name)
   }
 
   for _, edit known in @memories { known.check_alive() }
@@ -130,7 +131,18 @@ fn Session.prepare(edit self, notes: Notes) {
     if notes.consoles.get(name) == was.console { @memories.get(name)?.told == was.told }
   }
 
-  for name in @memories.keys() {
+  names = @memories.keys()
+  for at, name in names {
+    // One that's as the notes define it is never touched.
+    invariant every other, was in old @memories {
+      if notes.consoles.get(other) == was.console { @memories.get(other) == was }
+    }
+
+    // Each console that's left is either still to be looked at, or is as the notes define it.
+    invariant every other, known in @memories {
+      names[at..].has(other) or notes.consoles.get(other) == known.console
+    }
+
     invariant every other: Text {
       Session.drop(name: other) called or @memories.get(other) == (old @memories).get(other)
     }
@@ -138,6 +150,8 @@ fn Session.prepare(edit self, notes: Notes) {
     if @memories.get(name)?.console != notes.consoles.get(name) { @drop(name) }
   }
 
+  // Looking for dead consoles changes no definition, so this is easier to show first.
+  prove @is_defined_by(notes)
   @check_alive()
 }
 
