@@ -88,3 +88,9 @@ test "a mistake in the notes is named, with its line" {
   expect refusal(one + block("bc define", "like: sh")) == "4: bc is already defined or used above"
   expect refusal(block("x define", "prompt: >")) == "1: a console needs a command"
 }
+
+test "code in a list, or an example of a comment, hides no snippet" {
+  prose = each("- ```text\n  hi\n  ```\n\n", "\n    <!-- opens a comment\n\n")
+  notes = parse(block("bc run", "x = 1") + prose + block("bc run", "x = 2") + "a --> b\n")
+  expect notes.snippets.map(snippet => copy snippet.block.body) == ["x = 1", "x = 2"]
+}
