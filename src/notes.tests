@@ -94,3 +94,33 @@ test "code in a list, or an example of a comment, hides no snippet" {
   notes = parse(block("bc run", "x = 1") + prose + block("bc run", "x = 2") + "a --> b\n")
   expect notes.snippets.map(snippet => copy snippet.block.body) == ["x = 1", "x = 2"]
 }
+
+// Each is whole by itself in CommonMark, and shows no snippet.
+table Passage      | text: Str {
+  words            | "1. a --> b"
+  code             | "```c\n- ```\n<!--\n```"
+  example          | "````\n```bc run\n0\n```\n````"
+  indented_fence   | "    ```"
+  indented_comment | "    <!--"
+  tabbed_comment   | "\t<!--"
+  comment          | "  <!--\n```bc run\n0\n```\n-->"
+  quotation        | "> ```c\n> 0\n> ```"
+  under_item       | "- a\n  ```c\n  0\n  ```"
+  loosely_closed   | "- a\n  ```c\n  0\n    ```"
+  bullet           | "- ```c\n  0\n  ```"
+  star             | " * ~~~\n   0\n   ~~~"
+  numbered         | "1. ```c\n   0\n   ```"
+  wide_number      | "10)  ```c\n     0\n     ```"
+  nested           | "+ 1. ```c\n     0\n     ```"
+  not_an_item      | "-```c"
+}
+
+test "the snippets are just those that a reader sees" (between: [(Passage, Passage)]) {
+  var text = ""
+  for at, (first, second) in between {
+    text.add("{first.text}\n\nso\n\n{second.text}\n\n" + block("bc run", "{at + 1}") + "\n")
+  }
+
+  expect parse(text).snippets.map(snippet => copy snippet.block.body)
+    == List.filled_by(between.size, at => "{at + 1}")
+}
