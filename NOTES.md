@@ -47,7 +47,7 @@
   prompt has been changed, and in an inner shell, each prompt runs a subshell, and commands in front
   of it run twice.
 - Notes are UTF-8. A snippet's fence starts at the left margin, and its text has no control character
-  but tab. Snippets inside an HTML comment are left out.
+  but tab. Snippets inside an HTML comment or a block quote, or indented by four spaces, are left out.
 - Consoles run in the notes' folder, with the environment of the `run` that started their keeper,
   until `stop`. The keeper also ends after a minute with no consoles, or with the notes gone.
 - Notes that another program has open for writing count as changed.

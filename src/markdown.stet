@@ -15,11 +15,27 @@ pub data Block {
 type Fence { symbol: u8, width: Size, indent: Size, info: Str }
 
 const spaces = ascii_set(" ")
+const digits = ascii_set("0123456789")
 
-fn fence_of(line: Str) -> Fence? {
+// Returns where a line's text starts, or none if it's so far past `margin` that it's indented code.
+fn text_start(line: Str, margin: Size = 0) -> Size? {
   indent = line.skip(0, spaces)
+  if indent > margin + 3 { none } else { indent }
+}
+
+// Returns where a list item's text starts, if a marker such as - or 1. is at `at`.
+fn after_marker(line: Str, at: Size) -> Size? {
+  last = line.skip(at, digits)
+  symbol = try line.get(last)
+  is_marker = if last == at { symbol is '-' | '+' | '*' } else { symbol is '.' | ')' }
+  if not is_marker { return none }
+  end = line.skip(last + 1, spaces)
+  if 1 <= end - (last + 1) <= 4 { end } else { none }
+}
+
+fn fence_at(line: Str, indent: Size) -> Fence? {
   symbol = try line.get(indent)
-  if indent > 3 or symbol is not '`' | '~' { return none }
+  if symbol is not '`' | '~' { return none }
   end = if symbol == '`' { line.skip(indent, "`") } else { line.skip(indent, "~") }
   info = line[end..].trim()
 
@@ -28,8 +44,21 @@ fn fence_of(line: Str) -> Fence? {
   Fence { symbol, width: end - indent, indent, info }
 }
 
+fn fence_of(line: Str, margin: Size = 0) -> Fence? { fence_at(line, try text_start(line, margin)) }
+
+// A block may open on the same line as the list item that it's in.
+fn opening_fence(line: Str) -> Fence? {
+  var at = try text_start(line)
+  while after_marker(line, at) is some(next) { at = next }
+  fence_at(line, at)
+}
+
+fn opens_comment(line: Str) -> Bool {
+  text_start(line) is some(at) and line[at..].starts_with("<!--")
+}
+
 fn Fence.is_closed_by(self, line: Str) -> Bool {
-  other = fence_of(line) else return false
+  other = fence_of(line, @indent) else return false
   other.symbol == @symbol and other.width >= @width and other.info.is_empty()
 }
 
@@ -74,9 +103,9 @@ pub fn blocks(text: Str) -> List<Block> {
   loop {
     start = lines.at
     line = lines.next() else return found
-    if is_in_comment or line.trim_start().starts_with("<!--") {
+    if is_in_comment or opens_comment(line) {
       is_in_comment = not line.contains("-->")
-    } else if fence_of(line) is some(fence) {
+    } else if opening_fence(line) is some(fence) {
       found.push(lines.read_block(fence, start))
     }
   }

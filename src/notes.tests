@@ -80,6 +80,7 @@ test "a mistake in the notes is named, with its line" {
   expect refusal(one + "```bc run\n1") == "4: this block is never closed"
   expect refusal(one + "```result\nprose") == "4: this block is never closed"
   expect refusal(" " + one) == "1: this block has to start at the left margin"
+  expect refusal("- ```bc run\n  1\n  ```") == "1: this block has to start at the left margin"
   expect refusal(one + one) == "4: the label a is already used above"
   expect refusal(block("bc run a.b", "1")) == "1: a label has only letters, digits, _ and -"
   expect refusal(block("bc run a b", "1")) == "1: there are too many words after the fence"
