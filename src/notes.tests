@@ -125,3 +125,8 @@ test "the snippets are just those that a reader sees" (between: [(Passage, Passa
   expect parse(text).snippets.map(snippet => copy snippet.block.body)
     == List.filled_by(between.size, at => "{at + 1}")
 }
+
+test "a result that has lost its closing fence doesn't take in what follows" {
+  text = block("bc run", "1") + "```result current 00\n1\n\nMy prose.\n\n" + block("bc run", "2")
+  expect refusal(text) == "4: this block isn't closed before the fence on line 9"
+}
