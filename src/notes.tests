@@ -130,3 +130,25 @@ test "a result that has lost its closing fence doesn't take in what follows" {
   text = block("bc run", "1") + "```result current 00\n1\n\nMy prose.\n\n" + block("bc run", "2")
   expect refusal(text) == "4: this block isn't closed before the fence on line 9"
 }
+
+table Fenced | opening: Str           | closing: Str {
+  snippet    | "```bc run"            | "```"
+  pasted     | "```result current 00" | "```"
+  wide       | "````result stale"     | "````"
+  code       | "```c"                 | "```"
+  bare       | "```"                  | "```"
+  tildes     | "~~~c"                 | "~~~"
+}
+
+test "notes that have lost any one closing fence are refused" (
+  above: [Fenced],
+  damaged: Fenced,
+  below: [Fenced],
+) {
+  [before, after] = [above, below].map(kinds => {
+    kinds.map(kind => "{kind.opening}\n1\n{kind.closing}\nprose\n").join("")
+  }) else panic("expected two texts")
+
+  expect refusal("{before}{damaged.opening}\n1\n{damaged.closing}\nprose\n{after}") == "accepted"
+  expect refusal("{before}{damaged.opening}\n1\nprose\n{after}") != "accepted"
+}
