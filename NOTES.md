@@ -48,6 +48,8 @@
   of it run twice.
 - Notes are UTF-8. A snippet's fence starts at the left margin, and its text has no control character
   but tab. Snippets inside an HTML comment or a block quote, or indented by four spaces, are left out.
+- Notes are refused if any block is never closed, or holds an opening fence of its own kind and length,
+  which is what a lost closing fence looks like. To show such a line, give the block a longer fence.
 - Consoles run in the notes' folder, with the environment of the `run` that started their keeper,
   until `stop`. The keeper also ends after a minute with no consoles, or with the notes gone.
 - Notes that another program has open for writing count as changed.

@@ -7,6 +7,8 @@ pub data Block {
   body: Text,  // its lines, with LF between them
   is_indented: Bool,
   is_closed: Bool,
+  // The first of its lines that opens a block like it. The two would share one closing fence.
+  runs_into: Int?,
   start: Size,
   end: Size,      // just after the closing fence's line
   newline: Text,  // what ends the opening fence's line
@@ -57,9 +59,10 @@ fn opens_comment(line: Str) -> Bool {
   text_start(line) is some(at) and line[at..].starts_with("<!--")
 }
 
-fn Fence.is_closed_by(self, line: Str) -> Bool {
-  other = fence_of(line, @indent) else return false
-  other.symbol == @symbol and other.width >= @width and other.info.is_empty()
+// Returns the fence on this line, if it's of the same kind and at least as long.
+fn Fence.match_on(self, line: Str) -> Fence? {
+  other = try fence_of(line, @indent)
+  if other.symbol == @symbol and other.width >= @width { other } else { none }
 }
 
 type Lines { text: Str, at: Size = 0, number: Int = 0 }
@@ -77,9 +80,14 @@ fn Lines.next(edit self) -> Str? {
 fn Lines.read_block(edit self, fence: Fence, start: Size) -> Block {
   line = @number
   newline = if @text[..@at].ends_with("\r\n") { "\r\n" } else { "\n" }
-  var body = List<Str>(), is_closed = false
+  var body = List<Str>(), is_closed = false, runs_into: Int? = none
   while not is_closed and @next() is some(text) {
-    if fence.is_closed_by(text) { is_closed = true } else { body.push(text) }
+    if fence.match_on(text) is some(other) {
+      is_closed = other.info.is_empty()
+      if not is_closed and runs_into is none { runs_into = @number }
+    }
+
+    if not is_closed { body.push(text) }
   }
 
   Block {
@@ -88,6 +96,7 @@ fn Lines.read_block(edit self, fence: Fence, start: Size) -> Block {
     body: body.join("\n"),
     is_indented: fence.indent > 0,
     is_closed,
+    runs_into,
     start,
     end: @at,
     newline,

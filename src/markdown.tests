@@ -40,7 +40,7 @@ test "whatever is put in a block reads back" (pieces: List<Awkward>, is_crlf: Bo
   body = pieces.map(piece => piece.text).join("")
   text = fenced("result", body, if is_crlf { "\r\n" } else { "\n" })
   [block] = blocks(text + "prose") else panic("expected one block")
-  expect block.body == body and block.end == text.size
+  expect block.body == body and block.end == text.size and block.runs_into is none
 }
 
 test "any text can be read" (text: Text) { _ = blocks(text) }

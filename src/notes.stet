@@ -214,15 +214,24 @@ type Reader {
     if snippet.label is some(label) { @labels.get(label) == at }
   }
 
-fn check_fences(block: Block) {
+// After a missing fence, prose would pass for part of a result or a snippet, and snippets for
+// prose.
+fn check_closed(block: Block) {
+  if block.runs_into is some(line) {
+    fail mistake(block, "this block isn't closed before the fence on line {line}")
+  }
+
   if not block.is_closed { fail mistake(block, "this block is never closed") }
+}
+
+fn check_margin(block: Block) {
   if block.is_indented {
     fail mistake(block, "this block has to start at the left margin")
   }
 }
 
 fn Reader.add_definition(edit self, block: Block, name: Str) {
-  check_fences(block)
+  check_margin(block)
   if @defined.has(name) or @notes.consoles.has(name) {
     fail mistake(block, "{name} is already defined or used above")
   }
@@ -241,7 +250,7 @@ fn Reader.add_snippet(edit self, block: Block, console: Str, label: Str?) {
       and new.pasted is none
   }
 
-  check_fences(block)
+  check_margin(block)
 
   // A terminal would take these as keys such as Ctrl-C, and not as text.
   if block.body.bytes.any(c => (c < ' ' and c is not '\n' | '\t') or c == 0x7f) {
@@ -277,9 +286,7 @@ fn Reader.add_result(edit self, block: Block, mark: Mark?, word: Str?) {
   }
 
   claim every other: Block {
-    if @notes.has_result(other) {
-      (old @notes).has_result(other) or (other == block and block.is_closed)
-    }
+    if @notes.has_result(other) { (old @notes).has_result(other) or other == block }
   }
 
   stamp = if word is some(hex) and hex.bytes.all(c => c.to_digit(16) is not none) {
@@ -291,10 +298,10 @@ fn Reader.add_result(edit self, block: Block, mark: Mark?, word: Str?) {
   pasted = Pasted { block, mark: mark else :stale, stamp }
   if edit @notes.snippets.last() is some(snippet)
       and @notes.text[snippet.block.end..block.start].is_blank() {
-    check_fences(block)
+    check_margin(block)
     snippet.pasted = pasted
   } else if mark is not none {
-    check_fences(block)
+    check_margin(block)
     @notes.orphans.push(pasted)
   }
 }
@@ -326,6 +333,11 @@ pub fn parse(text: Str) -> Notes {
     result.text == text and has_snippets_of(result, markdown.blocks(text))
   }
 
+  // Every block has a closing fence of its own.
+  claim if succeeds {
+    every block in markdown.blocks(text) { block.is_closed and block.runs_into is none }
+  }
+
   // Nothing is taken for a result but a closed block that says it's one.
   claim every block: Block {
     if succeeds and result.has_result(block) {
@@ -343,6 +355,7 @@ pub fn parse(text: Str) -> Notes {
       }
     }
 
+    check_closed(block)
     words = block.info.words().list()
     prove words.size == block.info.word_list().size
     prove every i in 0..words.size { words[i] == word_of(block, i) }
