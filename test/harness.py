@@ -70,3 +70,10 @@ def is_running(pid):
         return read(f"/proc/{pid}/stat").rpartition(")")[2].split()[0] != "Z"
     except (FileNotFoundError, ProcessLookupError):
         return False
+
+
+def keeper_of(pid):
+    """Returns the keeper that this process runs under."""
+    while "keep" not in read(f"/proc/{pid}/cmdline") or "stet-exec" in read(f"/proc/{pid}/comm"):
+        pid = int(read(f"/proc/{pid}/stat").rpartition(")")[2].split()[1])
+    return pid

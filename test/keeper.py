@@ -80,12 +80,24 @@ equal(livenotes("stop", "n.md"), "no consoles are running\n")
 expect_restart()
 
 # The consoles die with a keeper that's killed, and the next run starts another.
-keeper = console()
-while "keep" not in read(f"/proc/{keeper}/cmdline") or "stet-exec" in read(f"/proc/{keeper}/comm"):
-    keeper = int(read(f"/proc/{keeper}/stat").rpartition(")")[2].split()[1])
-os.kill(keeper, signal.SIGKILL)
+os.kill(keeper_of(console()), signal.SIGKILL)
 wait_until(lambda: not is_running(console()))
 livenotes("run", "n.md")
+
+# A snippet that finishes while the keeper gets no time, as on a machine that's swapping, has finished.
+livenotes("stop", "n.md")
+write(first)
+livenotes("run", "n.md")
+keeper = keeper_of(console())
+write(first, stuck, block("sh run", "echo $x"))
+running = start("run", "n.md")
+wait_until(lambda: os.path.exists("stuck"))
+os.kill(keeper, signal.SIGSTOP)
+os.remove("stuck")
+time.sleep(1.5)
+os.kill(keeper, signal.SIGCONT)
+running.wait(30)
+equal(results()[1:], current("", "whole"))
 
 # An edit during a run is kept, and the work isn't lost: the next run only recalls it.
 running = start_stuck()
