@@ -193,7 +193,7 @@ fn Terminal.converse(self, text: Str, edit reading: Reading) -> Cue {
   claim if succeeds { typed() == text }
 
   var unsent = text.bytes, has_printed = false, pause = 200us
-  var last_busy = Clock.monotonic(), last_not_stuck = Clock.monotonic()
+  var last_busy = Clock.monotonic(), last_turn = Clock.monotonic(), stuck_for = 0s
   var last_look = Clock.monotonic(), activity = Activity.busy, is_blocked = false
   is_marked = @signal is :marked(_, _)
   loop {
@@ -219,7 +219,11 @@ fn Terminal.converse(self, text: Str, edit reading: Reading) -> Cue {
     is_from_job = is_blocked or (is_marked and cue is not none)
     has_moved = (has_read and not is_from_job) or unsent.size < unsent_before
     if has_moved or activity is :busy { last_busy = now }
-    if has_moved or activity is not :wants_input { last_not_stuck = now }
+
+    // If the keeper itself was held up, it didn't see what the console did meanwhile.
+    is_stuck = not has_moved and activity is :wants_input
+    stuck_for = if is_stuck { stuck_for + min(now - last_turn, longest_pause) } else { 0s }
+    last_turn = now
     has_printed = has_printed or has_read
     if has_moved {
       pause = 200us
@@ -234,7 +238,7 @@ fn Terminal.converse(self, text: Str, edit reading: Reading) -> Cue {
       return kind
     }
 
-    if now - last_not_stuck >= input_patience {
+    if stuck_for >= input_patience {
       fail trouble(:unfinished, "unfinished: the console wants input, and shows no prompt")
     }
 
