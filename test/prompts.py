@@ -70,6 +70,10 @@ job = "mkfifo go gone; { read x < go; echo job; echo > gone; } &"
 run(*sh(f"{job} PS1='{front}'$PS1\nwait\necho end"))
 equal(results(), current("job\nend"))
 
+# dash shows its prompt before each line of an alias, though it isn't ready for another snippet.
+run(*sh("alias x='echo a\nsleep 0.5 | cat; y=$(sleep 0.5)\necho b'\nx", "echo c"))
+equal(results(), current("a\nb", "c"))
+
 # The console carries on, with its environment.
 write(*sh(f"{lab}; echo >> runs; x=1"))
 livenotes("run", "n.md")
