@@ -3,6 +3,7 @@
 snippet prints in a script, where the shell shows no prompts at all."""
 import random
 import shlex
+import sys
 from harness import *
 
 rng = random.Random(1)
@@ -74,3 +75,17 @@ for _ in range(40):
 
 for _ in range(25):
     compare(draw([put_in_front, change_otherwise, change_otherwise], 3), may_be_unfinished=True)
+
+# A prompt within an alias doesn't end the snippet, in whichever way the next line waits.
+waits = [
+    "sleep 0.2", "sleep 0.2 | cat", "x=$(sleep 0.2)", "sleep 0.2 > fifo & read x < fifo",
+    "sleep 0.2 > fifo & cat fifo",
+    *[
+        f'{sys.executable} -c "import os, select; pipe = os.pipe()[0]; {call}"'
+        for call in ["select.select([pipe], [], [], 0.2)", "select.poll().poll(200)", "select.epoll().poll(0.2)"]
+    ],
+]
+os.mkfifo("fifo")
+for wait in waits:
+    alias = "alias several=" + shlex.quote(f"echo a\n{wait}\necho b")
+    compare([rng.choice([":", 'PS1="(lab) $PS1"']), alias, "several", "echo c"], may_be_unfinished=False)
