@@ -49,7 +49,13 @@ fn summarize(threads: [Thread]) -> Activity {
 }
 
 // Watches one console, along with all the processes that it starts.
-pub type Observer { pid: Int, machine: Text, terminal: Text?, dev_tty: Text? = none }
+pub type Observer {
+  pid: Int,
+  machine: Text,
+  terminal: Text?,
+  dev_tty: Text? = none,
+  is_direct: Bool = false,  // whether `pid` is a built-in console, which reads the terminal itself
+}
 
 // Call this as soon as the console has started, while its standard input is still its terminal.
 pub fn Observer.new(pid: Int) -> Observer {
@@ -109,6 +115,9 @@ fn Observer.classify(self, pid: Int, line: Str) -> Thread {
     (some(:select), some(1)) if @is_terminal(pid, 0) => {
       if words.get(5) == "0x0" { :reads_terminal } else { :polls_terminal }
     }
+    // Nothing relays a built-in console's input, so only its own event loop may be waiting for it.
+    (some(:read), _) if @is_direct => :works
+    (some(:select | :poll), _) if @is_direct and pid != @pid => :works
     (some(:read | :select | :poll), _) => :may_read
   }
 }
@@ -149,7 +158,7 @@ fn Observer.threads(self) -> List<Thread>? {
 }
 
 // The shell or a script that started the console may still be there, waiting for it. Call this at
-// the first prompt, so that the console isn't taken for a program that it has started.
+// a built-in console's first prompt, so that it isn't taken for a program that it has started.
 pub fn Observer.find_console(edit self) {
   claim @pid == old @pid or Observer.thread(pid: @pid, id: @pid) returned some(:reads_terminal)
 
@@ -158,7 +167,10 @@ pub fn Observer.find_console(edit self) {
     pid = child
   }
 
-  if @thread(pid, pid) == :reads_terminal { @pid = pid }
+  if @thread(pid, pid) == :reads_terminal {
+    @pid = pid
+    @is_direct = true
+  }
 }
 
 pub fn Observer.activity(self) -> Activity {

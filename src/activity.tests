@@ -92,6 +92,20 @@ test "the console is what reads at the first prompt, below whatever started it" 
   expect watcher.is_blocked() == (call == reading)
 }
 
+test "a built-in console isn't at a prompt while it waits for something else" {
+  add_thread(10, 10, reading)
+  var watcher = observer()
+  watcher.find_console()
+  polling = each("281 0x10 0x7ffe", "270 0x5 0x7ffe")
+  add_thread(10, 10, each("0 0x3 0x55bf", "61 0xffffffff 0x7ffe"), children: "11 ")
+  add_thread(11, 11, each(polling, "0 0x3 0x55bf"))
+  expect watcher.activity() == :busy
+
+  // Its own event loop may be waiting for input, as a plot's window does.
+  add_thread(10, 10, polling)
+  expect watcher.activity() == :may_listen
+}
+
 test "one that will go on by itself isn't, even if a job reads the terminal" {
   call = each("running", "230 0x1 0x1", "270 0x1 0x7ffe 0x0 0x0 0x7ffd 0x0")
   add_thread(10, 10, call, children: "11 ")
