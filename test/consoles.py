@@ -46,6 +46,10 @@ run(
 )
 equal(results(), [("unfinished", "")] * 4)
 
+# That's so even if the reader's output is being captured.
+run(block("sh run", "x=$(cat)"), options=["--timeout", "10s"], code=1)
+equal(results(), [("unfinished", "")])
+
 # Nor is the probe taken as the end of a statement.
 for opening in ["if (1)", "for (i = 0; i < 3; i++)"]:
     run(block("bc run", opening), code=1)
