@@ -33,8 +33,8 @@ run(
 equal(results(), current(">>> 1", ">>>2"))
 
 # Silence isn't unfinished input.
-run(block("sh run", "sleep 1.5 | cat; echo slow"))
-equal(results(), current("slow"))
+run(block("sh run", "sleep 1.5 | cat; echo slow"), block("sh run", "echo $(sleep 1.5; echo captured)"))
+equal(results(), current("slow", "captured"))
 
 # Unfinished input is recognized, and what follows it isn't swallowed as its end.
 run(

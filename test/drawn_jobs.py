@@ -28,7 +28,10 @@ class Sh:
         r"""plain=$(printf '\033[0m'); PS1="(lab) $PS1"'$plain ' PS2=$PS2$plain""",
     ]
     silent = [":", "", "for i in 1 2\ndo :\ndone", ": 'a\nb'", "sleep 0.01"]
-    unfinished = ["read x", "if true; then", "cat", 'echo "$PS1"; read x', "sh -i < /dev/null; read x"]
+    unfinished = [
+        "read x", "if true; then", "cat", 'echo "$PS1"; read x', "sh -i < /dev/null; read x",
+        "x=$(read y)", "echo `sort | uniq`", "x=$(echo $(cat))",
+    ]
     wait = "wait"
     threads = []
 
@@ -47,7 +50,10 @@ class Python:
     imports = "import multiprocessing, os, subprocess, sys, threading, time; jobs = []\n"
     setups = [imports, imports + "import readline", imports + "sys.ps1 = '(lab) ' + sys.ps1 + ' '"]
     silent = ["pass", "", "for i in 1, 2:\n    pass\n", "x = (1,\n2)", "time.sleep(0.01)"]
-    unfinished = ["x = input()", "x = (1 +", "subprocess.run('cat')", "print(sys.ps1); x = input()"]
+    unfinished = [
+        "x = input()", "x = (1 +", "subprocess.run('cat')", "print(sys.ps1); x = input()",
+        "subprocess.check_output('cat')", "os.popen('cat').read()",
+    ]
     wait = "while jobs: _ = jobs.pop()()\n"
 
     # These never end. One sleeps, one prints, and one computes.
@@ -82,7 +88,7 @@ class Sqlite:
     name = "sqlite"
     setups = [""]
     silent = ["", "select 1\nwhere 0;", ".system sleep 0.01"]
-    unfinished = ["select 1", ".system cat"]
+    unfinished = ["select 1", ".system cat", ".read '|cat'"]
     threads = []
     wait = system("while [ -n \"$(ls running)\" ]; do sleep 0.005; done")
 
