@@ -33,8 +33,9 @@
   `input()` does. In a built-in console, that's so even while a job or one of its own threads works or
   prints.
 - Where /proc can't show that a snippet is stuck, it waits for Ctrl-C or `--timeout`. That's so if the
-  reader's output is being captured, as in `x=$(cat)`. It's also so if a thread is at work in the
-  reader's process, unless the reader is a built-in console's main thread.
+  reader's output is captured in a console that isn't built in, or by a poll, as Python's
+  `capture_output=True` does. It's also so if a thread is at work in the reader's process, unless the
+  reader is a built-in console's main thread.
 - Only an interruption by livenotes is known as one. If someone else sends a console SIGINT and it
   goes back to its prompt, what it printed is its reply.
 - A failed snippet holds up the later ones on its console, and those that quote any of them. It's

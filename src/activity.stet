@@ -116,7 +116,7 @@ fn Observer.classify(self, pid: Int, line: Str) -> Thread {
       if words.get(5) == "0x0" { :reads_terminal } else { :polls_terminal }
     }
     // Nothing relays a built-in console's input, so only its own event loop may be waiting for it.
-    (some(:read), _) if @is_direct => :works
+    (some(:read), _) if @is_direct => :waits_for_others
     (some(:select | :poll), _) if @is_direct and pid != @pid => :works
     (some(:read | :select | :poll), _) => :may_read
   }
