@@ -97,6 +97,11 @@ for reader, terminal in product(readers, ["/dev/tty", "/dev/stderr"]):
     run(block("python run", f"{popen}\n123456"), *sh(f"sh -c '{job}' & {pause}\necho 123456"), code=1)
     equal(results(), [("unfinished", "")] * 2)
 
+# Nor can a program that sqlite waits for take lines out of the middle of a long snippet.
+rows = "".join(f"insert into t values({n});\n" for n in range(200))
+run(block("sqlite run", f"create table t(x);\n.system sleep 0.1; read x\n{rows}select count(*) from t;"), code=1)
+equal(results(), [("unfinished", "")])
+
 # A snippet can't pass for finished by printing what it knows of its prompt.
 for text in ["sys.ps1", "open('/proc/self/cmdline').read()"]:
     run(block("python run", f"import sys\nprint({text}, end=''); name = input()"), code=1)
