@@ -230,3 +230,16 @@ pub fn Observer.has_rival_readers(self) -> Bool {
   threads = @threads() else return false
   threads.count(thread => thread is :reads_terminal | :polls_terminal) > 1
 }
+
+// Returns how many bytes a built-in console has read from any file, or none if /proc doesn't say.
+pub fn Observer.bytes_read(self) -> Int? {
+  if not @is_direct { return none }
+  counts = try read_proc("/proc/{@pid}/task/{@pid}/io")
+  (try counts.words().get(1)).to_int()
+}
+
+// Whether the console has woken since it had read `earlier` bytes, and is back as the terminal's
+// only reader. Just after something is typed, it still looks as if it's reading.
+pub fn Observer.wants_more(self, earlier: Int) -> Bool {
+  @bytes_read() != earlier and @thread(@pid, @pid) == :reads_terminal and not @has_rival_readers()
+}

@@ -25,6 +25,9 @@ const longest_pause = 100ms
 
 const chunk_bytes = 1 << 16
 
+// sqlite takes this much from its terminal in one read.
+const piece_bytes = 1000
+
 pub type Terminal {
   child: exec.Child,
   master: net.ConnId,
@@ -196,11 +199,25 @@ fn Terminal.converse(self, text: Str, edit reading: Reading) -> Cue {
   var last_busy = Clock.monotonic(), last_turn = Clock.monotonic(), stuck_for = 0s
   var last_look = Clock.monotonic(), activity = Activity.busy, is_blocked = false
   is_marked = @signal is :marked(_, _)
+
+  // Lines that wait in the terminal could be taken by a program that an earlier one has started. So
+  // sqlite, which shows no prompts between them, gets each piece only when it has run the last.
+  is_paced = @signal is :marked(_, some(_))
+  var read_before_piece: Int? = none
   loop {
     reading.check_limits()
     unsent_before = unsent.size
-    if not unsent.is_empty() and Net.write_some(@master, unsent) is :sent(count) {
-      unsent = unsent[count..]
+    if read_before_piece is some(earlier) and @observer.wants_more(earlier) {
+      read_before_piece = none
+    }
+
+    if not unsent.is_empty() and read_before_piece is none {
+      piece = if is_paced { unsent.first_items(piece_bytes) } else { unsent }
+      read_so_far = if piece.size < unsent.size { @observer.bytes_read() } else { none }
+      if Net.write_some(@master, piece) is :sent(count) and count > 0 {
+        unsent = unsent[count..]
+        read_before_piece = read_so_far
+      }
     }
 
     // The look comes before the read. So if the console is waiting, all that it printed before it
@@ -246,7 +263,8 @@ fn Terminal.converse(self, text: Str, edit reading: Reading) -> Cue {
       fail trouble(:exited, "the console exited")
     }
 
-    to_write: List<net.ConnId> = if unsent.is_empty() { [] } else { [@master] }
+    may_type = not unsent.is_empty() and read_before_piece is none
+    to_write: List<net.ConnId> = if may_type { [@master] } else { [] }
     _ = tasks.limit_waits(pause, () => Net.wait_for_any([@master], to_write))
     if not has_read { pause = min(pause * 2, longest_pause) }
   }
