@@ -56,6 +56,11 @@ equal((mark, text[0], text[-1], "<" in text, last), ("current", "a", "b", False,
 run(*sh("echo a &", "wait", "echo b"))
 assert results() in [current("a", "", "b"), current("", "a", "b"), current("", "", "b")], results()
 
+# A job that prints a lot goes on while another console waits for it.
+until_done = "import os, time\nwhile not os.path.exists('done'): time.sleep(0.01)"
+run(*sh("(sleep 0.2; seq 100000; touch done) &"), block("python run", until_done))
+equal(results()[1:], current(""))
+
 # A snippet that goes on to want input is unfinished.
 said = run(block("python run", f"{echo}\nname = input()"), code=1)
 assert said.endswith("n.md:1: python: unfinished\n0 of 1 result current\n"), said
