@@ -61,7 +61,7 @@ fn is_gone(home: Home) -> Bool {
 fn Keeper.listen(edit self, home: Home) {
   listener = net.listen_at(home.socket())
   while not tasks.is_canceled() {
-    match tasks.limit_waits(1m, () => Net.accept(listener)) {
+    match @living.tend_during(none, () => tasks.limit_waits(1m, () => Net.accept(listener))) {
       :ok(client) => @serve(client) catch e { Log.line("a request failed: {e}") }
       :timed_out => if @session.memories.is_empty() or is_gone(home) { return }
       :canceled => {}

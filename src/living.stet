@@ -1,5 +1,6 @@
 // The real consoles, each on its own pseudo-terminal.
 import io
+import tasks
 import ./definition { Definition }
 import ./memory { Consoles }
 import ./terminal { Limits, Terminal }
@@ -30,11 +31,21 @@ pub fn Living.stop_all(self) {
   for _, terminal in @terminals { _ = terminal.stop() }
 }
 
+// Does `work`, which may talk to the console named `busy`, and keeps the others' jobs going.
+pub fn Living.tend_during<R: Any, E>(self, busy: Str?, work: fn() -> R fails E) -> R {
+  tasks.cancel_when(work, () => terminal.discard_output(@terminals, busy))
+}
+
 pub Living is Consoles {
   fn start(edit self, name: Str, console: Definition) -> Consoles.start {
-    @terminals[name] = Terminal.start(console, @readline_settings, @limits) catch trouble {
+    started = @tend_during(
+      none,
+      () => Terminal.start(console, @readline_settings, @limits),
+    ) catch trouble {
       return :failed(trouble)
     }
+
+    @terminals[name] = started
 
     :started
   }
@@ -44,7 +55,7 @@ pub Living is Consoles {
     claim result is :answered(answer) and Terminal.enter(input: input) returned answer
 
     terminal = @terminals.get(name) else panic("a console is started before it's told anything")
-    answer = terminal.enter(input, @limits)
+    answer = @tend_during(name, () => terminal.enter(input, @limits))
     if answer is :failed(_) { _ = @terminals.swap_remove(name) }
     :answered(answer)
   }

@@ -358,6 +358,18 @@ pub fn Terminal.enter(self, input: Str, limits: Limits) -> Answer {
   :replied(reading.transcript.text())
 }
 
+// Throws away what these consoles print, until it's canceled. A job would stop at a full terminal.
+pub fn discard_output(terminals: Map<Text, Terminal>, except: Str?) {
+  var open = terminals.filter_map((name, each) => if name == except { none } else { each.master })
+  var printed = List<u8>()
+  while not open.is_empty() and tasks.yield_now() and Net.wait_for_any(open, []) is :ready(_) {
+    open.retain(master => Net.read_some(master, edit printed, chunk_bytes) is :ok(_))
+    printed.clear()
+  }
+
+  _ = tasks.sleep(forever)
+}
+
 pub fn Terminal.is_alive(self) -> Bool { not Exec.has_ended(@child) }
 
 // Hangs up on the console, and then kills whatever is left of it.

@@ -13,7 +13,7 @@ consoles = {
     "sqlite": (".system sh job.sh &", "select 1;"),
     "own": ("sh job.sh &", "echo 1"),
 }
-own = block("own define", "command: PS1= sh\nprobe: printf %s {token}")
+own = block("own define", "command: PS1= sh +m\nprobe: printf %s {token}")
 let_it_print = "touch go; until [ -e done ]; do sleep 0.01; done"
 
 meanwhile = {
@@ -33,3 +33,12 @@ for name, (leave, one) in consoles.items():
         livenotes("stop", "n.md")
         os.remove("go")
         os.remove("done")
+
+# A job that never stops printing holds up neither another console, nor the next command.
+write(block("sh run", "(until [ -e go ]; do sleep 0.01; done; exec yes) &"))
+livenotes("run", "n.md")
+open("go", "w").close()
+write(read(), *[block("python run", "1")] * 100)
+livenotes("run", "n.md", "--timeout", "10s")
+equal(results()[1:], current(*["1"] * 100))
+equal(livenotes("stop", "n.md"), "stopped\n")
