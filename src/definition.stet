@@ -29,12 +29,32 @@ const python = `python3 -c "import sys; sys.ps1, sys.ps2 = '{token}>', '{token}+
 // The same, but it shows marked prompts in place of sys.ps1 and sys.ps2, which a snippet can print.
 // It runs among the snippets' variables, so it has to leave no name there, and later use none.
 fn marked_python(start: Str) -> Text {
-  [
-    `python3 -c 'import code, sys; sys.ps1, sys.ps2 = "{token}>", "{token}+";`,
-    `code.InteractiveConsole.raw_input = lambda self, prompt="", read=input: read(`,
-    "\"{start}\"" + ` + ("+" if self.buffer else ">") if "{token}" in f"{prompt}" else prompt);`,
-    `del code, sys; __import__("code").InteractiveConsole(globals()).interact("")'`,
-  ].join(" ")
+  """
+    python3 -c '
+    def run(read=input):
+        import os, sys
+
+        # Take no module from the working folder, and hide none that is there.
+        path, loaded = sys.path[:], set(sys.modules)
+        sys.path[:] = filter(None, path)
+        import code
+        sys.path[:] = path
+        for name in set(sys.modules) - loaded:
+            top = name.partition(".")[0]
+            if os.path.exists(top + ".py") or os.path.exists(top + "/__init__.py"):
+                del sys.modules[name]
+
+        def raw_input(self, prompt=""):
+            if "{token_placeholder}" in f"\{prompt}":
+                prompt = "{start}" + ("+" if self.buffer else ">")
+            return read(prompt)
+
+        sys.ps1, sys.ps2 = "{token_placeholder}>", "{token_placeholder}+"
+        code.InteractiveConsole.raw_input = raw_input
+        code.InteractiveConsole(globals()).interact("")
+
+    globals().pop("run")()'
+    """
 }
 
 const sqlite = "sqlite3 -batch"
