@@ -5,7 +5,7 @@ from harness import *
 
 # Its reply is the console's process, and it leaves a line in `runs` each time it's run.
 first = block("sh run pid", "echo >> runs; echo $$")
-stuck = block("sh run", "x=half; touch stuck; while [ -e stuck ]; do sleep 0.05; done; x=whole")
+stuck = block("sh run", "x=half; echo $$ > stuck; while [ -e stuck ]; do sleep 0.05; done; x=whole")
 
 
 def console():
@@ -64,6 +64,14 @@ running.send_signal(signal.SIGINT)
 equal(running.wait(30), -signal.SIGINT)
 equal([mark for mark, _ in results()], ["current", "interrupted"])
 equal(livenotes("consoles", "n.md"), "sh: has to restart\n   1 | echo >> runs; echo $$\n")
+expect_restart()
+
+# An interruption that comes from someone else leaves no current result either.
+running = start_stuck()
+wait_until(lambda: read("stuck"))
+os.killpg(int(read("stuck")), signal.SIGINT)
+equal(running.wait(30), 1)
+equal([mark for mark, _ in results()], ["current", "exited"])
 expect_restart()
 
 # Killing the command interrupts the snippet too.
