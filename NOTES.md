@@ -36,8 +36,9 @@
   reader's output is captured in a console that isn't built in, or by a poll, as Python's
   `capture_output=True` does. It's also so if a thread is at work in the reader's process, unless the
   reader is a built-in console's main thread.
-- Only an interruption by livenotes is known as one. If someone else sends a console SIGINT and it
-  goes back to its prompt, what it printed is its reply.
+- If someone else sends SIGINT to `sh`, `python` or `sqlite`, it ends, and its snippet is marked
+  exited, unless a snippet has set its own handler. In `bc` and other consoles that go on after it,
+  what was printed is the reply. So it is if only a program that a snippet runs is interrupted.
 - A failed snippet holds up the later ones on its console, and those that quote any of them. It's
   tried again by the next `run`.
 - `run` brings every console to its last snippet, even if the results were current already.

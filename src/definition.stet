@@ -37,19 +37,28 @@ fn marked_python(start: Str) -> Text {
         # Take no module from the working folder, and hide none that is there.
         path, loaded = sys.path[:], set(sys.modules)
         sys.path[:] = filter(None, path)
-        import code
+        import code, signal
         sys.path[:] = path
         for name in set(sys.modules) - loaded:
             top = name.partition(".")[0]
             if os.path.exists(top + ".py") or os.path.exists(top + "/__init__.py"):
                 del sys.modules[name]
 
+        # After SIGINT, whoever sent it, a snippet may clean up, and then the console ends.
+        interruptions = []
+        def interrupt(number, frame):
+            interruptions.append(number)
+            signal.default_int_handler(number, frame)
+
         def raw_input(self, prompt=""):
+            if interruptions:
+                os._exit(130)
             if "{token_placeholder}" in f"\{prompt}":
                 prompt = "{start}" + ("+" if self.buffer else ">")
             return read(prompt)
 
         sys.ps1, sys.ps2 = "{token_placeholder}>", "{token_placeholder}+"
+        signal.signal(signal.SIGINT, interrupt)
         code.InteractiveConsole.raw_input = raw_input
         code.InteractiveConsole(globals()).interact("")
 

@@ -70,14 +70,18 @@ pub fn escaped_prompt(token: Str) -> Text {
   mark + `\042\042` + mark
 }
 
-// Returns the line that starts the shell.
+// The shell reads this from descriptor 3 as it starts. Without it, SIGINT would bring it back to
+// its prompt, and a snippet that someone else interrupted would look finished.
+const startup = "trap 'exit 130' INT; ENV=; exec 3<&-"
+
+// Returns the command that starts the shell.
 pub fn command(token: Str) -> Text {
   [
-    "ENV= livenotes_changed= livenotes_pid=$$ livenotes_mark='{mark_word(token)}'",
+    "ENV=/proc/self/fd/3 livenotes_changed= livenotes_pid=$$ livenotes_mark='{mark_word(token)}'",
     "livenotes_describe='{describe_prompt}'",
     prompt_settings(1, ">"),
     prompt_settings(2, "+"),
-    "exec sh -i +m",
+    "exec sh -i +m 3<<'end'\n{startup}\nend",
   ].join(" ")
 }
 
