@@ -55,6 +55,10 @@ for opening in ["if (1)", "for (i = 0; i < 3; i++)"]:
     run(block("bc run", opening), code=1)
     equal(results(), [("unfinished", "")])
 
+# A console that echoes its input echoes the probe, which is no part of the snippet.
+run(block("sqlite run", ".echo on\nselect 1;"))
+equal(results(), current("select 1;\n1"))
+
 said = run(block("python run", "print('bye'); exit(5)"), block("bc run", "1"), code=1)
 assert "n.md:1: python: the console exited with code 5\n  | bye\n" in said, said
 equal(results(), [("exited", ""), ("current", "1")])
