@@ -314,6 +314,9 @@ fn Terminal.type_snippet(self, input: Str, edit reading: Reading) {
 
   if @signal.probe_line() is some(probe) {
     _ = @type_text("{input}\n{probe}\n", edit reading)
+
+    // A console may echo each line before it runs it, as sqlite does after `.echo on`.
+    if reading.transcript.ends_with(probe) { reading.transcript.remove(probe) }
     return
   }
 
