@@ -112,6 +112,12 @@ fn save(path: Path, before: Notes, text: Str) -> u8 {
     last notes.parse(saved) returned after and after.without_results() == before.without_results()
   }
 
+  // What's reported on is the text that the file was last known to hold.
+  claim before report(_, reported) {
+    notes_file.replace_if_unchanged(path, _, reported.text) returned _
+      or notes_file.check_unchanged(path, reported.text) returned _
+  }
+
   after = notes.parse(text)
   if text != before.text {
     if after.without_results() != before.without_results() { panic("more than results changed") }

@@ -13,6 +13,16 @@ pub data Changed {}
 // The notes were edited just as they were replaced, and that version couldn't be put back.
 pub data SetAside { path: Text }
 
+// Fails unless the notes still hold `seen`.
+pub fn check_unchanged(path: Path, seen: Str) {
+  claim if succeeds {
+    any io.read(from, _) returned bytes { from == path and bytes == seen }
+  }
+
+  found = io.read(path) catch io.Error { reason: :missing | :changed, .. } { fail Changed {} }
+  if found != seen.bytes { fail Changed {} }
+}
+
 // Whether the file has these contents, and nobody is partway through writing it.
 fn is_settled(path: Path, contents: Str) -> Bool {
   claim never uses files except [files.read]
