@@ -119,7 +119,9 @@ fn save(path: Path, before: Notes, text: Str) -> u8 {
   }
 
   after = notes.parse(text)
-  if text != before.text {
+  if text == before.text {
+    notes_file.check_unchanged(path, text)
+  } else {
     if after.without_results() != before.without_results() { panic("more than results changed") }
     notes_file.replace_if_unchanged(path, before.text, text)
   }
