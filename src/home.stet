@@ -15,6 +15,12 @@ fn all_homes() -> Path {
   folder = settings.path("XDG_RUNTIME_DIR/livenotes")
     else settings.path("HOME/.local/state/livenotes")
     else fail error.other("neither XDG_RUNTIME_DIR nor HOME is set")
+
+  // The keeper has to find it too, from the notes' folder.
+  if not folder.display().starts_with("/") {
+    fail error.other("{folder} has to be an absolute path")
+  }
+
   io.make_private_folders(folder)
 
   // Whoever can reach this folder can run code in the consoles.

@@ -7,11 +7,10 @@ from harness import *
 os.mkdir("sub")
 os.mkdir("real")
 os.symlink("real", "link")
-del os.environ["XDG_RUNTIME_DIR"]
 
 homes = [os.path.abspath(each) for each in ["a b", "link", "x" * 200]] + ["home", ".", "sub/../home"]
 for variable, home, path in product(["XDG_RUNTIME_DIR", "HOME"], homes, ["n.md", "sub/n.md"]):
-    with patch.dict(os.environ, {variable: home}):
+    with patch.dict(os.environ, {"XDG_RUNTIME_DIR": "", variable: home}):
         write(block("bc run", "1"), path=path)
         if os.path.isabs(home):
             livenotes("run", path)
@@ -19,4 +18,3 @@ for variable, home, path in product(["XDG_RUNTIME_DIR", "HOME"], homes, ["n.md",
         else:
             assert "has to be an absolute path" in livenotes("run", path, code=2)
 equal(os.listdir("sub"), ["n.md"])
-os.environ["XDG_RUNTIME_DIR"] = os.path.abspath("runtime")
