@@ -18,3 +18,6 @@ for variable, home, path in product(["XDG_RUNTIME_DIR", "HOME"], homes, ["n.md",
         else:
             assert "has to be an absolute path" in livenotes("run", path, code=2)
 equal(os.listdir("sub"), ["n.md"])
+
+write(block("bc run", "1"), path="a" * 240 + ".md")
+livenotes("run", "a" * 240 + ".md")
