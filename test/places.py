@@ -19,5 +19,12 @@ for variable, home, path in product(["XDG_RUNTIME_DIR", "HOME"], homes, ["n.md",
             assert "has to be an absolute path" in livenotes("run", path, code=2)
 equal(os.listdir("sub"), ["n.md"])
 
-write(block("bc run", "1"), path="a" * 240 + ".md")
-livenotes("run", "a" * 240 + ".md")
+# Any name that the disk takes will do for notes, and a save leaves nothing beside them.
+os.mkdir("names")
+for name in ["a" * 240 + ".md", "a" * 255, "記" * 85, "-x.md", ".md", "a b\n'$.md", "\udcff" * 255]:
+    path = f"names/{name}"
+    write(block("bc run", "1"), path=path)
+    livenotes("run", path)
+    equal((results(path), os.listdir("names")), (current("1"), [name]))
+    livenotes("stop", path)
+    os.remove(path)
