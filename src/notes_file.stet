@@ -6,6 +6,7 @@
 import file_changes
 import file_details
 import io
+import system
 
 // The notes were edited, and still have that edit.
 pub data Changed {}
@@ -54,6 +55,14 @@ fn put_back(spare: Path, path: Path, text: Str) -> Bool {
   exchange(spare, path, text) and is_settled(spare, text)
 }
 
+// Returns a new name beside the notes, which begins like theirs and still fits in 255 bytes.
+fn spare_for(path: Path) -> Path {
+  name = path.name() else fail io.error(path, :is_folder)
+  folder = path.parent() else "."
+  start = system.decode_file_name(name.bytes.first_items(200).trim_partial_char())
+  "{folder}/{start}.livenotes-{Random.below(1_000_000_000)}"
+}
+
 // Replaces the notes with `text` if they still hold `seen`.
 pub fn replace_if_unchanged(named: Path, seen: Str, text: Str) {
   // The rules below cover every way in which this changes a file.
@@ -99,7 +108,7 @@ pub fn replace_if_unchanged(named: Path, seen: Str, text: Str) {
   }
 
   path = file_details.resolve_link(named)
-  spare: Path = "{path}.livenotes-{Random.below(1_000_000_000)}"
+  spare = spare_for(path)
   io.stage(path, text, at: spare)
   is_swapped = exchange(spare, path, seen) catch e {
     // An exchange that fails may still have happened, and then the spare file is the user's.
