@@ -4,6 +4,16 @@
 - Is it right that a `sh` snippet with jobs is unfinished if the text in front of its prompt expands
   differently each time, as a clock does? That text can't be told from a job's output, so rules 7 and
   8 clash there. Rule 7 is kept.
+- Should `bc`, and consoles that the notes define, be refused where they can break rule 1? They can
+  in two ways. After SIGINT from someone else they go on, and the snippet is current. And one with a
+  probe is typed a snippet all at once, so if that's longer than it reads in one go (4 KB in `bc`),
+  `read()` or a program that it runs can take lines from the middle. Both are allowed for now.
+- Should a snippet be able to leave its console's output redirected, as by `sys.stdout = file`,
+  `exec 2>file` or sqlite's `.output file`? Now it's unfinished, and a prompt ends up in that file.
+  The alternative is prompts that go straight to the terminal.
+- Should consoles end when their folder under `XDG_RUNTIME_DIR` is removed, as at logout? Now they and
+  their jobs go on, but `run` starts new ones and `stop` can't find the old. Ending them would also
+  end a job that was meant to go on overnight.
 
 ## Rules that must always hold
 1. A result is marked current only if its console ran exactly the snippets above it, in order, and
@@ -53,8 +63,11 @@
 - Notes are refused if any block is never closed, or holds an opening fence of its own kind and length,
   which is what a lost closing fence looks like. To show such a line, give the block a longer fence.
 - Consoles run in the notes' folder, with the environment of the `run` that started their keeper,
-  until `stop`. The keeper also ends after a minute with no consoles, or with the notes gone.
-- Notes that another program has open for writing count as changed.
+  until `stop`. The keeper also ends after a minute with no consoles, or with the notes gone. Its
+  folder is under `XDG_RUNTIME_DIR`, or else `HOME`, which has to be an absolute path.
+- Notes that another program has open for writing count as changed, if there's anything to write.
+- A save puts a new file in the notes' place, even if they're read-only. It has their owner and
+  permissions, but other hard links keep the old text.
 - If the notes are edited twice within the instant of a save, one version is left beside them, and
   the message names it. On a disk that can't exchange two files, such as NFS, an edit in that instant
   can be missed.
