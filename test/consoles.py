@@ -55,6 +55,10 @@ for opening in ["if (1)", "for (i = 0; i < 3; i++)"]:
     run(block("bc run", opening), code=1)
     equal(results(), [("unfinished", "")])
 
+# A last line that ends in a carriage return isn't drawn over by the probe's answer.
+run(block("bc run", r'print "a\n50%\r"'), block("python run", r'print("a\n50%", end="\r")'))
+equal(results(), current("a\n50%", "a\n50%"))
+
 # A console that echoes its input echoes the probe, which is no part of the snippet.
 run(block("sqlite run", ".echo on\nselect 1;"))
 equal(results(), current("select 1;\n1"))
