@@ -11,6 +11,11 @@ test "a definition can start from a built-in one" {
     == Definition { command: "sqlite3 -batch my.db", signal: :probe(`.print {token}`) }
 }
 
+// What's proved about prompts is about marked ones.
+test "every built-in console has marked prompts" {
+  expect built_in(each("bc", "python", "sh", "sqlite"))?.signal is some(:marked(_, _))
+}
+
 test "sh's own prompts go only with its own command" {
   expect parse("like: sh") == built_in("sh")
   expect parse("like: sh\ncommand: ksh")
