@@ -66,7 +66,11 @@ fn marked_python(start: Str) -> Text {
     """
 }
 
+const bc = "BC_LINE_LENGTH=0 bc -lq"
 const sqlite = "sqlite3 -batch"
+
+// The semicolon keeps the probe from becoming the body of an unfinished `if` or loop.
+fn bc_probe(answer: Str) -> Text { "; print \"{answer}\"" }
 
 // Returns the settings that `like` fills in. Each works without the others.
 fn settings_of(name: Str) -> Definition? {
@@ -74,8 +78,7 @@ fn settings_of(name: Str) -> Definition? {
   match name {
     "python" => Definition { command: python, signal: prompts }
     "sh" => Definition { command: `ENV= PS1='{token}>' PS2='{token}+' sh -i +m`, signal: prompts }
-    // The semicolon keeps the probe from becoming the body of an unfinished `if` or loop.
-    "bc" => Definition { command: "BC_LINE_LENGTH=0 bc -lq", signal: :probe(`; print "{token}"`) }
+    "bc" => Definition { command: bc, signal: :probe(bc_probe(token_placeholder)) }
     "sqlite" => Definition { command: sqlite, signal: :probe(`.print {token}`) }
     else => none
   }
@@ -91,7 +94,8 @@ pub fn built_in(name: Str) -> Definition? {
     "python" => marked(marked_python(start), "b3c88f96af913e58")
     "sh" => marked(shell.command(token_placeholder), "7d012ccbdd6b586b")
     "sqlite" => marked(sqlite, "e9cb65c07bf7d2d2", probe: ".print \"{start}>\"")
-    else => settings_of(name)  // bc can't start a job.
+    "bc" => marked(bc, "b3e0676ae2bb63af", bc_probe("{shell.prompt_for_bc(token_placeholder)}>"))
+    else => none
   }
 }
 

@@ -1,5 +1,5 @@
-// Gives the built-in sh its prompts, and sifts them out of what it prints. The other consoles that
-// can start jobs borrow their plainest form.
+// Gives the built-in sh its prompts, and sifts them out of what it prints. The other built-in
+// consoles borrow their plainest form.
 //
 // A snippet can put text in front of a prompt, and on a terminal that looks just like output. So
 // each prompt says what's in front of it. With M for the mark, the ready prompt is one of these:
@@ -69,6 +69,9 @@ pub fn escaped_prompt(token: Str) -> Text {
   mark = `\074` + mark_word(token)
   mark + `\042\042` + mark
 }
+
+// The same, for bc's `print`, which has no octal escapes. Nor can bc print what it was told.
+pub fn prompt_for_bc(token: Str) -> Text { "<{mark_word(token)}" + `\q\q` + "<{mark_word(token)}" }
 
 // The shell reads this from descriptor 3 as it starts. Without it, SIGINT would bring it back to
 // its prompt, and a snippet that someone else interrupted would look finished.
