@@ -50,6 +50,14 @@ equal(results(), [("unfinished", "")] * 4)
 run(block("sh run", "x=$(cat)"), options=["--timeout", "10s"], code=1)
 equal(results(), [("unfinished", "")])
 
+# bc's read() can't take lines of its snippet, wherever it is in a long one.
+sums = [f"s += {n}" for n in range(1, 1001)]
+for lines in [["x = read()", *sums], [*sums, "x = read()", *sums]]:
+    run(block("calc define", "like: bc"), block("calc run", "\n".join(["s = 0", *lines, "s"])), code=1)
+    equal(results(), [("unfinished", "")])
+run(block("bc run", "\n".join(["s = 0", *sums, "s"])))
+equal(results(), current("500500"))
+
 # Nor is the probe taken as the end of a statement.
 for opening in ["if (1)", "for (i = 0; i < 3; i++)"]:
     run(block("bc run", opening), code=1)
