@@ -72,6 +72,17 @@ def is_running(pid):
         return False
 
 
+def processes_here(name):
+    """Returns the running processes of this program whose working folder is this one."""
+    def is_here(pid):
+        try:
+            return read(f"/proc/{pid}/comm") == f"{name}\n" and os.path.samefile(f"/proc/{pid}/cwd", ".")
+        except OSError:
+            return False
+
+    return [int(pid) for pid in os.listdir("/proc") if pid.isdigit() and is_here(pid)]
+
+
 def keeper_of(pid):
     """Returns the keeper that this process runs under."""
     while "keep" not in read(f"/proc/{pid}/cmdline") or "stet-exec" in read(f"/proc/{pid}/comm"):

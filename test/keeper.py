@@ -74,6 +74,15 @@ equal(running.wait(30), 1)
 equal([mark for mark, _ in results()], ["current", "exited"])
 expect_restart()
 
+# That's so in bc too, which would go on after it if it took itself to be interactive.
+write(block("bc run", "s = 0\nwhile (1) s += 1\ns"), block("bc run", "s"))
+running = start("run", "n.md", "--timeout", "20s")
+wait_until(lambda: processes_here("bc"))
+time.sleep(1)
+os.kill(*processes_here("bc"), signal.SIGINT)
+running.wait(30)
+equal((results(), processes_here("bc")), ([("exited", "")], []))
+
 # Killing the command interrupts the snippet too.
 start_stuck().kill()
 expect_restart()
