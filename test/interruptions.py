@@ -41,3 +41,23 @@ for name, (write_pid, kinds, tell) in consoles.items():
         running.communicate(timeout=100)
         equal((work, results(), os.path.exists("told")), (work, [("exited", "")], False))
         os.remove("pid")
+
+# bc can't say what its process is, or leave a file. So it's started by a run of its own.
+kinds = ["while (1) {}", "scale = 100000; a(1)", "2 ^ 2 ^ 30", "define f() { for (;;) {}; }\nf()"]
+for name, work, is_to_all in product(["bc", "calc"], [*kinds, None], [False, True]):
+    write(block("calc define", "like: bc"), block(f"{name} run", "s = 1"))
+    livenotes("run", "n.md")
+    [pid] = processes_here("bc")
+    if work:
+        write(read(), block(f"{name} run", work), block(f"{name} run", "s"))
+        running = start("run", "n.md", "--timeout", "20s")
+        assert running.stdout.readline().endswith("running\n")
+        time.sleep(0.2)
+    os.kill(-os.getpgid(pid) if is_to_all else pid, signal.SIGINT)
+    if work:
+        running.communicate(timeout=100)
+        equal((work, results()), (work, current("") + [("exited", "")]))
+
+    # It ends even if it was idle.
+    wait_until(lambda: not is_running(pid))
+    livenotes("stop", "n.md")
