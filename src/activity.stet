@@ -57,7 +57,8 @@ pub type Observer {
   is_direct: Bool = false,  // whether `pid` is a built-in console, which reads the terminal itself
 }
 
-// Call this as soon as the console has started, while its standard input is still its terminal.
+// Call this as soon as the console has started, while it has the standard input that it was given.
+// That counts as its terminal, even in bc, where it's a pipe.
 pub fn Observer.new(pid: Int) -> Observer {
   machine = if Process.uname(:machine) is :ok(name) { name } else { "unknown" }
   Observer { pid, machine, terminal: file_identity(pid, 0), dev_tty: dev_tty_identity() }

@@ -2,7 +2,13 @@
 import ./shell
 
 // In every text here, {token} stands for a word that's made up each time the console starts.
-pub data Definition { command: Text, signal: Signal }
+pub data Definition {
+  command: Text,
+  signal: Signal,
+  // The name by which it opens its terminal as a file, if it does. Its standard input is then a
+  // pipe that never has anything in it.
+  terminal_file: Text? = none,
+}
 
 pub type Signal =
   | prompts(ready: Text, continuation: Text?)
@@ -84,6 +90,14 @@ fn settings_of(name: Str) -> Definition? {
   }
 }
 
+// bc reads its snippets as a file, so read(), which reads standard input, can't take their lines.
+// Nor does it then take itself to be interactive, which would make it go on after SIGINT.
+fn marked_bc() -> Definition {
+  file = "/dev/./tty"  // It's spelled so that nothing else in a reply will be taken for it.
+  probe = bc_probe("{shell.prompt_for_bc(token_placeholder)}>")
+  Definition { ..marked("{bc} {file}", "b3e0676ae2bb63af", probe), terminal_file: file }
+}
+
 fn marked(command: Str, origin: Str, probe: Text? = none) -> Definition {
   Definition { command, signal: :marked(origin, probe) }
 }
@@ -94,7 +108,7 @@ pub fn built_in(name: Str) -> Definition? {
     "python" => marked(marked_python(start), "b3c88f96af913e58")
     "sh" => marked(shell.command(token_placeholder), "7d012ccbdd6b586b")
     "sqlite" => marked(sqlite, "e9cb65c07bf7d2d2", probe: ".print \"{start}>\"")
-    "bc" => marked(bc, "b3e0676ae2bb63af", bc_probe("{shell.prompt_for_bc(token_placeholder)}>"))
+    "bc" => marked_bc()
     else => none
   }
 }
@@ -147,6 +161,7 @@ pub fn parse(body: Str) -> Definition {
     found = if settings.size == 1 { built_in(name) } else { settings_of(name) }
     base = found else fail Invalid { reason: "{name} isn't a built-in console" }
     return Definition {
+      ..base,
       command: settings.get("command") else base.command,
       signal: signal else base.signal,
     }

@@ -6,7 +6,8 @@ test "a definition gives prompts or a probe" {
 }
 
 test "a definition can start from a built-in one" {
-  expect parse("like: python") == built_in("python")
+  name = each("bc", "python", "sh", "sqlite")
+  expect parse("like: {name}") == built_in(name)
   expect parse("like: sqlite\ncommand: sqlite3 -batch my.db")
     == Definition { command: "sqlite3 -batch my.db", signal: :probe(`.print {token}`) }
 }

@@ -34,6 +34,7 @@ pub type Terminal {
   observer: Observer,
   signal: Signal,  // with the token filled in
   token: Text,
+  file: Text?,  // the name by which the console has opened it, if it isn't standard input
 }
 
 // One snippet's output so far, and the limits on the rest.
@@ -69,7 +70,7 @@ pub fn Terminal.start(console: Definition, readline_settings: Str, limits: Limit
   var modes = exec.TerminalModes {}
   make_plain(edit modes)
   options = exec.Start {
-    input: :terminal,
+    input: if console.terminal_file is none { :terminal } else { :pipe },
     output: :terminal,
     error: :terminal,
     group: :tree(0s),
@@ -100,9 +101,10 @@ pub fn Terminal.start(console: Definition, readline_settings: Str, limits: Limit
       :marked(origin, probe.map(text => text.replace(token_placeholder, token)))
   }
 
-  master = Exec.stream(child, :input) else panic("the input is a terminal")
+  master = Exec.stream(child, if console.terminal_file is none { :input } else { :output })
+    else panic("that stream is a terminal")
   observer = Observer.new(Exec.pid(child))
-  var terminal = Terminal { child, master, observer, signal, token }
+  var terminal = Terminal { child, master, observer, signal, token, file: console.terminal_file }
   var banner = Reading.new(token, limits)
   opening = if terminal.signal.probe_line() is some(probe) { "{probe}\n" } else { "" }
   _ = terminal.converse(opening, edit banner) catch e { fail terminal.abandon(e, banner) }
@@ -201,7 +203,7 @@ fn Terminal.converse(self, text: Str, edit reading: Reading) -> Cue {
   is_marked = @signal is :marked(_, _)
 
   // Lines that wait in the terminal could be taken by a program that an earlier one has started. So
-  // sqlite, which shows no prompts between them, gets each piece only when it has run the last.
+  // a console that shows no prompts between them gets each piece only when it has run the last.
   is_paced = @signal is :marked(_, some(_))
   var read_before_piece: Int? = none
   loop {
@@ -329,6 +331,13 @@ fn Terminal.type_snippet(self, input: Str, edit reading: Reading) {
   }
 }
 
+// bc's errors name the file that it's reading. They're worded as if that were standard input, so a
+// result doesn't depend on how its snippet got there.
+fn Terminal.reply_in(self, transcript: Transcript) -> Text {
+  text = transcript.text()
+  if @file is some(name) { text.replace("{name} ", "(standard_in) ") } else { text }
+}
+
 // Ends a console that can't be trusted any more. It first gets a Ctrl-C, and a moment to clean up.
 fn Terminal.abandon(self, cause: Trouble, take reading: Reading) -> Trouble {
   if cause.failure is :interrupted and Exec.signal(@child, :int, true) is :done {
@@ -343,7 +352,7 @@ fn Terminal.abandon(self, cause: Trouble, take reading: Reading) -> Trouble {
   }
 
   reading.sieve.flush(edit reading.transcript)
-  output = reading.transcript.text().lines().last_items(20).join("\n").last_bytes(2000)
+  output = @reply_in(reading.transcript).lines().last_items(20).join("\n").last_bytes(2000)
   Trouble { failure: cause.failure, reason: cause.reason + ending, output }
 }
 
@@ -358,7 +367,7 @@ pub fn Terminal.enter(self, input: Str, limits: Limits) -> Answer {
   _ = @drain()
   var reading = Reading.new(@token, limits)
   @type_snippet(input, edit reading) catch e { return :failed(@abandon(e, reading)) }
-  :replied(reading.transcript.text())
+  :replied(@reply_in(reading.transcript))
 }
 
 // Throws away what these consoles print, until it's canceled. A job would stop at a full terminal.
