@@ -1,7 +1,16 @@
 #!/usr/bin/env python3
-"""Runs the built-in python among a researcher's own modules."""
+"""Runs the built-in python with its output redirected, and among a researcher's own modules."""
 import sys
 from harness import *
+
+# A file that's left in place of sys.stdout gets what's printed, and no prompt.
+write(
+    block("python run", 'import sys\nf = open("o.txt", "w")\nsys.stdout = f\nprint(1)'),
+    block("python run", "for i in (2, 3):\n    print(i)\n\nsys.stdout = sys.__stdout__\nf.close()\nprint(4)"),
+    block("sh run", "cat o.txt"),
+)
+livenotes("run", "n.md")
+equal(results(), current("", "4", "1\n2\n3"))
 
 
 def module(name):
