@@ -12,6 +12,11 @@ write(
 livenotes("run", "n.md")
 equal(results(), current("", "4", "1\n2\n3"))
 
+# If it's never put back, what's printed has reached the file by the snippet's end.
+write(block("python run", 'import sys\nsys.stdout = open("o.txt", "w")\nprint(5)'))
+livenotes("run", "n.md")
+equal((results(), read("o.txt")), (current(""), "5\n"))
+
 
 def module(name):
     with open(f"{name}.py", "w") as file:
