@@ -37,7 +37,7 @@ const python = `python3 -c "import sys; sys.ps1, sys.ps2 = '{token}>', '{token}+
 fn marked_python(start: Str) -> Text {
   """
     python3 -c '
-    def run(read=input):
+    def run(read=input, Exception=Exception, EOFError=EOFError):
         import os, sys
 
         # Take no module from the working folder, and hide none that is there.
@@ -56,12 +56,34 @@ fn marked_python(start: Str) -> Text {
             interruptions.append(number)
             signal.default_int_handler(number, frame)
 
+        # Unless it has the terminal for all three streams, input() may put its prompt in a file.
+        def has_terminal():
+            try:
+                is_usual = sys.stdin.fileno() == 0 and sys.stdout.fileno() == 1
+                return is_usual and sys.stderr is not None and os.isatty(1) and os.isatty(2)
+            except Exception:
+                return False
+
+        def read_redirected(prompt):
+            for name in "stderr", "stdout", "__stderr__", "__stdout__":
+                try:
+                    sys.__dict__[name].flush()
+                except Exception:
+                    pass  # As in input(), it may be closed, or not a file.
+            terminal = os.open("/dev/tty", os.O_WRONLY)
+            os.write(terminal, f"\{prompt}".encode())
+            os.close(terminal)
+            line = sys.stdin.readline()
+            if not line:
+                raise EOFError
+            return line.rstrip("\\n")
+
         def raw_input(self, prompt=""):
             if interruptions:
                 os._exit(130)
             if "{token_placeholder}" in f"\{prompt}":
                 prompt = "{start}" + ("+" if self.buffer else ">")
-            return read(prompt)
+            return read(prompt) if has_terminal() else read_redirected(prompt)
 
         sys.ps1, sys.ps2 = "{token_placeholder}>", "{token_placeholder}+"
         signal.signal(signal.SIGINT, interrupt)
