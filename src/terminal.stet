@@ -80,6 +80,8 @@ pub fn Terminal.start(console: Definition, readline_settings: Str, limits: Limit
     env: [
       exec.Variable { name: "TERM", value: "dumb" },
       exec.Variable { name: "PAGER", value: "cat" },
+      exec.Variable { name: "MANPAGER", value: "cat" },  // These two outrank PAGER.
+      exec.Variable { name: "GIT_PAGER", value: "cat" },
       exec.Variable { name: "INPUTRC", value: readline_settings },
     ],
   }
