@@ -5,12 +5,15 @@ import net
 import sockets { Sockets }
 import streams { LineReader }
 import tasks
-import unix { Machine, ProcessControl }
 import ./home { Home }
+import ./keepers { Running }
 import ./protocol { Listing, Message, Request }
 import ./results { Outcome }
 import ./session { Progress }
 import ./terminal { Limits }
+
+// The longest wait between two calls to a keeper that has lost its socket.
+const longest_pause = 1s
 
 // Returns none if no keeper is listening.
 fn connect(home: Home) -> net.Conn? {
@@ -21,7 +24,23 @@ fn connect(home: Home) -> net.Conn? {
   }
 }
 
-fn start_keeper(home: Home) -> net.Conn {
+// Returns none if there's no keeper. One that has lost its socket is called back, and comes once it
+// has finished any run that it's in.
+pub fn reach(home: Home, on_wait: fn()) -> net.Conn? {
+  if connect(home) is some(connection) { return connection }
+  found = keepers.of(home)
+  var pause = 2ms
+  while found.any(keeper => keeper.call()) {
+    if tasks.sleep(pause) is not :woke { fail error.other("interrupted") }
+    if (connect(home) catch _ { none }) is some(connection) { return connection }
+    if pause < longest_pause <= pause * 2 { on_wait() }
+    pause = min(pause * 2, longest_pause)
+  }
+
+  none
+}
+
+pub fn start_keeper(home: Home) -> net.Conn {
   // Its consoles run in the notes' folder. Being there also keeps that inode from being reused.
   options = exec.Start {
     group: :new_session,
@@ -29,7 +48,9 @@ fn start_keeper(home: Home) -> net.Conn {
     error: :file(home.log(), :append),
   }
 
-  command: Command = "/proc/self/exe keep -- {any_argument(home.notes_name)}"
+  // The last argument is only there for `keepers` to know it by.
+  id = keepers.id_for(home)
+  command: Command = "/proc/self/exe keep -- {any_argument(home.notes_name)} {any_argument(id)}"
   if exec.start_detached(command, options) is :started(keeper) {
     while not Exec.has_ended(keeper) and tasks.sleep(5ms) is :woke {
       // While it replaces the last keeper's socket, a connection may be denied and not refused.
@@ -52,8 +73,7 @@ fn follow(keeper: net.Conn, edit lines: LineReader, show: fn(Progress)) -> List<
 }
 
 // If the task is canceled, this interrupts the run, and still returns its outcomes.
-pub fn run(home: Home, notes: Str, limits: Limits, show: fn(Progress)) -> List<Outcome> {
-  keeper = connect(home) else start_keeper(home)
+pub fn run(keeper: net.Conn, notes: Str, limits: Limits, show: fn(Progress)) -> List<Outcome> {
   protocol.send(keeper, Request.run(notes, limits))
   var lines = protocol.reader()
   follow(keeper, edit lines, show) catch e {
@@ -63,9 +83,8 @@ pub fn run(home: Home, notes: Str, limits: Limits, show: fn(Progress)) -> List<O
   }
 }
 
-// Returns what each console has been told. It starts no keeper.
-pub fn list(home: Home) -> List<Listing> {
-  keeper = connect(home) else return []
+// Returns what each console has been told.
+pub fn list(keeper: net.Conn) -> List<Listing> {
   protocol.send(keeper, Request.list)
   var lines = protocol.reader(), listings = List<Listing>()
   while protocol.receive<Listing>(keeper, edit lines) is some(listing) { listings.push(listing) }
@@ -74,16 +93,19 @@ pub fn list(home: Home) -> List<Listing> {
 
 // Ends the keeper and its consoles, even during a run. Returns false if there was none.
 pub fn stop(home: Home) -> Bool {
-  // The kernel says who is listening, though the keeper may be too busy to accept.
-  connection = connect(home) else return false
-  if Sockets.peer_credentials(connection) is :known(peer)
-      and peer.process > 1
-      and Machine.process(peer.process) is :ok(keeper)
-      and keeper.start_time is some(started)
-      and ProcessControl.signal_exact(peer.process, started, :term) is :done | :failed(:missing)
-      and ProcessControl.wait_for_exit(peer.process, started) is :exited {
-    return true
+  var found = keepers.lost(home) + keepers.of(home)
+
+  // The kernel says who is listening, though the keeper may be too busy to accept. That finds one
+  // from an older version too.
+  if connect(home) is some(connection) {
+    :known(peer) = Sockets.peer_credentials(connection) else fail not_stopped()
+    found.push(Running.of(peer.process) else fail not_stopped())
   }
 
-  fail error.other("the keeper of the consoles couldn't be stopped")
+  if found.count(keeper => not keeper.stop()) > 0 { fail not_stopped() }
+  not found.is_empty()
+}
+
+fn not_stopped() -> error.Error {
+  error.other("the keeper of the consoles couldn't be stopped")
 }

@@ -6,7 +6,7 @@ fn idle() -> u8 { 0 }
 
 test "a keeper that's starting is waited for, however it turns a command away" with scenarios {
   scenarios.run(idle, autostart: false, () => {
-    home = Home { folder: "/home", notes_folder: "/home", notes_name: "n.md" }
+    home = Home { folder: "/home", key: "home", notes_folder: "/home", notes_name: "n.md" }
     io.make_folders(home.folder)
     Exec.register_once("/proc/self/exe", Script { steps: [:sleep(1h)] })
     _listener = net.listen_at(home.socket())

@@ -9,7 +9,7 @@ import system
 import unix { Process }
 
 // `notes_folder` and `notes_name` are where the notes really are, even if a link was named.
-pub data Home { folder: Path, notes_folder: Path, notes_name: Text }
+pub data Home { folder: Path, key: Text, notes_folder: Path, notes_name: Text }
 
 fn all_homes() -> Path {
   folder = settings.path("XDG_RUNTIME_DIR/livenotes")
@@ -39,9 +39,15 @@ pub fn of(notes: Path) -> Home {
   notes_folder = path.parent() else "."
   found = file_details.metadata(notes_folder, true) else fail io.error(notes, :missing)
   key = codec.hex(sha256.sha256(concat(["{found.device} {found.inode} ", name.bytes]))[..8])
+  notes_name = system.decode_file_name(name.bytes)
+  Home { folder: make_folder(key), key, notes_folder, notes_name }
+}
+
+// Makes a home's folder if it isn't there, as after a logout. Fails if others could reach it.
+pub fn make_folder(key: Str) -> Path {
   folder: Path = "{all_homes()}/{key}"
   io.make_private_folders(folder)
-  Home { folder, notes_folder, notes_name: system.decode_file_name(name.bytes) }
+  folder
 }
 
 pub fn Home.socket(self) -> Path { "{@folder}/socket" }

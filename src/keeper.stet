@@ -1,11 +1,14 @@
 // The background process that keeps one file's consoles alive between commands. It serves one
 // command at a time, and never reads or writes the notes itself.
 import error
+import file_details
 import io
 import net
-import sockets
+import sockets { SignalQueue }
 import tasks
+import unix { Metadata }
 import ./home { Home }
+import ./keepers
 import ./living { Living }
 import ./memory { Consoles }
 import ./notes
@@ -13,7 +16,7 @@ import ./protocol { Listing, Message, Request }
 import ./session { Session }
 import ./terminal { Limits }
 
-type Keeper { session: Session, living: Living }
+type Keeper { session: Session, living: Living, lock: io.Lock? }
 
 // A cancel would spoil the connection, and an interrupted run still has results to send.
 fn tell(client: net.Conn, message: Message) {
@@ -34,6 +37,10 @@ fn Keeper.run(edit self, client: net.Conn, text: Str, limits: Limits) {
   )
 
   tell(client, :finished(outcomes))
+
+  // The command hangs up once it has saved. So the next one waits for that, even if a logout has
+  // removed the lock by which they take turns.
+  _ = @living.tend_during(none, () => Net.wait_for_any([client.id()], []))
 }
 
 fn Keeper.list(edit self, client: net.Conn) {
@@ -58,25 +65,62 @@ fn is_gone(home: Home) -> Bool {
   not io.exists(path) and tasks.sleep(1s) is :woke and not io.exists(path)
 }
 
-fn Keeper.listen(edit self, home: Home) {
+// `file` is the socket as it was made.
+type Socket { listener: net.Conn, file: Metadata? }
+
+fn Socket.open(home: Home) -> Socket {
   listener = net.listen_at(home.socket())
+  Socket { listener, file: file_details.metadata(home.socket(), false) }
+}
+
+fn lock(home: Home, wait: Duration) -> io.Lock { io.lock("{home.folder}/keeper.lock", wait) }
+
+// Makes the socket again if it has gone. It's only done when a command calls, since a keeper
+// mustn't make the runtime folder while its user is logged out.
+fn Keeper.come_back(edit self, place: Home, edit socket: Socket) {
+  if file_details.metadata(place.socket(), false) is some(found)
+      and socket.file?.is_same_file(found) == true {
+    return
+  }
+
+  _ = home.make_folder(place.key)
+  @lock = none
+  @lock = lock(place, 0s)
+  socket = Socket.open(place)
+}
+
+fn Keeper.listen(edit self, home: Home, calls: SignalQueue) {
+  var socket = Socket.open(home)
   while not tasks.is_canceled() {
-    match @living.tend_during(none, () => tasks.limit_waits(1m, () => Net.accept(listener))) {
+    (accepted, call) = @living.tend_during(
+      none,
+      () => tasks.race(
+        () => tasks.limit_waits(1m, () => Net.accept(socket.listener)),
+        () => calls.next(),
+      ),
+    )
+
+    match accepted {
       :ok(client) => @serve(client) catch e { Log.line("a request failed: {e}") }
       :timed_out => if @session.memories.is_empty() or is_gone(home) { return }
       :canceled => {}
       :closed | :malformed => fail error.other("the socket broke")
     }
+
+    // If this fails, the consoles are kept, and the command calls again.
+    if call is not none {
+      @come_back(home, edit socket) catch e { Log.line("there's no socket: {e}") }
+    }
   }
 }
 
-// Runs until it's sent a signal, or has nothing left to keep.
+// Runs until it's sent a signal to stop, or has nothing left to keep.
 pub fn keep(home: Home) {
   // The last keeper may still be stopping its consoles.
-  _lock = io.lock("{home.folder}/keeper.lock", 1m)
-  var keeper = Keeper { session: Session.new(), living: Living.new(home.folder) }
+  held = lock(home, 1m)
+  var keeper = Keeper { session: Session.new(), living: Living.new(home.folder), lock: held }
   _ = sockets.until_signal([:term, :int, :hup], 30s, () => {
-    keeper.listen(home)
+    sockets.receive_signals([keepers.call_back], calls => keeper.listen(home, calls))
     tasks.uncanceled(forever, () => keeper.living.stop_all())
   })
 }

@@ -1,6 +1,8 @@
 // The real consoles, each on its own pseudo-terminal.
+import file_details
 import io
 import tasks
+import unix { Process }
 import ./definition { Definition }
 import ./memory { Consoles }
 import ./terminal { Limits, Terminal }
@@ -8,6 +10,7 @@ import ./terminal { Limits, Terminal }
 pub type Living {
   terminals: Map<Text, Terminal> = Map(),
   readline_settings: Text,
+  readline_file: io.File,  // It's kept open, so that its name in /proc outlasts a logout.
   pub limits: Limits = Limits { timeout: none, max_reply_bytes: 0 },  // Each run sets its own.
 }
 
@@ -20,11 +23,24 @@ const readline_settings = """
 
   """
 
+// Returns a name for a file that this process has open, which works even once the file is removed.
+fn lasting_name(path: Path) -> Text? {
+  real = io.real_path(path)
+  open: Path = "/proc/{Process.pid()}/fd"
+  numbers = io.list_names(open) catch _ { return none }
+  number = try numbers.first_where(each => {
+    (file_details.link_target("{open}/{each}") catch _ { [] }) == real.bytes
+  })
+
+  "{open.display()}/{number}"
+}
+
 // `folder` is a private one, which the consoles can read.
 pub fn Living.new(folder: Path) -> Living {
   path: Path = "{folder}/inputrc"
   io.save(path, readline_settings, durable: false)
-  Living { readline_settings: path.display() }
+  readline_file = io.open(path)
+  Living { readline_settings: lasting_name(path) else path.display(), readline_file }
 }
 
 pub fn Living.stop_all(self) {

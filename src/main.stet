@@ -31,7 +31,7 @@ claim never uses memory.Memory.start except [session.Session.answer]
 claim never uses files except [
   files.read,
   notes_file.replace_if_unchanged,
-  home.of,
+  home.make_folder,
   Home.take_turn,
   client.start_keeper,
   living.Living.new,
@@ -60,7 +60,7 @@ type Action =
   | mark(notes: cli.File)             // bring the marks in the notes up to date, and run nothing
   | consoles(notes: cli.File)         // show what each living console has been told
   | stop(notes: cli.File)             // end the notes' consoles
-  | keep(notes: cli.File)             // keep the consoles alive (run starts this by itself)
+  | keep(notes: cli.File, id: Text?)  // keep the consoles alive (run starts this by itself)
 
 data RunOptions {
   timeout: Timeout?,           // interrupt a snippet that takes longer, such as 90s
@@ -145,12 +145,21 @@ fn take_turn(place: Home, path: Path) -> io.Lock {
   place.take_turn(() => io.print_error("{path}: waiting for another run"))
 }
 
+fn reach_keeper(place: Home, path: Path) -> net.Conn? {
+  client.reach(place, () => io.print_error("{path}: waiting for the keeper of the consoles"))
+}
+
 fn run(path: Path, options: RunOptions) -> u8 {
   place = home.of(path)
   _turn = take_turn(place, path)
+
+  // The keeper may be in a run from before a logout, whose results have to be read too. For the
+  // next run's sake, this connection stays open until the save is done.
+  found = reach_keeper(place, path)
   before = read_notes(path)
+  keeper = found else client.start_keeper(place)
   limits = Limits { timeout: options.timeout, max_reply_bytes: options.max_reply }
-  outcomes = client.run(place, before.text, limits, progress => show(path, progress))
+  outcomes = client.run(keeper, before.text, limits, progress => show(path, progress))
   code = tasks.uncanceled(forever, () => save(path, before, results.placed(before, outcomes)))
 
   // Old results can be current though their console didn't start, but then the run still failed.
@@ -167,7 +176,7 @@ fn until_interrupted<E>(work: fn() -> u8 fails E) -> u8 {
 fn consoles(path: Path) -> u8 {
   place = home.of(path)
   _turn = take_turn(place, path)
-  listings = client.list(place)
+  listings = if reach_keeper(place, path) is some(keeper) { client.list(keeper) } else { [] }
   if listings.is_empty() { Console.print("no consoles are running") }
   for listing in listings {
     state = if listing.is_trusted { "can carry on" } else { "has to restart" }
@@ -196,7 +205,7 @@ fn perform(action: Action, path: Path) -> u8 {
     :mark(_) => mark(path)
     :consoles(_) => consoles(path)
     :stop(_) => stop(path)
-    :keep(_) => {
+    :keep(_, _) => {
       keeper.keep(home.of(path))
       0
     }
@@ -228,7 +237,7 @@ fn main() -> u8 {
       | :mark(named)
       | :consoles(named)
       | :stop(named)
-      | :keep(named) => named
+      | :keep(named, _) => named
   }
 
   attempt(options.command, file.path())
