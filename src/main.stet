@@ -51,6 +51,11 @@ claim before client.run(_, text, _, _) {
   any read_notes(_) returned read { read.text == text }
 }
 
+// Whatever a command leaves in the notes has had every mark brought up to date.
+claim before save(_, _, text) {
+  any results.marked(_) returned fresh { fresh == text }
+}
+
 // Runs the calculations in Markdown notes, and tracks which results are out of date.
 data Options { command: Action }
 
@@ -112,6 +117,12 @@ fn save(path: Path, before: Notes, text: Str) -> u8 {
     last notes.parse(saved) returned after and after.without_results() == before.without_results()
   }
 
+  // It succeeds only if the file has been given this text, or was found to have it already.
+  claim if succeeds {
+    notes_file.replace_if_unchanged(path, _, text) returned _
+      or notes_file.check_unchanged(path, text) returned _
+  }
+
   // What's reported on is the text that the file was last known to hold.
   claim before report(_, reported) {
     notes_file.replace_if_unchanged(path, _, reported.text) returned _
@@ -132,6 +143,8 @@ fn save(path: Path, before: Notes, text: Str) -> u8 {
 fn status(path: Path) -> u8 { report(path, read_notes(path)) }
 
 fn mark(path: Path) -> u8 {
+  claim if succeeds { save(path: path) returned _ }
+
   before = read_notes(path)
   save(path, before, results.marked(before))
 }
@@ -150,6 +163,8 @@ fn reach_keeper(place: Home, path: Path) -> net.Conn? {
 }
 
 fn run(path: Path, options: RunOptions) -> u8 {
+  claim if succeeds { save(path: path) returned _ }
+
   place = home.of(path)
   _turn = take_turn(place, path)
 

@@ -55,6 +55,15 @@ test "mark writes the marks into the notes" with scenarios {
   })
 }
 
+test "a result that has gone stale loses its mark, and the one above keeps it" with scenarios {
+  above = block("bc run", "x = 2\nx") + block("result current 465710eb028e9112", "2")
+  below = block("bc run", "x + 5") + block("result current 819b4edef20eb87c", "3")
+  with_notes(above + below, () => {
+    expect run_command("mark n.md").exit_code == 1
+    expect read_file("n.md") == above + below.replace("current", "stale")
+  })
+}
+
 test "an edit survives, at whatever instant it comes" with scenarios {
   with_notes(edited(), () => {
     operation = each(1..=60)

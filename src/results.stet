@@ -40,9 +40,44 @@ spec fn changes_only_results(notes: Notes, after: [u8]) -> Bool {
   }
 }
 
+// Whether one of these replaces the result by one with that mark, and the same stamp and text.
+spec fn gives_mark(edits: [Edit], pasted: Pasted, mark: Mark) -> Bool {
+  block = pasted.block
+  any change in edits {
+    change.start == block.start
+      and change.end == block.end
+      and change.text == result_block(mark, pasted.stamp, block.body, block.newline)
+  }
+}
+
+// Whether these edits write every result anew, with the mark `current` just if it's current.
+spec fn marks_every_result(notes: Notes, edits: [Edit]) -> Bool {
+  (every orphan in notes.orphans { gives_mark(edits, orphan, :stale) })
+    and every at, snippet in notes.snippets {
+      if snippet.pasted is some(pasted) {
+        any mark: Mark {
+          gives_mark(edits, pasted, mark)
+            and (mark is :current) == (freshness.current_replies(notes)[at] is not none)
+        }
+      }
+    }
+}
+
+// Whether `after` is the notes with no result left under an old mark.
+spec fn has_true_marks(notes: Notes, after: [u8]) -> Bool {
+  any edits: List<Edit> {
+    edited(notes.text, edits, notes.text.size) == after
+      and marks_every_result(notes, edits)
+      and every change in edits { is_for_result(notes, change) }
+  }
+}
+
 fn apply(notes: Notes, take edits: List<Edit>) -> Text {
   proved require every change in edits { is_for_result(notes, change) }
   claim changes_only_results(notes, result)
+
+  // No edit is left out.
+  claim if marks_every_result(notes, old edits) { has_true_marks(notes, result) }
 
   edits.sort_by(change => change.start)
   var done = "", at = 0
@@ -64,6 +99,13 @@ fn apply(notes: Notes, take edits: List<Edit>) -> Text {
 }
 
 fn result_block(mark: Mark, stamp: Str?, body: Str, newline: Str) -> Text {
+  // The first line is a fence, and then says this mark.
+  claim any width: Size {
+    result.starts_with(
+      "`".repeat(width) + "result " + mark.name + if stamp is none { newline } else { " " }
+    )
+  }
+
   info = if stamp is some(word) { "result {mark.name} {word}" } else { "result {mark.name}" }
   markdown.fenced(info, body, newline)
 }
@@ -92,6 +134,9 @@ fn marks(notes: Notes) -> List<Mark> {
 pub fn marked(notes: Notes) -> Text {
   claim changes_only_results(notes, result)
 
+  // No result says `current` unless it is, whatever it said before.
+  claim has_true_marks(notes, result)
+
   // A result keeps its stamp and its text, and is only given the mark `current` if it is.
   claim before replacing(pasted, mark, stamp, body) {
     stamp == pasted.stamp
@@ -103,7 +148,13 @@ pub fn marked(notes: Notes) -> Text {
 
   var edits =
     notes.orphans.map(orphan => replacing(orphan, :stale, orphan.stamp, orphan.block.body))
-  for at, mark in marks(notes) {
+  deserved = marks(notes)
+  for at, mark in deserved {
+    invariant every orphan in notes.orphans { gives_mark(edits, orphan, :stale) }
+    invariant every done in 0..at {
+      if notes.snippets[done].pasted is some(pasted) { gives_mark(edits, pasted, deserved[done]) }
+    }
+
     if notes.snippets[at].pasted is some(pasted) {
       edits.push(replacing(pasted, mark, pasted.stamp, pasted.block.body))
     }
@@ -119,6 +170,9 @@ pub fn placed(before: Notes, outcomes: [Outcome]) -> Text {
   claim any unmarked: Notes {
     changes_only_results(before, unmarked.text) and changes_only_results(unmarked, result)
   }
+
+  // The last thing done to the text is to bring every mark up to date.
+  claim any marked(_) returned text { text == result }
 
   var edits = List<Edit>()
   for at, snippet in before.snippets {
