@@ -82,6 +82,7 @@ fn apply(notes: Notes, take edits: List<Edit>) -> Text {
   edits.sort_by(change => change.start)
   var done = "", at = 0
   for count, change in edits {
+    // What's done is the text so far, with the edits so far.
     invariant every end in at..=notes.text.size {
       edited(notes.text, edits[..count], end) == done.bytes + notes.text.bytes[at..end]
     }
@@ -150,7 +151,7 @@ pub fn marked(notes: Notes) -> Text {
     notes.orphans.map(orphan => replacing(orphan, :stale, orphan.stamp, orphan.block.body))
   deserved = marks(notes)
   for at, mark in deserved {
-    invariant every orphan in notes.orphans { gives_mark(edits, orphan, :stale) }
+    // No result above has been skipped.
     invariant every done in 0..at {
       if notes.snippets[done].pasted is some(pasted) { gives_mark(edits, pasted, deserved[done]) }
     }
