@@ -67,6 +67,17 @@ for opening in ["if (1)", "for (i = 0; i < 3; i++)"]:
 run(block("bc run", r'print "a\n50%\r"'), block("python run", r'print("a\n50%", end="\r")'))
 equal(results(), current("a\n50%", "a\n50%"))
 
+# If sh or sqlite is left with its output redirected, its prompt goes there too.
+run(block("sh run", "exec 2>err.txt"), block("sqlite run", ".output out.csv\nselect 1;"), code=1)
+equal((results(), read("err.txt")[:1], read("out.csv")[:3]), ([("unfinished", "")] * 2, "<", "1\n<"))
+
+# These are the ways to do without that.
+run(
+    block("sh run", "{\necho a >&2\necho b >&2\n} 2>err.txt"),
+    block("sqlite run", ".output out.csv\nselect 1;\nselect 2;\n.output\n.once one.csv\nselect 3;"),
+)
+equal((results(), read("err.txt"), read("out.csv"), read("one.csv")), (current("", ""), "a\nb\n", "1\n2\n", "3\n"))
+
 # A console that echoes its input echoes the probe, which is no part of the snippet.
 run(block("sqlite run", ".echo on\nselect 1;"))
 equal(results(), current("select 1;\n1"))
