@@ -1,23 +1,12 @@
 # Notes
 
 ## Open questions
-- Is it right that a `sh` snippet with jobs is unfinished if the text in front of its prompt expands
-  differently each time, as a clock does? That text can't be told from a job's output, so rules 7 and
-  8 clash there. Rule 7 is kept.
-- Should `bc`, and consoles that the notes define, be refused where they can break rule 1? They can
-  in two ways. After SIGINT from someone else they go on, and the snippet is current. And one with a
-  probe is typed a snippet all at once, so if that's longer than it reads in one go (4 KB in `bc`),
-  `read()` or a program that it runs can take lines from the middle. Both are allowed for now.
-- Should a snippet be able to leave its console's output redirected, as by `sys.stdout = file`,
-  `exec 2>file` or sqlite's `.output file`? Now it's unfinished, and a prompt ends up in that file.
-  The alternative is prompts that go straight to the terminal.
-- Should consoles end when their folder under `XDG_RUNTIME_DIR` is removed, as at logout? Now they and
-  their jobs go on, but `run` starts new ones and `stop` can't find the old. Ending them would also
-  end a job that was meant to go on overnight.
+None.
 
 ## Rules that must always hold
 1. A result is marked current only if its console ran exactly the snippets above it, in order, and
-   finished every line of its own snippet, in order.
+   finished every line of its own snippet, in order. README.md gives the limits for consoles that the
+   notes define.
 2. A result that quotes a stale result is stale too.
 3. A console whose snippet was interrupted or left unfinished is never told anything again.
 4. Results are never written over notes that changed during the run.
@@ -25,7 +14,11 @@
 6. A console carries on, and repeats no work, unless something that it was told has changed.
 7. A current `sh` result has all that its snippet printed, and no part of a prompt.
 8. In a built-in console, a snippet that waits for its jobs finishes, and its result has all that they
-   printed.
+   printed. README.md gives the one exception, a clock in front of `sh`'s prompt.
+9. After `run` or `mark`, no result says `current` unless it is.
+10. Logging out and in never leaves a console alive that `stop` can't end.
+11. Consoles are closed to other users, and to other machines that share my home folder.
+12. Saved results that are current today stay current.
 
 ## Other rules
 - A result stays current once its console has gone, as long as the text above it is what that console
@@ -46,15 +39,19 @@
   reader's output is captured in a console that isn't built in, or by a poll, as Python's
   `capture_output=True` does. It's also so if a thread is at work in the reader's process, unless the
   reader is a built-in console's main thread.
-- If someone else sends SIGINT to `sh`, `python` or `sqlite`, it ends, and its snippet is marked
-  exited, unless a snippet has set its own handler. In `bc` and other consoles that go on after it,
-  what was printed is the reply. So it is if only a program that a snippet runs is interrupted.
+- If someone else sends SIGINT to a built-in console, it ends, and its snippet is marked exited,
+  unless a snippet has set its own handler. If only a program that a snippet runs is interrupted, what
+  was printed is the reply.
 - A failed snippet holds up the later ones on its console, and those that quote any of them. It's
   tried again by the next `run`.
 - `run` brings every console to its last snippet, even if the results were current already.
 - Removing snippets from a console's end restarts nothing. Removing all of them stops it.
 - A quote is the whole reply, however many lines it has. It can only name a snippet above.
-- Replies are plain text, without colors, redrawn lines or spaces at the ends of lines.
+- Replies are plain text, without colors, redrawn lines or spaces at the ends of lines. In a built-in
+  console, a last line that ends in a carriage return is kept.
+- Consoles have `PAGER`, `MANPAGER` and `GIT_PAGER` set to `cat`.
+- `bc` reads its snippets from `/dev/./tty`. Its errors still say `(standard_in)`, which takes the place
+  of that name, before a space, anywhere in a reply.
 - `sh` has a few variables named `livenotes_…` in its environment, which its prompts need. Once a
   prompt has been changed, and in an inner shell, each prompt runs a subshell, and commands in front
   of it run twice.
@@ -65,6 +62,9 @@
 - Consoles run in the notes' folder, with the environment of the `run` that started their keeper,
   until `stop`. The keeper also ends after a minute with no consoles, or with the notes gone. Its
   folder is under `XDG_RUNTIME_DIR`, or else `HOME`, which has to be an absolute path.
+- A run that's going on at a logout carries on, and `run` and `consoles` after the login wait for it.
+- Each `XDG_RUNTIME_DIR` has its own consoles. If a login is given another path, `run` starts new ones,
+  but `stop` also ends those whose folder has been removed.
 - Notes that another program has open for writing count as changed, if there's anything to write.
 - A save puts a new file in the notes' place, even if they're read-only. It has their owner and
   permissions, but other hard links keep the old text.
