@@ -77,8 +77,8 @@ expect_restart()
 # That's so in bc too, which would go on after it if it took itself to be interactive.
 write(block("bc run", "s = 0\nwhile (1) s += 1\ns"), block("bc run", "s"))
 running = start("run", "n.md", "--timeout", "20s")
-wait_until(lambda: processes_here("bc"))
-time.sleep(1)
+wait_until(lambda: running.stdout.readline().endswith("running\n"))
+time.sleep(0.3)
 os.kill(*processes_here("bc"), signal.SIGINT)
 running.wait(30)
 equal((results(), processes_here("bc")), ([("exited", "")], []))
