@@ -8,7 +8,8 @@ None.
    finished every line of its own snippet, in order. README.md gives the limits for consoles that the
    notes define.
 2. A result that quotes a stale result is stale too.
-3. A console whose snippet was interrupted or left unfinished is never told anything again.
+3. A console whose snippet was interrupted, left unfinished or marked `error` is never told anything
+   again.
 4. Results are never written over notes that changed during the run.
 5. Nothing in my notes changes except the result blocks.
 6. A console carries on, and repeats no work, unless something that it was told has changed.
@@ -18,12 +19,22 @@ None.
 9. After `run` or `mark`, no result says `current` unless it is.
 10. Logging out and in never leaves a console alive that `stop` can't end.
 11. Consoles are closed to other users, and to other machines that share my home folder.
-12. Saved results that are current today stay current.
+12. Saved results that are current today stay current, even tracebacks, until their snippets run again.
+13. No line of a `run` snippet runs after its error, and neither its result nor any that depends on it
+    is current. This is for the built-in consoles, and those that are only `like` one.
+14. What a snippet prints never makes it an error, and never hides one.
 
 ## Other rules
 - A result stays current once its console has gone, as long as the text above it is what that console
   ran. So notes can be checked on another machine.
-- An error message is a result. A traceback is current, and can be quoted, like any other reply.
+- An error is a syntax error or an uncaught exception in `python`, a line that ends with a status
+  other than 0 in `sh`, what `.bail on` would stop at in `sqlite`, and a syntax or runtime error in `bc`.
+- A `run` snippet with an error is marked `error`, and its text is what it printed, down to the end
+  of the message. Its console is ended, as for an unfinished one.
+- A `try` snippet's errors are part of its reply, and are never charged to a later snippet. Changing
+  `run` to `try`, or back, is an edit, except in a console whose errors go unnoticed.
+- `python` reads a snippet as it would a file, and runs none of it if it has a syntax error or stops
+  short. A traceback's lines count from the start of the snippet, with its quotes filled in.
 - The files and the clock that a snippet reads aren't tracked. After they change, stop the consoles
   and run the notes again.
 - A result is the `result` block directly beneath a snippet. One that's edited by hand is stale. One
@@ -31,10 +42,10 @@ None.
 - A stale result keeps its stamp, so undoing the edit makes it current again.
 - A snippet that's interrupted, unfinished or exits keeps its old text under the new mark. What it
   printed goes to standard error, and its console is ended, with all that it started.
-- If a snippet ends at a continuation prompt, the console gets one empty line. If it's still there,
-  the snippet is unfinished. So is one that reads its terminal for a second with no prompt, as
-  `input()` does. In a built-in console, that's so even while a job or one of its own threads works or
-  prints.
+- If a snippet ends at a continuation prompt, any console but the built-in `python` gets one empty
+  line. If it's still there, the snippet is unfinished. So is one that reads its terminal for a second
+  with no prompt, as `input()` does. In a built-in console, that's so even while a job or one of its
+  own threads works or prints.
 - Where /proc can't show that a snippet is stuck, it waits for Ctrl-C or `--timeout`. That's so if the
   reader's output is captured in a console that isn't built in, or by a poll, as Python's
   `capture_output=True` does. It's also so if a thread is at work in the reader's process, unless the
