@@ -5,10 +5,13 @@ import ./shell
 pub data Definition {
   command: Text,
   signal: Signal,
+  built_in: BuiltIn? = none,  // which one it is, if any. Only their errors are noticed.
   // The name by which it opens its terminal as a file, if it does. Its standard input is then a
   // pipe that never has anything in it.
   terminal_file: Text? = none,
 }
+
+pub type BuiltIn = python | sh | sqlite | bc
 
 pub type Signal =
   | prompts(ready: Text, continuation: Text?)
@@ -117,19 +120,19 @@ fn settings_of(name: Str) -> Definition? {
 fn marked_bc() -> Definition {
   file = "/dev/./tty"  // It's spelled so that nothing else in a reply will be taken for it.
   probe = bc_probe("{shell.prompt_for_bc(token_placeholder)}>")
-  Definition { ..marked("{bc} {file}", "b3e0676ae2bb63af", probe), terminal_file: file }
+  Definition { ..marked(:bc, "{bc} {file}", "b3e0676ae2bb63af", probe), terminal_file: file }
 }
 
-fn marked(command: Str, origin: Str, probe: Text? = none) -> Definition {
-  Definition { command, signal: :marked(origin, probe) }
+fn marked(kind: BuiltIn, command: Str, origin: Str, probe: Text? = none) -> Definition {
+  Definition { command, signal: :marked(origin, probe), built_in: kind }
 }
 
 pub fn built_in(name: Str) -> Definition? {
   start = shell.escaped_prompt(token_placeholder)
   match name {
-    "python" => marked(marked_python(start), "b3c88f96af913e58")
-    "sh" => marked(shell.command(token_placeholder), "7d012ccbdd6b586b")
-    "sqlite" => marked(sqlite, "e9cb65c07bf7d2d2", probe: ".print \"{start}>\"")
+    "python" => marked(:python, marked_python(start), "b3c88f96af913e58")
+    "sh" => marked(:sh, shell.command(token_placeholder), "7d012ccbdd6b586b")
+    "sqlite" => marked(:sqlite, sqlite, "e9cb65c07bf7d2d2", probe: ".print \"{start}>\"")
     "bc" => marked_bc()
     else => none
   }

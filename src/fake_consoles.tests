@@ -24,8 +24,8 @@ pub FakeConsoles is Consoles {
   }
 
   // The snippet "roll" has a different reply each time.
-  fn enter(edit self, name: Str, input: Str) -> Consoles.enter {
-    @log.push("{name} {input}")
+  fn enter(edit self, name: Str, input: Str, expects_errors: Bool) -> Consoles.enter {
+    @log.push(if expects_errors { "{name} try {input}" } else { "{name} {input}" })
     edit heard = @heard.get(name) else panic("{name} isn't running")
     if heard.has("interrupted") { panic("{name} was told more after an interruption") }
     if input == "hang" and @hangs {

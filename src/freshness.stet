@@ -24,10 +24,11 @@ fn current_reply(notes: Notes, at: Size, replies: [Text?]) -> Text? {
       and notes.snippets[at].input(replies) is some(input)
       and if notes.previous(at) is some(previous) {
         notes.snippets[previous].pasted?.stamp is some(earlier)
-          and pasted.stamp == stamps.after(earlier, input, reply)
+          and pasted.stamp == stamps.after(earlier, input, reply, notes.snippets[at].expects_errors)
       } else {
         notes.consoles.get(notes.snippets[at].console) is some(console)
-          and pasted.stamp == stamps.after(stamps.origin(console), input, reply)
+          and pasted.stamp
+            == stamps.after(stamps.origin(console), input, reply, notes.snippets[at].expects_errors)
       }
   }
 
@@ -36,7 +37,10 @@ fn current_reply(notes: Notes, at: Size, replies: [Text?]) -> Text? {
   if pasted.mark.is_failure() { return none }
   earlier = try stamp_before(notes, at, replies)
   input = try snippet.input(replies)
-  if pasted.stamp != stamps.after(earlier, input, pasted.block.body) { return none }
+  if pasted.stamp != stamps.after(earlier, input, pasted.block.body, snippet.expects_errors) {
+    return none
+  }
+
   pasted.block.body
 }
 

@@ -23,6 +23,10 @@ test "an edit makes stale what follows it on that console, and what quotes it" {
   expect freshness_of(finished().replace("echo", "printf")) == [true, true, false]
 }
 
+test "so does changing run to try" {
+  expect freshness_of(finished().replace("bc run\n", "bc try\n")) == [true, false, true]
+}
+
 test "a result that was edited by hand is stale" {
   expect freshness_of(finished().replace("\n10\n", "\n11\n")) == [true, false, true]
   expect freshness_of(finished().replace("\n5\n", "\n6\n")) == [false, false, false]

@@ -66,7 +66,7 @@ pub Living is Consoles {
     :started
   }
 
-  fn enter(edit self, name: Str, input: Str) -> Consoles.enter {
+  fn enter(edit self, name: Str, input: Str, _expects_errors: Bool) -> Consoles.enter {
     claim Terminal.enter.calls.size == 1
     claim result is :answered(answer) and Terminal.enter(input: input) returned answer
 

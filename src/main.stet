@@ -16,6 +16,7 @@ import ./living
 import ./memory
 import ./notes { Notes }
 import ./notes_file
+import ./protocol
 import ./results
 import ./session { Progress }
 import ./terminal { Limits }
@@ -175,6 +176,9 @@ fn run(path: Path, options: RunOptions) -> u8 {
   keeper = found else client.start_keeper(place)
   limits = Limits { timeout: options.timeout, max_reply_bytes: options.max_reply }
   outcomes = client.run(keeper, before.text, limits, progress => show(path, progress))
+
+  // A keeper from before `try` takes those snippets for prose.
+  if outcomes.size != before.snippets.size { fail protocol.other_version() }
   code = tasks.uncanceled(forever, () => save(path, before, results.placed(before, outcomes)))
 
   // Old results can be current though their console didn't start, but then the run still failed.

@@ -14,12 +14,12 @@ pub port Consoles {
   start(name: Str, console: Definition) within forever -> started | failed(Trouble)
 
   // Types a snippet, and waits for its whole reply.
-  enter(name: Str, input: Str) within forever -> answered(Answer)
+  enter(name: Str, input: Str, expects_errors: Bool) within forever -> answered(Answer)
   is_alive(name: Str) -> Bool
   stop(name: Str) within forever -> stopped
 }
 
-pub data Exchange { input: Text, reply: Text, stamp: Text }
+pub data Exchange { input: Text, expects_errors: Bool, reply: Text, stamp: Text }
 
 pub type Memory {
   pub readonly name: Text,
@@ -30,8 +30,12 @@ pub type Memory {
 }
   // Each stamp covers the whole conversation up to it.
   claim every at in 0..@told.size {
-    @told[at].stamp
-      == stamps.after(stamp_of(@console, @told[..at]), @told[at].input, @told[at].reply)
+    @told[at].stamp == stamps.after(
+      stamp_of(@console, @told[..at]),
+      @told[at].input,
+      @told[at].reply,
+      @told[at].expects_errors,
+    )
   }
 
   // Nothing is forgotten, and trust that's lost never comes back.
@@ -69,15 +73,22 @@ pub type Step = recall | tell | restart
 
 // Says how to get the reply to the console's snippet number `position`, counting from 0, given that
 // those before it are what the console was told.
-pub fn Memory.step(self, position: Size, input: Str) -> Step {
+pub fn Memory.step(self, position: Size, input: Str, expects_errors: Bool) -> Step {
   // A reply is only recalled for the very same input, and then it always is.
-  claim (result is :recall) == (position < @told.size and @told[position].input == input)
+  claim (result is :recall)
+    == (position < @told.size
+      and @told[position].input == input
+      and @told[position].expects_errors == expects_errors)
 
   // A console carries on just when it's trusted, and has been told nothing that comes later.
   claim (result is :tell) == (@is_trusted and position == @told.size)
 
   if @told.get(position) is some(exchange) {
-    if exchange.input == input { :recall } else { :restart }
+    if exchange.input == input and exchange.expects_errors == expects_errors {
+      :recall
+    } else {
+      :restart
+    }
   } else if @is_trusted and position == @told.size {
     :tell
   } else {
@@ -86,16 +97,20 @@ pub fn Memory.step(self, position: Size, input: Str) -> Step {
 }
 
 // Tells the console its next snippet. Returns the trouble if there's no reply.
-pub fn Memory.tell(edit self, input: Str) -> Trouble? {
+pub fn Memory.tell(edit self, input: Str, expects_errors: Bool) -> Trouble? {
   proved require @is_trusted
 
   // The console is told this once, and what's remembered is what it was told and what it replied.
   claim Consoles.enter.calls.size == 1
-  claim before Consoles.enter(name, typed) { name == old @name and typed == input }
+  claim before Consoles.enter(name, typed, is_try) {
+    name == old @name and typed == input and is_try == expects_errors
+  }
+
   claim if result is none {
     @told.size == old @told.size + 1
       and @told.last() is some(new)
       and new.input == input
+      and new.expects_errors == expects_errors
       and last Consoles.enter returned :answered(:replied(reply))
       and reply == new.reply
   }
@@ -103,15 +118,15 @@ pub fn Memory.tell(edit self, input: Str) -> Trouble? {
   // Without a whole reply, nobody knows how much of the snippet has run.
   claim if result is not none { not @is_trusted and @told == old @told }
 
-  answer = match Consoles.enter(@name, input) {
+  answer = match Consoles.enter(@name, input, expects_errors) {
     :answered(given) => given
     :timed_out | :canceled | :malformed => :failed(interrupted())
   }
 
   match answer {
     :replied(reply) => {
-      stamp = stamps.after(stamp_of(@console, @told), input, reply)
-      @told.push(Exchange { input, reply, stamp })
+      stamp = stamps.after(stamp_of(@console, @told), input, reply, expects_errors)
+      @told.push(Exchange { input, expects_errors, reply, stamp })
       none
     }
     :failed(trouble) => {

@@ -24,7 +24,14 @@ pub type Notes {
     }
   }
 
-pub data Snippet { block: Block, console: Text, label: Text?, parts: List<Part>, pasted: Pasted? }
+pub data Snippet {
+  block: Block,
+  console: Text,
+  expects_errors: Bool,  // whether it says `try`, to a console whose errors are noticed
+  label: Text?,
+  parts: List<Part>,
+  pasted: Pasted?,
+}
 
 // A quote's `source` is the index of the snippet above that has its label, if there is one.
 pub type Part = text(Text) | quote(label: Text, source: Size?)
@@ -239,7 +246,7 @@ fn Reader.add_definition(edit self, block: Block, name: Str) {
   @defined[name] = definition.parse(block.body) catch e { fail mistake(block, e.reason) }
 }
 
-fn Reader.add_snippet(edit self, block: Block, console: Str, label: Str?) {
+fn Reader.add_snippet(edit self, block: Block, console: Str, is_try: Bool, label: Str?) {
   claim @notes.text == old @notes.text and @notes.orphans == old @notes.orphans
   claim if succeeds {
     @notes.snippets.last() is some(new)
@@ -276,7 +283,8 @@ fn Reader.add_snippet(edit self, block: Block, console: Str, label: Str?) {
     @labels[name] = @notes.snippets.size
   }
 
-  @notes.snippets.push(Snippet { block, console, label, parts, pasted: none })
+  expects_errors = is_try and @notes.consoles.get(console)?.built_in is not none
+  @notes.snippets.push(Snippet { block, console, expects_errors, label, parts, pasted: none })
 }
 
 fn Reader.add_result(edit self, block: Block, mark: Mark?, word: Str?) {
@@ -310,7 +318,7 @@ fn Reader.add_result(edit self, block: Block, mark: Mark?, word: Str?) {
 spec fn word_of(block: Block, at: Int) -> [u8] { block.info.word_list().get(at) else [] }
 
 spec fn is_snippet(block: Block) -> Bool {
-  word_of(block, 1) == "run" and word_of(block, 0) != "result"
+  (word_of(block, 1) == "run" or word_of(block, 1) == "try") and word_of(block, 0) != "result"
 }
 
 // Whether the snippets are those among `blocks`, in order, each for the console that it names.
@@ -365,9 +373,10 @@ pub fn parse(text: Str) -> Notes {
       ["result"] => reader.add_result(block, none, none)
       ["result", mark, ..] => reader.add_result(block, Mark.from_name(mark), words.get(2))
       [name, "define"] => reader.add_definition(block, name)
-      [console, "run"] => reader.add_snippet(block, console, none)
-      [console, "run", label] => reader.add_snippet(block, console, label)
-      [_, "run" | "define", ..] => fail mistake(block, "there are too many words after the fence")
+      [console, "run" | "try"] | [console, "run" | "try", _] =>
+        reader.add_snippet(block, console, words[1] == "try", words.get(2))
+      [_, "run" | "try" | "define", ..] =>
+        fail mistake(block, "there are too many words after the fence")
       else => {}
     }
   }

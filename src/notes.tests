@@ -1,11 +1,24 @@
 import ./samples { block }
 
-test "only blocks that say run are snippets" {
-  notes =
-    parse("prose\n" + block("python", "no") + block("bc run", "1 + 1") + block("sh run x", ":"))
+test "only blocks that say run or try are snippets" {
+  notes = parse(
+    "prose\n"
+      + block("python", "no")
+      + block("bc run", "1 + 1")
+      + block("sh run x", ":")
+      + block("bc try", "2")
+  )
   expect notes.snippets.map(snippet => (snippet.block.line, copy snippet.console))
-    == [(5, "bc"), (8, "sh")]
+    == [(5, "bc"), (8, "sh"), (11, "bc")]
   expect notes.consoles.keys() == ["bc", "sh"]
+}
+
+test "try is the same as run in a console that has settings of its own" {
+  defined = block("like define", "like: sh") + block("own define", "like: sh\ncommand: ksh")
+  infos: List<Str> = ["sh run", "sh try", "like try x", "own try y"]
+  notes = parse(defined + infos.map(info => block(info, ":")).join(""))
+  expect notes.snippets.map(snippet => snippet.expects_errors) == [false, true, true, false]
+  expect notes.snippets[2].label == "x"
 }
 
 test "a console can be defined, even in place of a built-in one" {
@@ -84,6 +97,7 @@ test "a mistake in the notes is named, with its line" {
   expect refusal(one + one) == "4: the label a is already used above"
   expect refusal(block("bc run a.b", "1")) == "1: a label has only letters, digits, _ and -"
   expect refusal(block("bc run a b", "1")) == "1: there are too many words after the fence"
+  expect refusal(block("bc try a b", "1")) == "1: there are too many words after the fence"
   expect refusal(block("abacus run", "1")) == "1: abacus isn't built in or defined above"
   expect refusal(block("bc run", "1\u{3}")) == "1: this snippet has a control character"
   expect refusal(one + block("bc define", "like: sh")) == "4: bc is already defined or used above"

@@ -27,7 +27,9 @@ pub fn reader() -> LineReader { LineReader.new(system.no_limit) }
 // Returns none if the other side has closed the connection.
 pub fn receive<T: Json + Owned>(connection: net.Conn, edit lines: LineReader) -> T? {
   if not connection.next_line(edit lines) { return none }
-  json.decode<T>(lines.line()) catch _ {
-    fail error.other("the consoles belong to another version of livenotes, so stop them first")
-  }
+  json.decode<T>(lines.line()) catch _ { fail other_version() }
+}
+
+pub fn other_version() -> error.Error {
+  error.other("the consoles belong to another version of livenotes, so stop them first")
 }

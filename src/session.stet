@@ -25,12 +25,13 @@ spec fn Setbacks.is_empty(self) -> Bool { @consoles.size == 0 and @snippets.size
 // A console has been dropped, so its replies so far no longer count.
 data StartOver {}
 
-spec data Turn { input: [u8], reply: [u8], stamp: [u8] }
+spec data Turn { input: [u8], expects_errors: Bool, reply: [u8], stamp: [u8] }
 
 // All that a console has been told since it started, and what came of that.
 spec fn history(known: Memory) -> [Turn] {
   known.told.map(said => Turn {
     input: said.input.bytes,
+    expects_errors: said.expects_errors,
     reply: said.reply.bytes,
     stamp: said.stamp.bytes,
   })
@@ -51,7 +52,13 @@ spec fn shown(notes: Notes, outcomes: [Outcome], name: Str) -> [Turn] {
   if notes.snippets.get(above.size) is some(snippet)
       and snippet.console == name
       and outcome is :replied(reply, stamp) {
-    turn = Turn { input: snippet.filled(replies_in(above)), reply: reply.bytes, stamp: stamp.bytes }
+    turn = Turn {
+      input: snippet.filled(replies_in(above)),
+      expects_errors: snippet.expects_errors,
+      reply: reply.bytes,
+      stamp: stamp.bytes,
+    }
+
     shown(notes, above, name) + [turn]
   } else {
     shown(notes, above, name)
@@ -181,16 +188,21 @@ fn Session.answer(
     .is_prefix_of(@history_of(notes.snippets[above.size].console))
 
   // A console is told a snippet only when it has been told exactly the ones above, in order.
-  claim before Memory.tell(known, typed) {
+  claim before Memory.tell(known, typed, expects_errors) {
     known.name == notes.snippets[above.size].console
       and history(known) == shown(notes, above, known.name)
       and typed == notes.snippets[above.size].filled(replies_in(above))
+      and expects_errors == notes.snippets[above.size].expects_errors
   }
 
   // A reply is the one that the console gave to this input, at this position.
   claim if succeeds and result is :replied(reply, stamp) {
-    @history_of(notes.snippets[above.size].console).get(position)
-      == Turn { input: input.bytes, reply: reply.bytes, stamp: stamp.bytes }
+    @history_of(notes.snippets[above.size].console).get(position) == Turn {
+      input: input.bytes,
+      expects_errors: notes.snippets[above.size].expects_errors,
+      reply: reply.bytes,
+      stamp: stamp.bytes,
+    }
   }
 
   // Nothing is forgotten without starting over.
@@ -203,7 +215,7 @@ fn Session.answer(
     name == notes.snippets[above.size].console
       and (old @memories).get(name) is some(known)
       and if known.told.get(position) is some(said) {
-        said.input != input
+        said.input != input or said.expects_errors != notes.snippets[above.size].expects_errors
       } else {
         not known.is_trusted
       }
@@ -237,7 +249,7 @@ fn Session.answer(
   }
 
   edit known = @memories.get(name) else return :not_run
-  match known.step(position, input) {
+  match known.step(position, input, snippet.expects_errors) {
     :recall => {}
     :tell | :restart if not may_act => return :not_run
     :restart => {
@@ -247,7 +259,7 @@ fn Session.answer(
     }
     :tell => {
       say(progress(snippet, "running"))
-      if known.tell(input) is some(trouble) {
+      if known.tell(input, snippet.expects_errors) is some(trouble) {
         say(progress(snippet, trouble.reason, trouble.output))
         setbacks.consoles.add(name)
         setbacks.snippets[above.size] = trouble.failure

@@ -43,6 +43,17 @@ test "an edit restarts that console alone" {
   expect session.work(["bc: a", "sh: b", "bc: d"]) == "start bc; bc a; bc d"
 }
 
+test "changing run to try, or back, is an edit" {
+  var session = Session.new()
+  plain = notes_of(["bc: a", "bc: b"])
+  _ = session.updated(plain)
+  tried = session.updated(plain.replace("run \nb", "try \nb"))
+  expect Consoles.log == ["start bc", "bc a", "bc try b"] and tried.count("result current") == 2
+  expect session.updated(tried) == tried and Consoles.log.is_empty()
+  _ = session.updated(plain)
+  expect Consoles.log == ["start bc", "bc a", "bc b"]
+}
+
 test "a console that quotes another restarts only if the quoted text changes" {
   var session = Session.new()
   _ = session.work(["bc x: a", `sh: {{=x}}`, "bc: b"])

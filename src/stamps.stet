@@ -27,8 +27,11 @@ pub fn origin(console: Definition) -> Text {
   }
 }
 
-pub fn after(earlier: Str, input: Str, reply: Str) -> Text { hash([earlier, input, reply]) }
+pub fn after(earlier: Str, input: Str, reply: Str, expects_errors: Bool = false) -> Text {
+  if expects_errors { hash([earlier, input, reply, "try"]) } else { hash([earlier, input, reply]) }
+}
 
 // This is the start of what sha256sum prints for "1:a5:1 + 11:2".
 expect after("a", "1 + 1", "2") == "655eb9ff2aa799b9"
 expect after("a", "bc", "") != after("a", "b", "c")
+expect after("a", "b", "c", expects_errors: true) != after("a", "b", "c")
