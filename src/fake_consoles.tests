@@ -23,7 +23,7 @@ pub FakeConsoles is Consoles {
     :started
   }
 
-  // The snippet "roll" has a different reply each time.
+  // The snippet "roll" has a different reply each time, and "slip" has an error.
   fn enter(edit self, name: Str, input: Str, expects_errors: Bool) -> Consoles.enter {
     @log.push(if expects_errors { "{name} try {input}" } else { "{name} {input}" })
     edit heard = @heard.get(name) else panic("{name} isn't running")
@@ -31,6 +31,11 @@ pub FakeConsoles is Consoles {
     if input == "hang" and @hangs {
       heard.push("interrupted")
       return :answered(:failed(Trouble { failure: :interrupted, reason: "interrupted" }))
+    }
+
+    if input == "slip" and not expects_errors {
+      _ = @heard.swap_remove(name)
+      return :answered(:failed(Trouble { failure: :error("oops"), reason: "error" }))
     }
 
     if input == "roll" { @rolls += 1 }

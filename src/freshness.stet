@@ -70,7 +70,7 @@ pub fn current_replies(notes: Notes) -> List<Text?> {
     }
   }
 
-  // An interrupted or unfinished snippet is never current.
+  // A snippet that was interrupted, is unfinished or had an error is never current.
   claim every at in 0..result.size {
     if result[at] is not none {
       notes.snippets[at].pasted is some(pasted) and pasted.mark is :current | :stale

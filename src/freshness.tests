@@ -45,6 +45,6 @@ test "a new definition makes its console's results stale" {
 }
 
 test "a failure's mark outweighs a matching stamp" {
-  mark = each("interrupted", "unfinished", "exited")
+  mark = each("interrupted", "unfinished", "exited", "error")
   expect freshness_of(finished().replace("current", mark)) == [false, false, false]
 }

@@ -22,6 +22,9 @@ test "status says why each result isn't current" with scenarios {
     + block("python run", "1")
     + block("sqlite run", "select")
     + block("result unfinished", "")
+    + block("x define", "like: sh")
+    + block("x run", "false")
+    + block("result error", "")
   expected = """
     n.md:1: bc: stale: it was not produced by the text as it now stands
     n.md:7: bc: stale: it follows line 1, which isn't current
@@ -29,7 +32,8 @@ test "status says why each result isn't current" with scenarios {
     n.md:19: stale: this result has no snippet directly above it
     n.md:22: python: no result: it hasn't been run
     n.md:25: sqlite: unfinished
-    0 of 5 results current
+    n.md:34: x: error
+    0 of 6 results current
 
     """
   with_notes(text, () => {

@@ -39,7 +39,7 @@ pub type Part = text(Text) | quote(label: Text, source: Size?)
 // A result block, as it stands in the notes.
 pub data Pasted { block: Block, mark: Mark, stamp: Text? }
 
-pub type Mark = current | stale | interrupted | unfinished | exited
+pub type Mark = current | stale | interrupted | unfinished | exited | error
 
 pub fn Mark.is_failure(self) -> Bool { self is not :current | :stale }
 

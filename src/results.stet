@@ -6,10 +6,13 @@ import ./notes { Mark, Notes, Pasted }
 // What a run found out about one snippet.
 pub type Outcome = replied(reply: Text, stamp: Text) | failed(Failure) | not_run
 
-pub table Failure | mark: Mark {
-  interrupted     | :interrupted
-  unfinished      | :unfinished
-  exited          | :exited
+pub type Failure = interrupted | unfinished | exited | error(printed: Text)
+
+table mark_for(failure: Failure) -> Mark {
+  :interrupted => :interrupted
+  :unfinished  => :unfinished
+  :exited      => :exited
+  :error(_)    => :error
 }
 
 type Edit { start: Size, end: Size, text: Text } where start <= end
@@ -179,8 +182,9 @@ pub fn placed(before: Notes, outcomes: [Outcome]) -> Text {
   for at, snippet in before.snippets {
     (mark, stamp, body): (Mark, Str?, Str) = match outcomes[at] {
       :replied(reply, new_stamp) => (:stale, new_stamp, reply)
+      :failed(:error(printed)) => (:error, none, printed)
       // The old text stays, since it may have taken hours to compute.
-      :failed(failure) => (failure.mark, none, snippet.pasted?.block.body else "")
+      :failed(failure) => (mark_for(failure), none, snippet.pasted?.block.body else "")
       :not_run => continue
     }
 

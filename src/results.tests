@@ -37,6 +37,14 @@ test "a failure keeps the old text, and makes what follows it stale" {
   expect after.snippets[0].pasted?.block.body == "5"
 }
 
+test "an error's text replaces the old text, and its mark stays through an edit" {
+  text = placed(notes.parse(finished()), [:failed(:error("1\n```\noops")), :not_run, :not_run])
+  after = notes.parse(text)
+  expect after.snippets.map(snippet => snippet.pasted?.mark) == [:error, :stale, :stale]
+  expect after.snippets[0].pasted?.block.body == "1\n```\noops"
+  expect marked(notes.parse(text.replace("2 + 3", "5"))) == text.replace("2 + 3", "5")
+}
+
 table Line | text: Str {
   prose    | "prose"
   blank    | ""

@@ -76,6 +76,14 @@ test "an interruption holds up what depends on it, and the next run restarts" {
   expect session.work(lines) == "start bc; bc a; bc hang; bc b; start sh; sh <a,hang>"
 }
 
+test "so does an error, and each run tries it again" {
+  var session = Session.new()
+  lines: List<Str> = ["bc: a", "bc x: slip", "bc: b", `sh: {{=x}}`, "python: c"]
+  expect session.work(lines) == "start bc; bc a; bc slip; start python; python c"
+  expect session.work(lines) == "start bc; bc a; bc slip"
+  expect session.updated(notes_of(lines)).contains(block("result error", "oops"))
+}
+
 test "a console that has died is restarted when it's next needed" {
   var session = Session.new()
   _ = session.work(["bc: a"])
@@ -101,7 +109,7 @@ test "a console that won't start holds up no other" {
 
 type Name = bc | sh | python
 type Slot = Int where 0 <= it <= 5
-type Body = a | b | roll | hang | quote(Slot)
+type Body = a | b | roll | hang | slip | tried_slip | quote(Slot)
 type Change = put(Slot, Name, Body) | remove(Slot) | kill(Name) | new_session | run
 
 // The notes as a person keeps them: six slots, each with a snippet and whatever is pasted below it.
@@ -124,10 +132,15 @@ fn check_marks(text: Str) -> Int {
   var heard = Map<Text, List<Text>>(), broken = Set<Text>(), shown = Map<Text, Text>(), missing = 0
   for part in text.split_text("slot ends\n") {
     [header, body, _, ..] = part.lines() else continue
-    [console, "run", label] = header[3..].words().list() else continue
+    [console, verb, label] = header[3..].words().list() else continue
+    if console == "result" { continue }
+    cannot_reply = body == "hang" or (body == "slip" and verb == "run")
     reply = if part.contains("result current") { part.lines().get(4) } else { none }
     input: Text? = if body.starts_with(`{{=`) { shown.get(body[3..5]) } else { body }
-    if reply is some(said) and input is some(typed) and not broken.has(console) and body != "hang" {
+    if reply is some(said)
+        and input is some(typed)
+        and not broken.has(console)
+        and not cannot_reply {
       // Only the console knows what it rolled, but the later replies have to agree with it.
       rolled = said[..said.size - 1].cut_last('l').1 else ""
       heard.get_or_insert(console, []).push(if body == "roll" { "roll{rolled}" } else { typed })
@@ -135,7 +148,7 @@ fn check_marks(text: Str) -> Int {
       shown[label] = said
     } else {
       expect reply is none
-      if input is not none and not broken.has(console) and body != "hang" { missing += 1 }
+      if input is not none and not broken.has(console) and not cannot_reply { missing += 1 }
       broken.add(console)
     }
   }
@@ -154,10 +167,12 @@ test "through any edits, just the results that follow from the notes are current
       :put(slot, name, body) => {
         text = match body {
           :quote(source) => `{{=s` + "{source}" + `}}`
+          :tried_slip => "slip"
           else => "{body}".trim_prefix(":")
         }
 
-        draft.snippets[slot] = block("{name.name} run s{slot}", text)
+        verb = if body is :tried_slip { "try" } else { "run" }
+        draft.snippets[slot] = block("{name.name} {verb} s{slot}", text)
       }
       :remove(slot) => draft.snippets[slot] = ""
       :kill(name) => _ = Consoles.stop(name.name)
@@ -165,7 +180,7 @@ test "through any edits, just the results that follow from the notes are current
       :run => {
         text = session.updated(draft.text())
         missing = check_marks(text)
-        if not Consoles.log.any(entry => entry.ends_with("hang")) {
+        if not Consoles.log.any(entry => entry.ends_with("hang") or entry.cut(' ').1 == "slip") {
           expect missing == 0
           expect session.updated(text) == text and Consoles.log.is_empty()
         }
