@@ -66,12 +66,13 @@ pub Living is Consoles {
     :started
   }
 
-  fn enter(edit self, name: Str, input: Str, _expects_errors: Bool) -> Consoles.enter {
+  fn enter(edit self, name: Str, input: Str, expects_errors: Bool) -> Consoles.enter {
     claim Terminal.enter.calls.size == 1
-    claim result is :answered(answer) and Terminal.enter(input: input) returned answer
+    claim result is :answered(answer)
+      and Terminal.enter(input: input, expects_errors: expects_errors) returned answer
 
     terminal = @terminals.get(name) else panic("a console is started before it's told anything")
-    answer = @tend_during(name, () => terminal.enter(input, @limits))
+    answer = @tend_during(name, () => terminal.enter(input, expects_errors, @limits))
     if answer is :failed(_) { _ = @terminals.swap_remove(name) }
     :answered(answer)
   }

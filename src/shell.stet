@@ -8,6 +8,8 @@
 //   M(TEXT M""?=COPY.M>   COPY is in front. Any more of TEXT came from a background job.
 //   M(TEXT M""?*M>        All of TEXT is in front.
 //
+// The status of the last command may be between the quotes. If there's none, it counts as 0.
+//
 // The continuation prompt ends with + instead. Two more things may come straight after the ?:
 //
 //   ~                     This shell isn't reading the terminal, so its prompt asks nothing of us.
@@ -45,6 +47,13 @@ const describe_prompt = [
   `eval "{ command -p cat >&3; } $2" 2>&1`,
 ].join("; ")
 
+// In bash, a command in front of a prompt changes $? for the rest of it. So bash first saves that,
+// plus 1, and a prompt uses what's saved only once. Other shells ignore PROMPT_COMMAND.
+const save_status =
+  `livenotes_saved=0 PROMPT_COMMAND='{ livenotes_saved=$(($? + 1)); } 2>/dev/null'`
+
+const last_status = `$(((livenotes_saved ? livenotes_saved - 1 : $?) + (livenotes_saved = 0)))`
+
 // Returns the settings for PS1 or PS2, and for a copy of it that snippets leave alone.
 fn prompt_settings(number: Int, ending: Str) -> Text {
   // With # in place of ##, the match would take quadratic time.
@@ -56,7 +65,7 @@ fn prompt_settings(number: Int, ending: Str) -> Text {
   subshell =
     "(set -- \"$?\" \"$PS{number}\" \"$livenotes_ps{number}\"; eval \"$livenotes_describe\")"
   description = "$\{livenotes_changed:+?$( {subshell} 3>&2 2>/dev/null)}"
-  prompt = "<{watchful_mark}\"\"{description}<$livenotes_mark{ending}"
+  prompt = "<{watchful_mark}\"{last_status}\"{description}<$livenotes_mark{ending}"
   "PS{number}='{prompt}' livenotes_ps{number}='{prompt}'"
 }
 
@@ -82,13 +91,21 @@ pub fn command(token: Str) -> Text {
   [
     "ENV=/proc/self/fd/3 livenotes_changed= livenotes_pid=$$ livenotes_mark='{mark_word(token)}'",
     "livenotes_describe='{describe_prompt}'",
+    save_status,
     prompt_settings(1, ">"),
     prompt_settings(2, "+"),
     "exec sh -i +m 3<<'end'\n{startup}\nend",
   ].join(" ")
 }
 
-pub type Cue = ready | continuation
+// Whether the shell has nothing to run for this line, so that it leaves $? as it was.
+pub fn is_no_command(line: Str) -> Bool {
+  text = line.trim_start()
+  text is "" | "\\" or text.starts_with("#")
+}
+
+// `failed` is the ready prompt, after a status other than 0.
+pub type Cue = ready | failed(status: Int) | continuation
 
 // A prompt that doesn't say how much of the text around it is its own.
 pub data Garbled {}
@@ -159,6 +176,7 @@ spec data Form {
   from_jobs: [u8] = [],
   front: [u8] = [],
   is_copied: Bool = false,
+  status: [u8] = [],
   description: [u8] = [],
   is_asking: Bool = true,
   ending: u8,
@@ -168,6 +186,7 @@ spec data Form {
 spec fn Form.is_valid(self, mark: [u8]) -> Bool {
   opaque
   @ending is '>' | '+'
+    and (@status.is_empty() or @status.parse_digits(10) is not none)
     and (@is_copied or @from_jobs.is_empty())
     and not (@from_jobs + @front).contains(mark)
     and not @description.contains(mark)
@@ -182,11 +201,13 @@ spec fn Form.is_valid(self, mark: [u8]) -> Bool {
 spec fn Form.printed(self, mark: [u8]) -> [u8] {
   opaque
   opening: [u8] = if @description.is_empty() { [] } else { mark + "(".bytes + @from_jobs + @front }
-  opening + mark + `""`.bytes + @description + mark + [@ending] + @back
+  opening + mark + `"`.bytes + @status + `"`.bytes + @description + mark + [@ending] + @back
 }
 
 spec fn Form.cue(self) -> Cue? {
-  if not @is_asking { none } else if @ending == '>' { :ready } else { :continuation }
+  if not @is_asking { return none }
+  if @ending != '>' { return :continuation }
+  if @status.parse_digits(10) is some(status) and status != 0 { :failed(status) } else { :ready }
 }
 
 data Prompt { from_jobs: [u8], cue: Cue?, rest: [u8], form: ProofOnly<Form> }
@@ -201,10 +222,12 @@ fn read_prompt(bytes: [u8], mark: Str) -> Prompt? {
       and prompt.cue == prompt.form.cue()
   }
 
-  (opening, some(tail)) = bytes.cut_bytes(mark + `""`) else return none
+  (opening, some(quoted)) = bytes.cut_bytes(mark + `"`) else return none
+  (digits, some(tail)) = quoted.cut('"') else return none
+  status = if digits.is_empty() { 0 } else { digits.parse_digits(10) else fail Garbled {} }
   (description, some(end)) = tail.cut_bytes(mark) else return none
   cue: Cue = match try end.first() {
-    '>' => :ready
+    '>' => if status == 0 { :ready } else { :failed(status) }
     '+' => :continuation
     else => fail Garbled {}
   }
@@ -215,7 +238,7 @@ fn read_prompt(bytes: [u8], mark: Str) -> Prompt? {
       from_jobs: opening,
       cue,
       rest: after,
-      form: proof_only(Form { ending: end[0] }),
+      form: proof_only(Form { status: digits, ending: end[0] }),
     }
   }
 
@@ -227,6 +250,7 @@ fn read_prompt(bytes: [u8], mark: Str) -> Prompt? {
     from_jobs,
     front: opening[mark.size + 1 + from_jobs.size..],
     is_copied: said.front is not none,
+    status: digits,
     description,
     is_asking: said.is_asking,
     ending: end[0],

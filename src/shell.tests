@@ -64,6 +64,14 @@ test "what a job prints at a prompt is kept if another line is typed" {
   expect (transcript.text(), sieve.cue) == ("a a job's long text!", :continuation)
 }
 
+test "a ready prompt says how the last command ended" {
+  expect sift("t", `a<t$$"0"<t$$>`) == ("a", :ready)
+  expect sift("t", `a<t$$"127"<t$$>`) == ("a", :failed(127))
+  expect sift("t", `a<t$$(b<t$$"1"?=b.<t$$>`) == ("a", :failed(1))
+  expect sift("t", `a<t$$"1"<t$$+`) == ("a", :continuation)
+  expect sift("t", `a<t$$"$?"<t$$>`) fails Garbled {}
+}
+
 test "the prompt of a shell that isn't reading the terminal is no cue" {
   inner = `<t$$(<t$$""?~=.<t$$>`
   expect sift("t", "a{inner}").1 is none

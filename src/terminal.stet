@@ -295,7 +295,7 @@ fn Terminal.type_text(self, text: Str, edit reading: Reading) -> Cue {
   @converse(text, edit reading)
 }
 
-fn Terminal.type_snippet(self, input: Str, edit reading: Reading) {
+fn Terminal.type_snippet(self, input: Str, expects_errors: Bool, edit reading: Reading) {
   // Each line is typed once, in order, and all that may follow is the probe or one empty line.
   claim before Terminal.type_text(_, text, _) {
     done = Terminal.type_text.calls.size
@@ -310,7 +310,7 @@ fn Terminal.type_snippet(self, input: Str, edit reading: Reading) {
     Terminal.type_text never failed
       and if @signal.probe_line() is none {
         Terminal.type_text.calls.size >= input.lines().size
-          and (input.lines().is_empty() or last Terminal.type_text returned :ready)
+          and (input.lines().is_empty() or last Terminal.type_text returned :ready | :failed(_))
       } else {
         Terminal.type_text called
       }
@@ -324,13 +324,33 @@ fn Terminal.type_snippet(self, input: Str, edit reading: Reading) {
     return
   }
 
-  var cue = Cue.ready
-  for line in input.lines() { cue = @type_text("{line}\n", edit reading) }
+  var cue = Cue.ready, has_command = false
+  for line in input.lines() {
+    has_command = (has_command and cue is :continuation) or not shell.is_no_command(line)
+    cue = @type_text("{line}\n", edit reading)
+    if has_command and not expects_errors { @check_status(cue, reading) }
+  }
 
   // An empty line ends a block in Python, so the console gets one, as it would from a person.
-  if cue is :continuation and @type_text("\n", edit reading) is :continuation {
+  if cue is :continuation {
+    cue = @type_text("\n", edit reading)
+    if has_command and not expects_errors { @check_status(cue, reading) }
+  }
+
+  if cue is :continuation {
     fail trouble(:unfinished, "unfinished: the console still shows its continuation prompt")
   }
+}
+
+fn Terminal.check_status(self, cue: Cue, reading: Reading) {
+  if cue is :failed(status) {
+    fail @error_in(reading, "error: a line ended with status {status}")
+  }
+}
+
+// `reading` has to have what the snippet printed down to its error, and no more.
+fn Terminal.error_in(self, reading: Reading, reason: Str) -> Trouble {
+  trouble(:error(@reply_in(reading.transcript)), reason)
 }
 
 // bc's errors name the file that it's reading. They're worded as if that were standard input, so a
@@ -359,16 +379,20 @@ fn Terminal.abandon(self, cause: Trouble, take reading: Reading) -> Trouble {
 }
 
 // After any answer but a reply, the console is gone.
-pub fn Terminal.enter(self, input: Str, limits: Limits) -> Answer {
+pub fn Terminal.enter(self, input: Str, expects_errors: Bool, limits: Limits) -> Answer {
   // There's only a reply if the whole snippet was typed and finished.
   claim if result is :replied(_) {
-    Terminal.type_snippet.calls.size == 1 and Terminal.type_snippet(input: input) returned _
+    Terminal.type_snippet.calls.size == 1
+      and Terminal.type_snippet(input: input, expects_errors: expects_errors) returned _
   }
 
   // What a background job has printed since the last reply isn't this snippet's.
   _ = @drain()
   var reading = Reading.new(@token, limits)
-  @type_snippet(input, edit reading) catch e { return :failed(@abandon(e, reading)) }
+  @type_snippet(input, expects_errors, edit reading) catch e {
+    return :failed(@abandon(e, reading))
+  }
+
   :replied(@reply_in(reading.transcript))
 }
 

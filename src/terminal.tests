@@ -14,7 +14,7 @@ fn answer_to(input: Str, steps: List<ScriptStep>) -> Answer {
   opening: List<ScriptStep> = [:stdout("Welcome\n> "), :read_until("\n")]
   Exec.register_once("sh", Script { steps: opening + steps, code: 7 })
   console = Definition { command: "calc", signal: :prompts(">", ">>") }
-  Terminal.start(console, "", usual).enter(input, usual)
+  Terminal.start(console, "", usual).enter(input, false, usual)
 }
 
 test "a reply leaves out the banner and the prompts" {

@@ -54,6 +54,14 @@ def equal(actual, expected):
     assert actual == expected, f"expected {expected!r:.2000}, but got {actual!r:.2000}"
 
 
+def run_afresh(*blocks):
+    """Runs these notes in new consoles, whatever comes of it, and returns their results."""
+    write(*blocks)
+    start("run", "n.md", "--timeout", "20s").communicate(timeout=100)
+    livenotes("stop", "n.md")
+    return results()
+
+
 def start(*arguments):
     return subprocess.Popen([PROGRAM, *arguments], stdout=subprocess.PIPE, stderr=subprocess.STDOUT, text=True)
 

@@ -25,7 +25,7 @@ run(*sh("for i in 1 2 3; do\n  echo $i &\ndone\nwait\necho end"))
 [(_, text)] = results()
 equal(sorted(text.split("\n")[:3]) + text.split("\n")[3:], ["1", "2", "3", "end"])
 
-run(*sh('PS1="(lab) $PS1"', "(echo a; exit 3) &\nwait $!\necho $?"))
+run(*sh('PS1="(lab) $PS1"'), block("sh try", "(echo a; exit 3) &\nwait $!\necho $?"))
 equal(results(), current("", "a\n3"))
 
 echo = 'import subprocess\np = subprocess.Popen(["echo", "42"])\nstatus = p.wait()'

@@ -61,7 +61,7 @@ def printed_in_a_script(snippets):
 
 
 def compare(snippets, may_be_unfinished):
-    write(*[block("sh run", each) for each in snippets])
+    write(*[block("sh try", each) for each in snippets])
     start("run", "n.md").communicate(timeout=100)
     livenotes("stop", "n.md")
     found, expected = results(), current(*printed_in_a_script(snippets))

@@ -35,7 +35,7 @@ equal(results(), current("", "1\n2"))
 run(*sh(lab, "echo '(lab) x'\nprintf '(lab) '\necho y", "printf 42", "printf '(lab) '"))
 equal(results(), current("", "(lab) x\n(lab) y", "42", "(lab)"))
 
-run(block("lab define", "like: sh"), block("lab run", f"{lab}\nfalse"), block("lab run", "echo $?"))
+run(block("lab define", "like: sh"), block("lab try", f"{lab}\nfalse"), block("lab run", "echo $?"))
 equal(results(), current("", "1"))
 
 said = run(*sh(lab, "if true; then"), code=1)
