@@ -1,4 +1,5 @@
 // Says how to start a console, and how it shows that it's ready for more.
+import ./python
 import ./shell
 
 // In every text here, {token} stands for a word that's made up each time the console starts.
@@ -32,70 +33,8 @@ pub fn Signal.probe_line(self) -> Str? {
 pub const token_placeholder = `{token}`
 
 // This console is built on Python's `code` module, which has no line editor and saves no history.
-const python = `python3 -c "import sys; sys.ps1, sys.ps2 = '{token}>', '{token}+'; del sys; `
+const plain_python = `python3 -c "import sys; sys.ps1, sys.ps2 = '{token}>', '{token}+'; del sys; `
   + `__import__('code').InteractiveConsole(globals()).interact('')"`
-
-// The same, but it shows marked prompts in place of sys.ps1 and sys.ps2, which a snippet can print.
-// It runs among the snippets' variables, so it has to leave no name there, and later use none.
-fn marked_python(start: Str) -> Text {
-  """
-    python3 -c '
-    def run(read=input, Exception=Exception, EOFError=EOFError):
-        import os, sys
-
-        # Take no module from the working folder, and hide none that is there.
-        path, loaded = sys.path[:], set(sys.modules)
-        sys.path[:] = filter(None, path)
-        import code, signal
-        sys.path[:] = path
-        for name in set(sys.modules) - loaded:
-            top = name.partition(".")[0]
-            if os.path.exists(top + ".py") or os.path.exists(top + "/__init__.py"):
-                del sys.modules[name]
-
-        # After SIGINT, whoever sent it, a snippet may clean up, and then the console ends.
-        interruptions = []
-        def interrupt(number, frame):
-            interruptions.append(number)
-            signal.default_int_handler(number, frame)
-
-        # Unless it has the terminal for all three streams, input() may put its prompt in a file.
-        def has_terminal():
-            try:
-                is_usual = sys.stdin.fileno() == 0 and sys.stdout.fileno() == 1
-                return is_usual and sys.stderr is not None and os.isatty(1) and os.isatty(2)
-            except Exception:
-                return False
-
-        def read_redirected(prompt):
-            for name in "stderr", "stdout", "__stderr__", "__stdout__":
-                try:
-                    sys.__dict__[name].flush()
-                except Exception:
-                    pass  # As in input(), it may be closed, or not a file.
-            terminal = os.open("/dev/tty", os.O_WRONLY)
-            os.write(terminal, f"\{prompt}".encode())
-            os.close(terminal)
-            line = sys.stdin.readline()
-            if not line:
-                raise EOFError
-            return line.rstrip("\\n")
-
-        def raw_input(self, prompt=""):
-            if interruptions:
-                os._exit(130)
-            if "{token_placeholder}" in f"\{prompt}":
-                prompt = "{start}" + ("+" if self.buffer else ">")
-            return read(prompt) if has_terminal() else read_redirected(prompt)
-
-        sys.ps1, sys.ps2 = "{token_placeholder}>", "{token_placeholder}+"
-        signal.signal(signal.SIGINT, interrupt)
-        code.InteractiveConsole.raw_input = raw_input
-        code.InteractiveConsole(globals()).interact("")
-
-    globals().pop("run")()'
-    """
-}
 
 const bc = "BC_LINE_LENGTH=0 bc -lq"
 const sqlite = "sqlite3 -batch"
@@ -107,7 +46,7 @@ fn bc_probe(answer: Str) -> Text { "; print \"{answer}\"" }
 fn settings_of(name: Str) -> Definition? {
   prompts = Signal.prompts(`{token}>`, `{token}+`)
   match name {
-    "python" => Definition { command: python, signal: prompts }
+    "python" => Definition { command: plain_python, signal: prompts }
     "sh" => Definition { command: `ENV= PS1='{token}>' PS2='{token}+' sh -i +m`, signal: prompts }
     "bc" => Definition { command: bc, signal: :probe(bc_probe(token_placeholder)) }
     "sqlite" => Definition { command: sqlite, signal: :probe(`.print {token}`) }
@@ -130,7 +69,7 @@ fn marked(kind: BuiltIn, command: Str, origin: Str, probe: Text? = none) -> Defi
 pub fn built_in(name: Str) -> Definition? {
   start = shell.escaped_prompt(token_placeholder)
   match name {
-    "python" => marked(:python, marked_python(start), "b3c88f96af913e58")
+    "python" => marked(:python, python.command(token_placeholder), "b3c88f96af913e58")
     "sh" => marked(:sh, shell.command(token_placeholder), "7d012ccbdd6b586b")
     "sqlite" => marked(:sqlite, sqlite, "e9cb65c07bf7d2d2", probe: ".print \"{start}>\"")
     "bc" => marked_bc()

@@ -74,9 +74,9 @@ fn mark_word(token: Str) -> Text { "{token}$$" }
 
 // Returns M""M, for a double-quoted string that takes octal escapes. With those, the mark isn't in
 // any text that a snippet could print, such as the console's command line.
-pub fn escaped_prompt(token: Str) -> Text {
+pub fn escaped_prompt(token: Str, status: Str = "") -> Text {
   mark = `\074` + mark_word(token)
-  mark + `\042\042` + mark
+  mark + `\042` + status + `\042` + mark
 }
 
 // The same, for bc's `print`, which has no octal escapes. Nor can bc print what it was told.

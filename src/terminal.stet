@@ -5,8 +5,9 @@ import net
 import tasks
 import time
 import ./activity { Activity, Observer }
-import ./definition { Definition, Signal, token_placeholder }
+import ./definition { BuiltIn, Definition, Signal, token_placeholder }
 import ./memory { Answer, Trouble, interrupted }
+import ./python
 import ./results { Failure }
 import ./shell { Cue, Sieve }
 import ./transcript { Transcript }
@@ -33,6 +34,7 @@ pub type Terminal {
   master: net.ConnId,
   observer: Observer,
   signal: Signal,  // with the token filled in
+  built_in: BuiltIn?,
   token: Text,
   file: Text?,  // the name by which the console has opened it, if it isn't standard input
 }
@@ -106,7 +108,16 @@ pub fn Terminal.start(console: Definition, readline_settings: Str, limits: Limit
   master = Exec.stream(child, if console.terminal_file is none { :input } else { :output })
     else panic("that stream is a terminal")
   observer = Observer.new(Exec.pid(child))
-  var terminal = Terminal { child, master, observer, signal, token, file: console.terminal_file }
+  var terminal = Terminal {
+    child,
+    master,
+    observer,
+    signal,
+    built_in: console.built_in,
+    token,
+    file: console.terminal_file,
+  }
+
   var banner = Reading.new(token, limits)
   opening = if terminal.signal.probe_line() is some(probe) { "{probe}\n" } else { "" }
   _ = terminal.converse(opening, edit banner) catch e { fail terminal.abandon(e, banner) }
@@ -295,33 +306,18 @@ fn Terminal.type_text(self, text: Str, edit reading: Reading) -> Cue {
   @converse(text, edit reading)
 }
 
-fn Terminal.type_snippet(self, input: Str, expects_errors: Bool, edit reading: Reading) {
-  // Each line is typed once, in order, and all that may follow is the probe or one empty line.
+fn Terminal.type_lines(self, input: Str, expects_errors: Bool, edit reading: Reading) {
+  // Each line is typed once, in order, and all that may follow is one empty line.
   claim before Terminal.type_text(_, text, _) {
     done = Terminal.type_text.calls.size
-    match @signal.probe_line() {
-      some(probe) => done == 0 and text == "{input}\n{probe}\n"
-      none => done <= input.lines().size and text == "{input.lines().get(done) else ""}\n"
-    }
+    done <= input.lines().size and text == "{input.lines().get(done) else ""}\n"
   }
 
   // A snippet has only finished if none was left out, and it didn't end at a continuation prompt.
   claim if succeeds {
     Terminal.type_text never failed
-      and if @signal.probe_line() is none {
-        Terminal.type_text.calls.size >= input.lines().size
-          and (input.lines().is_empty() or last Terminal.type_text returned :ready | :failed(_))
-      } else {
-        Terminal.type_text called
-      }
-  }
-
-  if @signal.probe_line() is some(probe) {
-    _ = @type_text("{input}\n{probe}\n", edit reading)
-
-    // A console may echo each line before it runs it, as sqlite does after `.echo on`.
-    if reading.transcript.ends_with(probe) { reading.transcript.remove(probe) }
-    return
+      and Terminal.type_text.calls.size >= input.lines().size
+      and (input.lines().is_empty() or last Terminal.type_text returned :ready | :failed(_))
   }
 
   var cue = Cue.ready, has_command = false
@@ -351,6 +347,33 @@ fn Terminal.check_status(self, cue: Cue, reading: Reading) {
 // `reading` has to have what the snippet printed down to its error, and no more.
 fn Terminal.error_in(self, reading: Reading, reason: Str) -> Trouble {
   trouble(:error(@reply_in(reading.transcript)), reason)
+}
+
+fn Terminal.type_probed(self, input: Str, probe: Str, edit reading: Reading) {
+  // The snippet is typed once, and all that follows is the probe.
+  claim Terminal.type_text.calls.size == 1
+  claim if succeeds { Terminal.type_text(text: "{input}\n{probe}\n") returned _ }
+
+  _ = @type_text("{input}\n{probe}\n", edit reading)
+
+  // A console may echo each line before it runs it, as sqlite does after `.echo on`.
+  if reading.transcript.ends_with(probe) { reading.transcript.remove(probe) }
+}
+
+fn Terminal.type_python(self, input: Str, expects_errors: Bool, edit reading: Reading) {
+  match @type_text(python.framed(input, expects_errors), edit reading) {
+    :ready => {}
+    :failed(_) => if not expects_errors { fail @error_in(reading, "error") }
+    :continuation => fail trouble(:unfinished, "unfinished: it ends in the middle of a statement")
+  }
+}
+
+fn Terminal.type_snippet(self, input: Str, expects_errors: Bool, edit reading: Reading) {
+  match (@built_in, @signal.probe_line()) {
+    (some(:python), _) => @type_python(input, expects_errors, edit reading)
+    (_, some(probe)) => @type_probed(input, probe, edit reading)
+    (_, none) => @type_lines(input, expects_errors, edit reading)
+  }
 }
 
 // bc's errors name the file that it's reading. They're worded as if that were standard input, so a

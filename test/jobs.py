@@ -99,8 +99,9 @@ pause = "until [ -s pid ] && grep -q ') S' /proc/$(cat pid)/stat; do sleep 0.01;
 for reader, terminal in product(readers, ["/dev/tty", "/dev/stderr"]):
     job = f"exec < {terminal} > /dev/null; echo $$ > pid; {reader}"
     popen = f"import os, subprocess; p = subprocess.Popen({job!r}, shell=True); _ = os.system({pause!r})"
-    run(block("python run", f"{popen}\n123456"), *sh(f"sh -c '{job}' & {pause}\necho 123456"), code=1)
-    equal(results(), [("unfinished", "")] * 2)
+    python = [block("python run", popen), block("python run", "123456")]
+    run(*python, *sh(f"sh -c '{job}' & {pause}\necho 123456"), code=1)
+    equal(results(), current("") + [("unfinished", "")] * 2)
 
 # Nor can a program that sqlite waits for take lines out of the middle of a long snippet.
 rows = "".join(f"insert into t values({n});\n" for n in range(200))

@@ -1,0 +1,120 @@
+// The built-in python: a small program that's handed one whole snippet at a time, and reads it as
+// it would a file. It answers each with one marked prompt, which is the continuation prompt if the
+// snippet stops short, and has the status 1 after an error.
+import ./shell
+
+// Returns what to type for a snippet.
+pub fn framed(input: Str, expects_errors: Bool) -> Text {
+  "{if expects_errors { "try" } else { "run" }} {input.size}\n{input}"
+}
+
+// Returns the command that starts the console. The snippets have the main module to themselves: the
+// program leaves no name there, and uses none.
+pub fn command(token: Str) -> Text {
+  """
+    python3 -c '
+    def serve(variables):
+        import os, sys
+
+        # Take no module from the working folder, and hide none that is there.
+        path, loaded = sys.path[:], set(sys.modules)
+        sys.path[:] = filter(None, path)
+        import __future__, ast, code, codeop, signal, warnings
+        sys.path[:] = path
+        for name in set(sys.modules) - loaded:
+            top = name.partition(".")[0]
+            if os.path.exists(top + ".py") or os.path.exists(top + "/__init__.py"):
+                del sys.modules[name]
+
+        ready = b"{shell.escaped_prompt(token)}>"
+        failed = b"{shell.escaped_prompt(token, status: "1")}>"
+        stops_short = b"{shell.escaped_prompt(token)}+"
+        console, pid, interruptions = code.InteractiveInterpreter(variables), os.getpid(), []
+        futures = sum(getattr(__future__, name).compiler_flag for name in __future__.all_feature_names)
+        flags = 0
+
+        # After SIGINT, whoever sent it, a statement may clean up, and then the console ends.
+        def interrupt(number, frame):
+            interruptions.append(number)
+            signal.default_int_handler(number, frame)
+
+        def flush():
+            for name in "stderr", "stdout", "__stderr__", "__stdout__":
+                try:
+                    sys.__dict__[name].flush()
+                except Exception:
+                    pass  # As in input(), it may be closed, or not a file.
+
+        def settle():
+            flush()
+            if interruptions:
+                os._exit(130)
+
+        def report(show):
+            flush()
+            try:
+                show()
+            except Exception:
+                pass  # It is an error even if its message has nowhere to go.
+            settle()
+
+        # Each statement is compiled as if it were typed, so that its value is shown.
+        def statements_of(source):
+            nonlocal flags
+            flags |= compile(source, "<console>", "exec", flags, True).co_flags & futures
+            limit = sys.getrecursionlimit()
+            with warnings.catch_warnings(module=warnings):
+                warnings.simplefilter("ignore")  # They have been shown once.
+                sys.setrecursionlimit(max(limit, 10000))  # A tree takes more of it than text does.
+                try:
+                    tree = compile(source, "<console>", "exec", flags | ast.PyCF_ONLY_AST, True)
+                    typed = (ast.Interactive([each]) for each in tree.body)
+                    return [compile(each, "<console>", "single", flags, True) for each in typed]
+                finally:
+                    sys.setrecursionlimit(limit)
+
+        def could_go_on(source):
+            with warnings.catch_warnings(module=warnings):
+                warnings.simplefilter("ignore")
+                try:
+                    return codeop.compile_command(source, "<console>", "exec") is None
+                except Exception:
+                    return False
+
+        def run(source, expects_errors):
+            try:
+                statements = statements_of(source + "\\n")
+            except Exception:
+                if could_go_on(source):
+                    return stops_short
+                report(lambda: console.showsyntaxerror("<console>"))
+                return failed
+            for statement in statements:
+                try:
+                    exec(statement, variables)
+                except SystemExit:
+                    raise
+                except BaseException:
+                    report(console.showtraceback)
+                    if not expects_errors:
+                        return failed
+                settle()
+            return ready
+
+        sys.ps1, sys.ps2 = "{token}>", "{token}+"  # Libraries look for these.
+        signal.signal(signal.SIGINT, interrupt)
+        terminal, prompt = open(0, "rb", closefd=False), ready
+        try:
+            # A process that a snippet has forked ends with the snippet, as it would with a file.
+            while os.getpid() == pid:
+                settle()
+                os.write(0, prompt)  # Standard input is the one stream that is seldom redirected.
+                verb, size = terminal.readline().split()
+                prompt = run(terminal.read(int(size)).decode(), verb == b"try")
+        except KeyboardInterrupt:
+            os._exit(130)
+        sys.exit(0 if prompt == ready else 1)
+
+    type(serve)(globals().pop("serve").__code__, dict(__builtins__=__builtins__))(globals())'
+    """
+}
