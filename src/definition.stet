@@ -1,4 +1,5 @@
 // Says how to start a console, and how it shows that it's ready for more.
+import ./bc
 import ./python
 import ./shell
 
@@ -36,7 +37,7 @@ pub const token_placeholder = `{token}`
 const plain_python = `python3 -c "import sys; sys.ps1, sys.ps2 = '{token}>', '{token}+'; del sys; `
   + `__import__('code').InteractiveConsole(globals()).interact('')"`
 
-const bc = "BC_LINE_LENGTH=0 bc -lq"
+const bc_command = "BC_LINE_LENGTH=0 bc -lq"
 const sqlite = "sqlite3 -batch"
 
 // The semicolon keeps the probe from becoming the body of an unfinished `if` or loop.
@@ -48,7 +49,7 @@ fn settings_of(name: Str) -> Definition? {
   match name {
     "python" => Definition { command: plain_python, signal: prompts }
     "sh" => Definition { command: `ENV= PS1='{token}>' PS2='{token}+' sh -i +m`, signal: prompts }
-    "bc" => Definition { command: bc, signal: :probe(bc_probe(token_placeholder)) }
+    "bc" => Definition { command: bc_command, signal: :probe(bc_probe(token_placeholder)) }
     "sqlite" => Definition { command: sqlite, signal: :probe(`.print {token}`) }
     else => none
   }
@@ -57,9 +58,11 @@ fn settings_of(name: Str) -> Definition? {
 // bc reads its snippets as a file, so read(), which reads standard input, can't take their lines.
 // Nor does it then take itself to be interactive, which would make it go on after SIGINT.
 fn marked_bc() -> Definition {
-  file = "/dev/./tty"  // It's spelled so that nothing else in a reply will be taken for it.
   probe = bc_probe("{shell.prompt_for_bc(token_placeholder)}>")
-  Definition { ..marked(:bc, "{bc} {file}", "b3e0676ae2bb63af", probe), terminal_file: file }
+  Definition {
+    ..marked(:bc, "{bc_command} {bc.file}", "b3e0676ae2bb63af", probe),
+    terminal_file: bc.file,
+  }
 }
 
 fn marked(kind: BuiltIn, command: Str, origin: Str, probe: Text? = none) -> Definition {

@@ -5,6 +5,7 @@ import net
 import tasks
 import time
 import ./activity { Activity, Observer }
+import ./bc
 import ./definition { BuiltIn, Definition, Signal, token_placeholder }
 import ./memory { Answer, Trouble, interrupted }
 import ./python
@@ -40,14 +41,31 @@ pub type Terminal {
 }
 
 // One snippet's output so far, and the limits on the rest.
-type Reading { transcript: Transcript, sieve: Sieve, deadline: MonotonicTime?, limits: Limits }
+type Reading {
+  transcript: Transcript,
+  sieve: Sieve,
+  watch: bc.Watch? = none,  // for a snippet of the built-in bc
+  deadline: MonotonicTime?,
+  limits: Limits,
+}
 
 fn Reading.new(token: Str, limits: Limits) -> Reading {
   deadline = limits.timeout.map(timeout => Clock.monotonic() + timeout)
   Reading { transcript: Transcript.new(), sieve: Sieve.new(token), deadline, limits }
 }
 
+// Returns all that was printed, when no prompt is coming.
+fn Reading.flushed(self) -> Transcript {
+  var all = copy @transcript
+  @sieve.flush(edit all)
+  all
+}
+
 fn trouble(failure: Failure, reason: Str) -> Trouble { Trouble { failure, reason } }
+
+fn stops_short() -> Trouble {
+  trouble(:unfinished, "unfinished: it ends in the middle of a statement")
+}
 
 fn Reading.check_limits(self) {
   if not tasks.yield_now() { fail interrupted() }
@@ -148,14 +166,15 @@ fn Terminal.read(self, edit reading: Reading) -> Bool? {
   }
 
   claim every Terminal.drain returned drained {
-    if @signal is :marked(_, _) {
+    if @signal is :marked(_, _) and old reading.watch is none {
       reading.sieve.printed() == (old reading.sieve).printed() + (drained else [])
     }
   }
 
   printed = try @drain()
   if @signal is :marked(_, _) {
-    reading.sieve.add(printed, edit reading.transcript) catch _ {
+    shown = if edit reading.watch is some(watch) { watch.pass(printed) } else { copy printed }
+    reading.sieve.add(shown, edit reading.transcript) catch _ {
       fail trouble(:unfinished, "unfinished: its prompt can't be told from its output")
     }
   } else {
@@ -202,6 +221,21 @@ spec fn typed() -> [u8] {
   })
 }
 
+// Returns what to type next at a console that's given a piece at a time. bc's probe is a piece of
+// its own, so that an error in it can be told from one in the snippet.
+fn Terminal.next_piece(self, unsent: [u8]) -> [u8] {
+  claim unsent.starts_with(result)
+
+  probe_size = if @built_in == :bc and @signal.probe_line() is some(probe) {
+    probe.size + 1
+  } else {
+    0
+  }
+
+  if unsent.size <= probe_size { return unsent }
+  unsent.first_items(min(piece_bytes, unsent.size - probe_size))
+}
+
 // Types `text`, and reads until the console is waiting at a cue, which is left out of the reply.
 fn Terminal.converse(self, text: Str, edit reading: Reading) -> Cue {
   // Only a built-in console is judged by its main thread alone.
@@ -222,12 +256,8 @@ fn Terminal.converse(self, text: Str, edit reading: Reading) -> Cue {
   loop {
     reading.check_limits()
     unsent_before = unsent.size
-    if read_before_piece is some(earlier) and @observer.wants_more(earlier) {
-      read_before_piece = none
-    }
-
     if not unsent.is_empty() and read_before_piece is none {
-      piece = if is_paced { unsent.first_items(piece_bytes) } else { unsent }
+      piece = if is_paced { @next_piece(unsent) } else { unsent }
       read_so_far = if piece.size < unsent.size { @observer.bytes_read() } else { none }
       if Net.write_some(@master, piece) is :sent(count) and count > 0 {
         unsent = unsent[count..]
@@ -237,6 +267,10 @@ fn Terminal.converse(self, text: Str, edit reading: Reading) -> Cue {
 
     // The look comes before the read. So if the console is waiting, all that it printed before it
     // began to wait has then been read.
+    if read_before_piece is some(earlier) and @observer.wants_more(earlier) {
+      read_before_piece = none
+    }
+
     cue = if has_printed and unsent_before == 0 { @cue(reading) } else { none }
     if cue is not none or Clock.monotonic() - last_look >= longest_pause {
       last_look = Clock.monotonic()
@@ -246,6 +280,12 @@ fn Terminal.converse(self, text: Str, edit reading: Reading) -> Cue {
 
     has_read = @read(edit reading) else fail trouble(:exited, "the console exited")
     now = Clock.monotonic()
+
+    // bc only finds fault with the probe if the snippet has left a statement open.
+    if reading.watch?.has_stopped == true {
+      is_in_probe = unsent.is_empty() and @observer.bytes_read() is not none
+      fail if is_in_probe { stops_short() } else { @error_after(reading.flushed()) }
+    }
 
     // A job may never stop printing, so its output is no sign that the console is at work.
     is_from_job = is_blocked or (is_marked and cue is not none)
@@ -340,13 +380,13 @@ fn Terminal.type_lines(self, input: Str, expects_errors: Bool, edit reading: Rea
 
 fn Terminal.check_status(self, cue: Cue, reading: Reading) {
   if cue is :failed(status) {
-    fail @error_in(reading, "error: a line ended with status {status}")
+    fail @error_after(reading.transcript, "error: a line ended with status {status}")
   }
 }
 
-// `reading` has to have what the snippet printed down to its error, and no more.
-fn Terminal.error_in(self, reading: Reading, reason: Str) -> Trouble {
-  trouble(:error(@reply_in(reading.transcript)), reason)
+// `printed` is what the snippet printed down to its error, and no more.
+fn Terminal.error_after(self, printed: Transcript, reason: Str = "error") -> Trouble {
+  trouble(:error(@reply_in(printed)), reason)
 }
 
 fn Terminal.type_probed(self, input: Str, probe: Str, edit reading: Reading) {
@@ -363,14 +403,18 @@ fn Terminal.type_probed(self, input: Str, probe: Str, edit reading: Reading) {
 fn Terminal.type_python(self, input: Str, expects_errors: Bool, edit reading: Reading) {
   match @type_text(python.framed(input, expects_errors), edit reading) {
     :ready => {}
-    :failed(_) => if not expects_errors { fail @error_in(reading, "error") }
-    :continuation => fail trouble(:unfinished, "unfinished: it ends in the middle of a statement")
+    :failed(_) => if not expects_errors { fail @error_after(reading.transcript) }
+    :continuation => fail stops_short()
   }
 }
 
 fn Terminal.type_snippet(self, input: Str, expects_errors: Bool, edit reading: Reading) {
   match (@built_in, @signal.probe_line()) {
     (some(:python), _) => @type_python(input, expects_errors, edit reading)
+    (some(:bc), some(probe)) => {
+      reading.watch = bc.Watch.new(expects_errors)
+      @type_probed(bc.disguised(input), probe, edit reading)
+    }
     (_, some(probe)) => @type_probed(input, probe, edit reading)
     (_, none) => @type_lines(input, expects_errors, edit reading)
   }
@@ -384,7 +428,7 @@ fn Terminal.reply_in(self, transcript: Transcript) -> Text {
 }
 
 // Ends a console that can't be trusted any more. It first gets a Ctrl-C, and a moment to clean up.
-fn Terminal.abandon(self, cause: Trouble, take reading: Reading) -> Trouble {
+fn Terminal.abandon(self, cause: Trouble, reading: Reading) -> Trouble {
   if cause.failure is :interrupted and Exec.signal(@child, :int, true) is :done {
     var farewell = Reading.new(@token, Limits { ..reading.limits, timeout: 1s })
     _ = tasks.uncanceled(forever, () => @converse("", edit farewell) catch _ { :ready })
@@ -396,8 +440,7 @@ fn Terminal.abandon(self, cause: Trouble, take reading: Reading) -> Trouble {
     else => ""
   }
 
-  reading.sieve.flush(edit reading.transcript)
-  output = @reply_in(reading.transcript).lines().last_items(20).join("\n").last_bytes(2000)
+  output = @reply_in(reading.flushed()).lines().last_items(20).join("\n").last_bytes(2000)
   Trouble { failure: cause.failure, reason: cause.reason + ending, output }
 }
 

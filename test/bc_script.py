@@ -1,6 +1,6 @@
 #!/usr/bin/env python3
 """Draws bc snippets of any length, some of which come to a read(). Those are unfinished. The rest
-have to give just what bc prints for them in a script, with the same errors."""
+have to give just what bc prints for them in a script, with the same errors under `try`."""
 import random
 from harness import *
 
@@ -10,7 +10,7 @@ functions = "define ask() {\n\treturn read()\n}\ndefine twice(x) { return 2 * x;
 readers = ["x = read()", "read()", "s += ask()", "if (1) {\nx = read()\n}", "for (i = 0; i < 50000; i++) {}; ask()"]
 others = [
     "s", "last", "twice(s)", 'print "é\\t", s, "\\n"', '"read()\n"', "if (0) ask()", "/* read()\n*/", "# read()",
-    "1 / 0", "1 +", "1 @ 2", "return", "nosuch()", "2 ^ 300", "s += \\\n1", '"interrupted execution.\n"',
+    "1 / 0", "1 +", "1 @ 2", "1 : 2", '"a: b\n"', "2 ^ 1.5", "return", "nosuch()", "2 ^ 300", "s += \\\n1", '"interrupted execution.\n"',
     "/*" + " long" * 4000 + "*/", '"' + "long" * 5000 + '\n"',
 ]
 
@@ -35,7 +35,7 @@ runs = []
 for n, reader in enumerate(readers * 4):
     snippets = [functions, *[draw(rng.choices(others, k=4)) for _ in range(3)]]
     asking = draw([reader, *rng.choices(others, k=2)])
-    write(*[block("bc run", each) for each in [*snippets, asking, "1"]], path=f"{n}.md")
+    write(*[block("bc try", each) for each in [*snippets, asking, "1"]], path=f"{n}.md")
     expected = current(*printed_in_a_script(snippets)) + [("unfinished", "")]
     runs.append((f"{n}.md", start("run", f"{n}.md", "--timeout", "30s"), expected))
 
