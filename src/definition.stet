@@ -2,6 +2,7 @@
 import ./bc
 import ./python
 import ./shell
+import ./sqlite
 
 // In every text here, {token} stands for a word that's made up each time the console starts.
 pub data Definition {
@@ -38,7 +39,7 @@ const plain_python = `python3 -c "import sys; sys.ps1, sys.ps2 = '{token}>', '{t
   + `__import__('code').InteractiveConsole(globals()).interact('')"`
 
 const bc_command = "BC_LINE_LENGTH=0 bc -lq"
-const sqlite = "sqlite3 -batch"
+const sqlite_command = "sqlite3 -batch"
 
 // The semicolon keeps the probe from becoming the body of an unfinished `if` or loop.
 fn bc_probe(answer: Str) -> Text { "; print \"{answer}\"" }
@@ -50,7 +51,7 @@ fn settings_of(name: Str) -> Definition? {
     "python" => Definition { command: plain_python, signal: prompts }
     "sh" => Definition { command: `ENV= PS1='{token}>' PS2='{token}+' sh -i +m`, signal: prompts }
     "bc" => Definition { command: bc_command, signal: :probe(bc_probe(token_placeholder)) }
-    "sqlite" => Definition { command: sqlite, signal: :probe(`.print {token}`) }
+    "sqlite" => Definition { command: sqlite_command, signal: :probe(`.print {token}`) }
     else => none
   }
 }
@@ -70,11 +71,10 @@ fn marked(kind: BuiltIn, command: Str, origin: Str, probe: Text? = none) -> Defi
 }
 
 pub fn built_in(name: Str) -> Definition? {
-  start = shell.escaped_prompt(token_placeholder)
   match name {
     "python" => marked(:python, python.command(token_placeholder), "b3c88f96af913e58")
     "sh" => marked(:sh, shell.command(token_placeholder), "7d012ccbdd6b586b")
-    "sqlite" => marked(:sqlite, sqlite, "e9cb65c07bf7d2d2", probe: ".print \"{start}>\"")
+    "sqlite" => marked(:sqlite, sqlite_command, "e9cb65c07bf7d2d2", sqlite.probe(token_placeholder))
     "bc" => marked_bc()
     else => none
   }

@@ -11,6 +11,7 @@ import ./memory { Answer, Trouble, interrupted }
 import ./python
 import ./results { Failure }
 import ./shell { Cue, Sieve }
+import ./sqlite
 import ./transcript { Transcript }
 
 // These apply to each snippet, and to a console's start.
@@ -37,7 +38,6 @@ pub type Terminal {
   signal: Signal,  // with the token filled in
   built_in: BuiltIn?,
   token: Text,
-  file: Text?,  // the name by which the console has opened it, if it isn't standard input
 }
 
 // One snippet's output so far, and the limits on the rest.
@@ -45,6 +45,7 @@ type Reading {
   transcript: Transcript,
   sieve: Sieve,
   watch: bc.Watch? = none,  // for a snippet of the built-in bc
+  may_bail: Bool = false,   // whether it's sqlite, and would exit with 1 at an error
   deadline: MonotonicTime?,
   limits: Limits,
 }
@@ -62,6 +63,8 @@ fn Reading.flushed(self) -> Transcript {
 }
 
 fn trouble(failure: Failure, reason: Str) -> Trouble { Trouble { failure, reason } }
+
+fn exited() -> Trouble { trouble(:exited, "the console exited") }
 
 fn stops_short() -> Trouble {
   trouble(:unfinished, "unfinished: it ends in the middle of a statement")
@@ -126,18 +129,15 @@ pub fn Terminal.start(console: Definition, readline_settings: Str, limits: Limit
   master = Exec.stream(child, if console.terminal_file is none { :input } else { :output })
     else panic("that stream is a terminal")
   observer = Observer.new(Exec.pid(child))
-  var terminal = Terminal {
-    child,
-    master,
-    observer,
-    signal,
-    built_in: console.built_in,
-    token,
-    file: console.terminal_file,
-  }
+  var terminal = Terminal { child, master, observer, signal, built_in: console.built_in, token }
 
   var banner = Reading.new(token, limits)
-  opening = if terminal.signal.probe_line() is some(probe) { "{probe}\n" } else { "" }
+  opening = match terminal.signal.probe_line() {
+    some(_) if console.built_in == :sqlite => sqlite.opening(token)
+    some(probe) => "{probe}\n"
+    none => ""
+  }
+
   _ = terminal.converse(opening, edit banner) catch e { fail terminal.abandon(e, banner) }
   if terminal.signal is :marked(_, _) { terminal.observer.find_console() }
   terminal
@@ -278,7 +278,7 @@ fn Terminal.converse(self, text: Str, edit reading: Reading) -> Cue {
       activity = if is_blocked { :wants_input } else { @observer.activity() }
     }
 
-    has_read = @read(edit reading) else fail trouble(:exited, "the console exited")
+    has_read = @read(edit reading) else fail exited()
     now = Clock.monotonic()
 
     // bc only finds fault with the probe if the snippet has left a statement open.
@@ -286,6 +286,9 @@ fn Terminal.converse(self, text: Str, edit reading: Reading) -> Cue {
       is_in_probe = unsent.is_empty() and @observer.bytes_read() is not none
       fail if is_in_probe { stops_short() } else { @error_after(reading.flushed()) }
     }
+
+    // sqlite has left its `.read`, and would run the rest outside it.
+    if is_paced and not unsent.is_empty() and reading.sieve.cue == :continuation { fail exited() }
 
     // A job may never stop printing, so its output is no sign that the console is at work.
     is_from_job = is_blocked or (is_marked and cue is not none)
@@ -314,9 +317,7 @@ fn Terminal.converse(self, text: Str, edit reading: Reading) -> Cue {
       fail trouble(:unfinished, "unfinished: the console wants input, and shows no prompt")
     }
 
-    if Exec.has_ended(@child) and @read(edit reading) != true {
-      fail trouble(:exited, "the console exited")
-    }
+    if Exec.has_ended(@child) and @read(edit reading) != true { fail exited() }
 
     may_type = not unsent.is_empty() and read_before_piece is none
     to_write: List<net.ConnId> = if may_type { [@master] } else { [] }
@@ -394,7 +395,7 @@ fn Terminal.type_probed(self, input: Str, probe: Str, edit reading: Reading) {
   claim Terminal.type_text.calls.size == 1
   claim if succeeds { Terminal.type_text(text: "{input}\n{probe}\n") returned _ }
 
-  _ = @type_text("{input}\n{probe}\n", edit reading)
+  if @type_text("{input}\n{probe}\n", edit reading) is :continuation { fail exited() }
 
   // A console may echo each line before it runs it, as sqlite does after `.echo on`.
   if reading.transcript.ends_with(probe) { reading.transcript.remove(probe) }
@@ -408,9 +409,31 @@ fn Terminal.type_python(self, input: Str, expects_errors: Bool, edit reading: Re
   }
 }
 
+fn Terminal.type_sqlite(self, input: Str, expects_errors: Bool, probe: Str, edit reading: Reading) {
+  script = sqlite.script(input, expects_errors)
+  reading.may_bail = not expects_errors
+  @type_probed(script.lines.join("\n"), probe, edit reading)
+  reading.may_bail = false
+
+  // What's printed from here on is no part of the reply.
+  var aside = Reading.new(@token, reading.limits)
+  if script.exit is some(line) {
+    _ = @type_text("{line}\n", edit aside)
+    _ = @type_text(sqlite.quit, edit aside)
+    fail exited()
+  }
+
+  // A new `.read` knows nothing of this snippet's errors.
+  if expects_errors {
+    _ = @type_text(sqlite.quit, edit aside)
+    _ = @type_text(sqlite.opening(@token), edit aside)
+  }
+}
+
 fn Terminal.type_snippet(self, input: Str, expects_errors: Bool, edit reading: Reading) {
   match (@built_in, @signal.probe_line()) {
     (some(:python), _) => @type_python(input, expects_errors, edit reading)
+    (some(:sqlite), some(probe)) => @type_sqlite(input, expects_errors, probe, edit reading)
     (some(:bc), some(probe)) => {
       reading.watch = bc.Watch.new(expects_errors)
       @type_probed(bc.disguised(input), probe, edit reading)
@@ -420,11 +443,15 @@ fn Terminal.type_snippet(self, input: Str, expects_errors: Bool, edit reading: R
   }
 }
 
-// bc's errors name the file that it's reading. They're worded as if that were standard input, so a
-// result doesn't depend on how its snippet got there.
+// A result doesn't depend on how its snippet got to the console. bc's errors name the file that
+// it's reading, so they're worded as if that were standard input.
 fn Terminal.reply_in(self, transcript: Transcript) -> Text {
   text = transcript.text()
-  if @file is some(name) { text.replace("{name} ", "(standard_in) ") } else { text }
+  match @built_in {
+    some(:bc) => text.replace("{bc.file} ", "(standard_in) ")
+    some(:sqlite) => sqlite.without_echoes(text)
+    else => text
+  }
 }
 
 // Ends a console that can't be trusted any more. It first gets a Ctrl-C, and a moment to clean up.
@@ -434,13 +461,20 @@ fn Terminal.abandon(self, cause: Trouble, reading: Reading) -> Trouble {
     _ = tasks.uncanceled(forever, () => @converse("", edit farewell) catch _ { :ready })
   }
 
-  ending = match tasks.uncanceled(forever, () => @stop()) {
+  stopped = tasks.uncanceled(forever, () => @stop())
+  printed = @reply_in(reading.flushed())
+  output = printed.lines().last_items(20).join("\n").last_bytes(2000)
+  has_bailed = reading.may_bail and cause.failure is :exited and stopped is :exited(1)
+  if has_bailed and not sqlite.was_interrupted(printed) {
+    return Trouble { failure: :error(printed), reason: "error", output }
+  }
+
+  ending = match stopped {
     :exited(code) if cause.failure is :exited => " with code {code}"
     :killed(signal) if cause.failure is :exited => " on signal {signal}"
     else => ""
   }
 
-  output = @reply_in(reading.flushed()).lines().last_items(20).join("\n").last_bytes(2000)
   Trouble { failure: cause.failure, reason: cause.reason + ending, output }
 }
 

@@ -1,0 +1,113 @@
+// Has the built-in sqlite stop at errors by its own `.bail on`, which makes it exit with 1.
+//
+// `.bail on` also stops at any earlier error from the same input, such as one in a `try` snippet.
+// So sqlite reads snippets through `.read`, which has a count of its own, and starts a new one
+// after each `try`. In there, `.quit` only ends the `.read`, and then the continuation prompt is
+// shown.
+import ./shell
+
+pub fn probe(token: Str) -> Text { prompt(token, ">") }
+
+fn prompt(token: Str, ending: Str) -> Text { ".print \"{shell.escaped_prompt(token)}{ending}\"" }
+
+// Returns what starts a `.read`. sqlite takes it in whole, so the last line waits for that to end.
+pub fn opening(token: Str) -> Text { "{probe(token)}\n.read /dev/tty\n{prompt(token, "+")}\n" }
+
+pub const quit = ".quit\n"
+
+// These are spelled so that their echo won't be taken for anything else.
+const bail_on = `.bail "\157n"`
+const bail_off = `.bail "\157ff"`
+
+// Returns a reply without the added lines, which sqlite prints after `.echo on`.
+pub fn without_echoes(reply: Str) -> Text {
+  "{reply}\n".replace("{bail_on}\n", "").replace("{bail_off}\n", "").trim_end()
+}
+
+// Follows SQL far enough to know whether the next line can be a dot command.
+data Scanner {
+  closer: Str? = none,       // what ends the string, name or comment that's open
+  is_pending: Bool = false,  // whether a statement has begun since the last semicolon
+}
+
+table closer_of(opener: u8) -> Str? {
+  '\'' => "'"
+  '"'  => "\""
+  '`'  => "`"
+  '['  => "]"
+  else => none
+}
+
+fn Scanner.is_at_rest(self) -> Bool { @closer is none and not @is_pending }
+
+fn Scanner.scan(edit self, line: [u8]) {
+  var rest = line
+  while rest.first() is some(byte) {
+    if @closer is some(closer) {
+      rest = rest.cut_bytes(closer).1 else return
+      @closer = none
+    } else if rest.starts_with("--") {
+      return
+    } else if rest.strip_prefix("/*") is some(comment) {
+      @closer = "*/"
+      rest = comment
+    } else {
+      @closer = closer_of(byte)
+      if not byte.is_space() { @is_pending = byte != ';' }
+      rest = rest[1..]
+    }
+  }
+}
+
+// Whether this line stands for a semicolon, as `go` and `/` do.
+fn is_terminator(line: Str) -> Bool {
+  text = line.trim_start().lower_ascii()
+  rest = text.strip_prefix("go") else text.strip_prefix("/") else return false
+  var after = Scanner {}
+  after.scan(rest)
+  after.is_at_rest()
+}
+
+// Takes the next line. Returns the name that it gives, if it's a dot command.
+fn Scanner.command_in(edit self, line: Str) -> Str? {
+  if @is_at_rest() and line.starts_with("#") { return none }
+  if @is_at_rest() and line.strip_prefix(".") is some(command) {
+    return (command.words().first() else "").trim_chars(quotes)
+  }
+
+  if @closer is none and is_terminator(line) { @is_pending = false } else { @scan(line) }
+  none
+}
+
+const quotes = ascii_set(`"'`)
+
+// A name may be cut short, or written with escapes.
+fn may_set_bail(name: Str) -> Bool { name is "bai" | "bail" | "rea" | "read" or name.has('\\') }
+
+fn is_exit(name: Str) -> Bool { name is "q" | "qu" | "qui" | "quit" | "ex" | "exi" | "exit" }
+
+// A line that exits is kept apart, since `.exit 1` would pass for an error. None follows it.
+pub data Script { lines: List<Text>, exit: Text? = none }
+
+// Returns what to type for a snippet. Its own `.bail` lasts no longer than the line that sets it.
+pub fn script(input: Str, expects_errors: Bool) -> Script {
+  setting = if expects_errors { bail_off } else { bail_on }
+  var lines: List<Text> = [setting], scanner = Scanner {}
+  for line in input.split('\n') {
+    name = scanner.command_in(line) else ""
+
+    // The probe after these lines mustn't go to a file.
+    if is_exit(name) { return Script { lines: lines + [".output"], exit: line } }
+    lines.push(line)
+    if may_set_bail(name) { lines.push(setting) }
+  }
+
+  Script { lines }
+}
+
+// Whether these end with the message for a statement that SIGINT has stopped.
+pub fn was_interrupted(printed: Str) -> Bool {
+  heading = printed.strip_suffix(": interrupted (9)") else return false
+  (start, number) = heading.cut_last(' ')
+  start.ends_with(" error near line") and number?.to_int() is not none
+}
