@@ -271,6 +271,7 @@ fn Terminal.converse(self, text: Str, edit reading: Reading) -> Cue {
       read_before_piece = none
     }
 
+    was_busy = activity is :busy
     cue = if has_printed and unsent_before == 0 { @cue(reading) } else { none }
     if cue is not none or Clock.monotonic() - last_look >= longest_pause {
       last_look = Clock.monotonic()
@@ -293,7 +294,10 @@ fn Terminal.converse(self, text: Str, edit reading: Reading) -> Cue {
     // A job may never stop printing, so its output is no sign that the console is at work.
     is_from_job = is_blocked or (is_marked and cue is not none)
     has_moved = (has_read and not is_from_job) or unsent.size < unsent_before
-    if has_moved or activity is :busy { last_busy = now }
+
+    // It may have been busy right up to this look, which is spoiled by a process that ends during
+    // it.
+    if has_moved or was_busy or activity is :busy { last_busy = now }
 
     // If the keeper itself was held up, it didn't see what the console did meanwhile.
     is_stuck = not has_moved and activity is :wants_input

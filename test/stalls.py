@@ -36,3 +36,17 @@ def try_stalls(number, name, delays):
 cases = [(n, name, [rng.uniform(0, 0.08) for _ in range(3)]) for n, name in enumerate([*consoles] * 3)]
 with ThreadPoolExecutor(len(cases)) as pool:
     list(pool.map(lambda case: try_stalls(*case), cases))
+
+
+# dash shows a prompt between an alias's lines. A process that ends just as the keeper looks at it
+# mustn't make that count, so this tries many times at once.
+def try_aliases(number):
+    path = f"alias{number}.md"
+    alias = "alias several='echo a\nsleep 0.11 | cat\necho b'"
+    write(block("sh run", alias), *[block("sh run", "several")] * 40, path=path)
+    livenotes("run", path)
+    equal(results(path), current("", *["a\nb"] * 40))
+
+
+with ThreadPoolExecutor(20) as pool:
+    list(pool.map(try_aliases, range(20)))
