@@ -11,7 +11,12 @@ pub const file = "/dev/./tty"
 const stand_in: u8 = 1
 
 // Returns what to type for a snippet.
-pub fn disguised(input: Str) -> Text { input.replace(":", "\u{1}") }
+pub fn disguised(input: Str) -> Text {
+  claim result.bytes == input.bytes.map(byte => if byte == ':' { stand_in } else { byte })
+
+  input.bytes.map(byte => if byte == ':' { stand_in } else { byte }).into_text()
+    else panic("both are ASCII")
+}
 
 // Reads what bc prints for one snippet.
 pub type Watch {
@@ -36,6 +41,17 @@ fn is_heading(line: [u8]) -> Bool {
 // Returns what bc would have printed for the snippet as it was written. Nothing is returned from
 // after the message of an error that wasn't expected.
 pub fn Watch.pass(edit self, printed: [u8]) -> List<u8> {
+  // What has no colon, as all that a snippet prints, is never an error, and none of it is lost.
+  claim if old @message is none and not old @has_stopped and not printed.has(':') {
+    @message is none
+      and not @has_stopped
+      and result == printed.map(byte => if byte == stand_in { ':' } else { byte })
+  }
+
+  // Nothing comes after an error, and an expected one stops nothing.
+  claim if old @has_stopped { @has_stopped and result.is_empty() }
+  claim if @expects_errors { @has_stopped == old @has_stopped }
+
   var shown = List<u8>()
   for byte in printed {
     if @has_stopped { break }

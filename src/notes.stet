@@ -253,6 +253,7 @@ fn Reader.add_snippet(edit self, block: Block, console: Str, is_try: Bool, label
       and @notes.snippets == old @notes.snippets + [new]
       and new.block == block
       and new.console == console
+      and new.expects_errors == (is_try and @notes.consoles.get(console)?.built_in is not none)
       and new.label == label
       and new.pasted is none
   }
@@ -321,12 +322,14 @@ spec fn is_snippet(block: Block) -> Bool {
   (word_of(block, 1) == "run" or word_of(block, 1) == "try") and word_of(block, 0) != "result"
 }
 
-// Whether the snippets are those among `blocks`, in order, each for the console that it names.
+// Whether the snippets are those among `blocks`, in order, each for the console that it names. Only
+// one that says `try` may expect errors.
 spec fn has_snippets_of(notes: Notes, blocks: [Block]) -> Bool {
   notes.snippets.map(snippet => snippet.block) == blocks.filter(is_snippet)
     and every snippet in notes.snippets {
       snippet.console == word_of(snippet.block, 0)
         and (snippet.label else "") == word_of(snippet.block, 2)
+        and (not snippet.expects_errors or word_of(snippet.block, 1) == "try")
     }
 }
 

@@ -89,11 +89,28 @@ fn is_exit(name: Str) -> Bool { name is "q" | "qu" | "qui" | "quit" | "ex" | "ex
 // A line that exits is kept apart, since `.exit 1` would pass for an error. None follows it.
 pub data Script { lines: List<Text>, exit: Text? = none }
 
+spec fn own_lines(lines: [[u8]]) -> [[u8]] {
+  lines.filter(line => line != bail_on.bytes and line != bail_off.bytes)
+}
+
 // Returns what to type for a snippet. Its own `.bail` lasts no longer than the line that sets it.
 pub fn script(input: Str, expects_errors: Bool) -> Script {
+  // It starts by setting `.bail`. Unless it exits, the rest is the snippet's lines, once and in
+  // order.
+  claim result.lines.first() == if expects_errors { bail_off } else { bail_on }
+  claim if result.exit is none {
+    own_lines(result.lines.map(line => line.bytes))
+      == own_lines(input.split('\n').list().map(line => line.bytes))
+  }
+
   setting = if expects_errors { bail_off } else { bail_on }
   var lines: List<Text> = [setting], scanner = Scanner {}
-  for line in input.split('\n') {
+  written = input.split('\n').list()
+  for at, line in written {
+    invariant lines.first() == setting
+    invariant own_lines(lines.map(each => each.bytes))
+      == own_lines(written[..at].map(each => each.bytes))
+
     name = scanner.command_in(line) else ""
 
     // The probe after these lines mustn't go to a file.

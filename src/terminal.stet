@@ -171,6 +171,19 @@ fn Terminal.read(self, edit reading: Reading) -> Bool? {
     }
   }
 
+  // In bc, it has been through the watch first.
+  claim before bc.Watch.pass(_, printed) {
+    last Terminal.drain returned some(drained) and drained == printed
+  }
+
+  claim if succeeds
+      and result is not none
+      and @signal is :marked(_, _)
+      and old reading.watch is not none {
+    last bc.Watch.pass returned shown
+      and reading.sieve.printed() == (old reading.sieve).printed() + shown
+  }
+
   printed = try @drain()
   if @signal is :marked(_, _) {
     shown = if edit reading.watch is some(watch) { watch.pass(printed) } else { copy printed }
@@ -243,6 +256,9 @@ fn Terminal.converse(self, text: Str, edit reading: Reading) -> Cue {
 
   // No cue counts until all of the text has been typed, once and in order.
   claim if succeeds { typed() == text }
+
+  // Nor does one count once an error of bc's has been found.
+  claim if succeeds { reading.watch?.has_stopped != true }
 
   var unsent = text.bytes, has_printed = false, pause = 200us
   var last_busy = Clock.monotonic(), last_turn = Clock.monotonic(), stuck_for = 0s
@@ -335,6 +351,8 @@ fn Terminal.type_text(self, text: Str, edit reading: Reading) -> Cue {
     Terminal.converse.calls.size == 1 and Terminal.converse(text: text) returned result
   }
 
+  claim if succeeds { reading.watch?.has_stopped != true }
+
   if @signal is :marked(_, _) and @observer.has_rival_readers() {
     fail trouble(:unfinished, "unfinished: a job wants input, and could take part of a line")
   }
@@ -351,6 +369,19 @@ fn Terminal.type_text(self, text: Str, edit reading: Reading) -> Cue {
   @converse(text, edit reading)
 }
 
+// What the console showed after each line so far.
+spec fn cues() -> [Cue?] { Terminal.type_text.calls.map(call => call.result) }
+
+// Whether one of these lines has a command that, with any lines that continue it, has failed.
+spec fn has_failed(lines: [Str], shown: [Cue?]) -> Bool {
+  any last in 0..shown.size {
+    shown[last] is some(:failed(_)) and any first in 0..min(last + 1, lines.size) {
+      not shell.is_no_command(lines[first])
+        and every between in first..last { shown[between] == :continuation }
+    }
+  }
+}
+
 fn Terminal.type_lines(self, input: Str, expects_errors: Bool, edit reading: Reading) {
   // Each line is typed once, in order, and all that may follow is one empty line.
   claim before Terminal.type_text(_, text, _) {
@@ -365,8 +396,27 @@ fn Terminal.type_lines(self, input: Str, expects_errors: Bool, edit reading: Rea
       and (input.lines().is_empty() or last Terminal.type_text returned :ready | :failed(_))
   }
 
+  // Unless errors are expected, nothing is typed after one, and the snippet doesn't finish.
+  claim before Terminal.type_text(_, _, _) {
+    expects_errors or not has_failed(input.lines(), cues())
+  }
+
+  claim if succeeds { expects_errors or not has_failed(input.lines(), cues()) }
+
+  // If they are, no status is held against it.
+  claim if expects_errors { Terminal.check_status never called }
+
   var cue = Cue.ready, has_command = false
-  for line in input.lines() {
+  for at, line in input.lines() {
+    invariant cues().size == at and if at > 0 { cues()[at - 1] == cue }
+    invariant expects_errors or not has_failed(input.lines(), cues())
+    invariant every first in 0..at {
+      if not shell.is_no_command(input.lines()[first])
+          and every between in first..at { cues()[between] == :continuation } {
+        has_command and cue is :continuation
+      }
+    }
+
     has_command = (has_command and cue is :continuation) or not shell.is_no_command(line)
     cue = @type_text("{line}\n", edit reading)
     if has_command and not expects_errors { @check_status(cue, reading) }
@@ -397,7 +447,11 @@ fn Terminal.error_after(self, printed: Transcript, reason: Str = "error") -> Tro
 fn Terminal.type_probed(self, input: Str, probe: Str, edit reading: Reading) {
   // The snippet is typed once, and all that follows is the probe.
   claim Terminal.type_text.calls.size == 1
-  claim if succeeds { Terminal.type_text(text: "{input}\n{probe}\n") returned _ }
+  claim if succeeds {
+    Terminal.type_text(text: "{input}\n{probe}\n") returned :ready | :failed(_)
+  }
+
+  claim if succeeds { reading.watch?.has_stopped != true }
 
   if @type_text("{input}\n{probe}\n", edit reading) is :continuation { fail exited() }
 
@@ -406,6 +460,13 @@ fn Terminal.type_probed(self, input: Str, probe: Str, edit reading: Reading) {
 }
 
 fn Terminal.type_python(self, input: Str, expects_errors: Bool, edit reading: Reading) {
+  // The snippet is handed over once, and has only finished if python says so.
+  claim Terminal.type_text.calls.size == 1
+  claim before Terminal.type_text(_, text, _) { text == python.framed(input, expects_errors) }
+  claim succeeds
+    == (Terminal.type_text returned :ready
+      or (expects_errors and Terminal.type_text returned :failed(_)))
+
   match @type_text(python.framed(input, expects_errors), edit reading) {
     :ready => {}
     :failed(_) => if not expects_errors { fail @error_after(reading.transcript) }
@@ -414,6 +475,15 @@ fn Terminal.type_python(self, input: Str, expects_errors: Bool, edit reading: Re
 }
 
 fn Terminal.type_sqlite(self, input: Str, expects_errors: Bool, probe: Str, edit reading: Reading) {
+  // It has only finished if its whole script has, and that had no line that exits.
+  claim if succeeds {
+    sqlite.script(input, expects_errors).exit is none
+      and Terminal.type_probed.calls.size == 1
+      and Terminal.type_probed(
+        input: sqlite.script(input, expects_errors).lines.join("\n")
+      ) returned _
+  }
+
   script = sqlite.script(input, expects_errors)
   reading.may_bail = not expects_errors
   @type_probed(script.lines.join("\n"), probe, edit reading)
@@ -435,6 +505,25 @@ fn Terminal.type_sqlite(self, input: Str, expects_errors: Bool, probe: Str, edit
 }
 
 fn Terminal.type_snippet(self, input: Str, expects_errors: Bool, edit reading: Reading) {
+  // It has only finished if it was typed in its console's way, and that finished.
+  claim if succeeds {
+    match (@built_in, @signal.probe_line()) {
+      (some(:python), _) =>
+        Terminal.type_python(input: input, expects_errors: expects_errors) returned _
+      (some(:sqlite), some(_)) =>
+        Terminal.type_sqlite(input: input, expects_errors: expects_errors) returned _
+      (some(:bc), some(_)) => Terminal.type_probed(input: bc.disguised(input)) returned _
+      (_, some(_)) => Terminal.type_probed(input: input) returned _
+      (_, none) => Terminal.type_lines(input: input, expects_errors: expects_errors) returned _
+    }
+  }
+
+  // And it's typed in only one way, once.
+  claim Terminal.type_python.calls.size
+      + Terminal.type_lines.calls.size
+      + Terminal.type_probed.calls.size
+    <= 1
+
   match (@built_in, @signal.probe_line()) {
     (some(:python), _) => @type_python(input, expects_errors, edit reading)
     (some(:sqlite), some(probe)) => @type_sqlite(input, expects_errors, probe, edit reading)
