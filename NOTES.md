@@ -1,7 +1,11 @@
 # Notes
 
 ## Open questions
-None.
+- Does rule 13 have to hold to the letter in `bc`? It's given 1,000 bytes at a time, and may have begun
+  the lines after an error as it's ended. They can leave no trace, since `bc` only prints, and that's
+  cut at the message. Waiting after each line would make long snippets some 20 times slower.
+- Is changing `run` to `try` an edit in a console with settings of its own? I took "in other consoles,
+  `try` is the same as `run`" to mean that it isn't.
 
 ## Rules that must always hold
 1. A result is marked current only if its console ran exactly the snippets above it, in order, and
@@ -27,14 +31,14 @@ None.
 ## Other rules
 - A result stays current once its console has gone, as long as the text above it is what that console
   ran. So notes can be checked on another machine.
-- An error is a syntax error or an uncaught exception in `python`, a line that ends with a status
-  other than 0 in `sh`, what `.bail on` would stop at in `sqlite`, and a syntax or runtime error in `bc`.
-- A `run` snippet with an error is marked `error`, and its text is what it printed, down to the end
-  of the message. Its console is ended, as for an unfinished one.
-- A `try` snippet's errors are part of its reply, and are never charged to a later snippet. Changing
-  `run` to `try`, or back, is an edit, except in a console whose errors go unnoticed.
-- `python` reads a snippet as it would a file, and runs none of it if it has a syntax error or stops
-  short. A traceback's lines count from the start of the snippet, with its quotes filled in.
+- If a `bc` line has several errors, the result ends with the first one's message.
+- A `sh` that exits at a failed line, as after `set -e`, is marked exited.
+- A traceback's lines count the snippet with its quotes filled in. A process that a `python` snippet
+  forks ends at the end of that snippet.
+- The line numbers in `sqlite`'s and `bc`'s messages count all that the console has been given, and
+  not from the snippet's start. In `sqlite`, they start again after each `try`.
+- `sqlite` is given a `.bail` line before each snippet, and after each `.bail` or `.read` in one. After
+  `.echo on`, those are left out of results, but not out of a file that `.output` names.
 - The files and the clock that a snippet reads aren't tracked. After they change, stop the consoles
   and run the notes again.
 - A result is the `result` block directly beneath a snippet. One that's edited by hand is stale. One
@@ -63,9 +67,9 @@ None.
 - Consoles have `PAGER`, `MANPAGER` and `GIT_PAGER` set to `cat`.
 - `bc` reads its snippets from `/dev/./tty`. Its errors still say `(standard_in)`, which takes the place
   of that name, before a space, anywhere in a reply.
-- `sh` has a few variables named `livenotes_…` in its environment, which its prompts need. Once a
-  prompt has been changed, and in an inner shell, each prompt runs a subshell, and commands in front
-  of it run twice.
+- `sh` has `PROMPT_COMMAND` and a few variables named `livenotes_…` in its environment, which its
+  prompts need. Once a prompt has been changed, and in an inner shell, each prompt runs a subshell,
+  and commands in front of it run twice.
 - Notes are UTF-8. A snippet's fence starts at the left margin, and its text has no control character
   but tab. Snippets inside an HTML comment or a block quote, or indented by four spaces, are left out.
 - Notes are refused if any block is never closed, or holds an opening fence of its own kind and length,
