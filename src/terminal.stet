@@ -518,7 +518,12 @@ fn Terminal.type_snippet(self, input: Str, expects_errors: Bool, edit reading: R
     }
   }
 
-  // And it's typed in only one way, once.
+  // bc's output is always watched.
+  claim before Terminal.type_probed(_, _, _, watched) {
+    @built_in != :bc or watched.watch == bc.Watch.new(expects_errors)
+  }
+
+  // A snippet is typed in only one way, once.
   claim Terminal.type_python.calls.size
       + Terminal.type_lines.calls.size
       + Terminal.type_probed.calls.size
