@@ -1,11 +1,12 @@
 # Notes
 
 ## Open questions
-- Does rule 13 have to hold to the letter in `bc`? It's given 1,000 bytes at a time, and may have begun
-  the lines after an error as it's ended. They can leave no trace, since `bc` only prints, and that's
-  cut at the message. Waiting after each line would make long snippets some 20 times slower.
-- Is changing `run` to `try` an edit in a console with settings of its own? I took "in other consoles,
-  `try` is the same as `run`" to mean that it isn't.
+- Is it all right that a question costs a replay? It can change anything, as `x = 0` or `xs.pop()`
+  does, and there's no telling whether it has. So for rule 1, a console that has been asked restarts
+  before its next new snippet. For rule 6, I count the question as a change in what it was told.
+- Should `run` bring back a console that a question has ended, even with nothing new to run? I took
+  "as for a snippet" and rule 6 to mean that it shouldn't. So to ask it again, add a snippet, or `stop`
+  and `run`.
 
 ## Rules that must always hold
 1. A result is marked current only if its console ran exactly the snippets above it, in order, and
@@ -13,7 +14,7 @@
    notes define.
 2. A result that quotes a stale result is stale too.
 3. A console whose snippet was interrupted, left unfinished or marked `error` is never told anything
-   again.
+   again. Nor is one whose question was interrupted or left unfinished.
 4. Results are never written over notes that changed during the run.
 5. Nothing in my notes changes except the result blocks.
 6. A console carries on, and repeats no work, unless something that it was told has changed.
@@ -27,11 +28,15 @@
 13. No line of a `run` snippet runs after its error, and neither its result nor any that depends on it
     is current. This is for the built-in consoles, and those that are only `like` one.
 14. What a snippet prints never makes it an error, and never hides one.
+15. `ask` never changes my notes.
+16. `ask` never starts a console, and never runs a snippet from my notes.
 
 ## Other rules
 - A result stays current once its console has gone, as long as the text above it is what that console
   ran. So notes can be checked on another machine.
-- If a `bc` line has several errors, the result ends with the first one's message.
+- If a `bc` line has several errors, the result ends with the first one's message. For rule 13, it's
+  enough there that nothing from after an error is kept.
+- In a console with settings of its own, changing `run` to `try` isn't an edit.
 - A `sh` that exits at a failed line, as after `set -e`, is marked exited.
 - A traceback's lines count the snippet with its quotes filled in. A process that a `python` snippet
   forks ends at the end of that snippet.
@@ -59,7 +64,12 @@
   was printed is the reply.
 - A failed snippet holds up the later ones on its console, and those that quote any of them. It's
   tried again by the next `run`.
-- `run` brings every console to its last snippet, even if the results were current already.
+- `run` brings every console to its last snippet, even if the results were current already. But one
+  that has got there, and has since ended or been asked a question, is left as it is.
+- `ask` doesn't read the notes, so they may have a mistake in them. What a question does is there for
+  later questions, until its console restarts. `consoles` lists only snippets.
+- A question is UTF-8, with no control character but tab and line feed. Any other is refused before its
+  console is looked for.
 - Removing snippets from a console's end restarts nothing. Removing all of them stops it.
 - A quote is the whole reply, however many lines it has. It can only name a snippet above.
 - Replies are plain text, without colors, redrawn lines or spaces at the ends of lines. In a built-in
@@ -77,7 +87,8 @@
 - Consoles run in the notes' folder, with the environment of the `run` that started their keeper,
   until `stop`. The keeper also ends after a minute with no consoles, or with the notes gone. Its
   folder is under `XDG_RUNTIME_DIR`, or else `HOME`, which has to be an absolute path.
-- A run that's going on at a logout carries on, and `run` and `consoles` after the login wait for it.
+- A run that's going on at a logout carries on, and `run`, `ask` and `consoles` after the login wait
+  for it.
 - Each `XDG_RUNTIME_DIR` has its own consoles. If a login is given another path, `run` starts new ones,
   but `stop` also ends those whose folder has been removed.
 - Notes that another program has open for writing count as changed, if there's anything to write.
