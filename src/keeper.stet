@@ -47,7 +47,7 @@ fn Keeper.list(edit self, client: net.Conn) {
   with Consoles = edit @living { @session.check_alive() }
   for name, known in @session.memories {
     told = known.told.map(exchange => copy exchange.input)
-    protocol.send(client, Listing { name, is_trusted: known.is_trusted, told })
+    protocol.send(client, Listing { name, is_trusted: known.state is :trusted, told })
   }
 }
 

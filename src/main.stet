@@ -21,11 +21,13 @@ import ./results
 import ./session { Progress }
 import ./terminal { Limits }
 
-// No console is started or told anything behind its memory's back, or outside a pass of the notes.
-claim never uses memory.Consoles.enter except [memory.Memory.tell]
+// No console is started or told anything behind its memory's back. Outside a pass of the notes, it
+// can only be asked a question.
+claim never uses memory.Consoles.enter except [memory.Memory.tell, memory.Memory.ask]
 claim never uses memory.Consoles.start except [memory.Memory.start]
 claim never uses memory.Memory.tell except [session.Session.answer]
 claim never uses memory.Memory.start except [session.Session.answer]
+claim never uses memory.Memory.ask except [session.Session.ask]
 
 // Only a save writes the notes. The rest are for the keeper's private folder, and to start
 // consoles.

@@ -21,12 +21,16 @@ pub port Consoles {
 
 pub data Exchange { input: Text, expects_errors: Bool, reply: Text, stamp: Text }
 
+pub type State =
+  | trusted  // The console's state comes from its snippets and nothing else.
+  | asked    // It has also replied to questions, which may have changed anything.
+  | lost     // It has died, or was told something and gave no reply.
+
 pub type Memory {
   pub readonly name: Text,
   pub readonly console: Definition,
   pub readonly told: List<Exchange> = [],
-  // Whether the console's state comes from `told` and nothing else.
-  pub readonly is_trusted: Bool = true,
+  pub readonly state: State = :trusted,
 }
   // Each stamp covers the whole conversation up to it.
   claim every at in 0..@told.size {
@@ -40,7 +44,9 @@ pub type Memory {
 
   // Nothing is forgotten, and trust that's lost never comes back.
   claim every method {
-    @told.starts_with(old @told) and (old @is_trusted or (not @is_trusted and @told == old @told))
+    @told.starts_with(old @told)
+      and (old @state == :trusted or (@state != :trusted and @told == old @told))
+      and (old @state != :lost or @state == :lost)
   }
 
   claim every method { @name == old @name and @console == old @console }
@@ -81,7 +87,7 @@ pub fn Memory.step(self, position: Size, input: Str, expects_errors: Bool) -> St
       and @told[position].expects_errors == expects_errors)
 
   // A console carries on just when it's trusted, and has been told nothing that comes later.
-  claim (result is :tell) == (@is_trusted and position == @told.size)
+  claim (result is :tell) == (@state == :trusted and position == @told.size)
 
   if @told.get(position) is some(exchange) {
     if exchange.input == input and exchange.expects_errors == expects_errors {
@@ -89,16 +95,23 @@ pub fn Memory.step(self, position: Size, input: Str, expects_errors: Bool) -> St
     } else {
       :restart
     }
-  } else if @is_trusted and position == @told.size {
+  } else if @state is :trusted and position == @told.size {
     :tell
   } else {
     :restart
   }
 }
 
+fn Memory.enter(self, input: Str, expects_errors: Bool) -> Answer {
+  match Consoles.enter(@name, input, expects_errors) {
+    :answered(given) => given
+    :timed_out | :canceled | :malformed => :failed(interrupted())
+  }
+}
+
 // Tells the console its next snippet. Returns the trouble if there's no reply.
 pub fn Memory.tell(edit self, input: Str, expects_errors: Bool) -> Trouble? {
-  proved require @is_trusted
+  proved require @state == :trusted
 
   // The console is told this once, and what's remembered is what it was told and what it replied.
   claim Consoles.enter.calls.size == 1
@@ -116,30 +129,35 @@ pub fn Memory.tell(edit self, input: Str, expects_errors: Bool) -> Trouble? {
   }
 
   // Without a whole reply, nobody knows how much of the snippet has run.
-  claim if result is not none { not @is_trusted and @told == old @told }
+  claim if result is not none { @state == :lost and @told == old @told }
 
-  answer = match Consoles.enter(@name, input, expects_errors) {
-    :answered(given) => given
-    :timed_out | :canceled | :malformed => :failed(interrupted())
-  }
-
-  match answer {
+  match @enter(input, expects_errors) {
     :replied(reply) => {
       stamp = stamps.after(stamp_of(@console, @told), input, reply, expects_errors)
       @told.push(Exchange { input, expects_errors, reply, stamp })
       none
     }
     :failed(trouble) => {
-      @is_trusted = false
+      @state = :lost
       trouble
     }
   }
 }
 
+// Gives the console text that's no snippet, as if it said `try`. The replies from before still
+// stand, but no later one could.
+pub fn Memory.ask(edit self, question: Str) -> Answer {
+  proved require @state != :lost
+
+  answer = @enter(question, expects_errors: @console.built_in is not none)
+  @state = if answer is :replied(_) { :asked } else { :lost }
+  answer
+}
+
 // Notices a console that has died since it was last told something.
 pub fn Memory.check_alive(edit self) {
   claim @told == old @told
-  claim @is_trusted == (old @is_trusted and Consoles.is_alive(old @name) returned true)
+  claim @state == if Consoles.is_alive(old @name) returned true { old @state } else { :lost }
 
-  if not Consoles.is_alive(@name) { @is_trusted = false }
+  if not Consoles.is_alive(@name) { @state = :lost }
 }

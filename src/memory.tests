@@ -6,7 +6,7 @@ with Consoles = FakeConsoles.new()
 fn told_a_and_b() -> Memory {
   var memory = Memory.start("bc", definition.parse("like: bc"))
   for input in ["a", "b"] {
-    if memory.is_trusted { expect memory.tell(input, false) is none }
+    if memory.state is :trusted { expect memory.tell(input, false) is none }
   }
 
   memory
@@ -25,7 +25,7 @@ test "after an interruption or a death, it only recalls" {
   var memory = told_a_and_b()
   if each(true, false) {
     Consoles.enter.answer_next(each(:canceled, :timed_out, :answered(:failed(interrupted()))))
-    if memory.is_trusted { expect memory.tell("c", false) is not none }
+    if memory.state is :trusted { expect memory.tell("c", false) is not none }
   } else {
     _ = Consoles.stop("bc")
     memory.check_alive()

@@ -1,6 +1,6 @@
 // Takes a set of living consoles through the notes, with as little repeated work as it can.
 import tasks
-import ./memory { Consoles, Memory, Trouble }
+import ./memory { Answer, Consoles, Memory, Trouble }
 import ./notes { Notes, Snippet }
 import ./results { Failure, Outcome }
 
@@ -163,7 +163,14 @@ fn Session.prepare(edit self, notes: Notes) {
 }
 
 fn why_restart(known: Memory, position: Size, snippet: Snippet) -> Str {
-  if position >= known.told.size { return "restarting, since its state can't be trusted" }
+  if position >= known.told.size {
+    if known.state is :asked {
+      return "restarting, since a question may have changed its state"
+    }
+
+    return "restarting, since its state can't be trusted"
+  }
+
   if snippet.parts.any(part => part is :quote(_, _)) {
     "restarting, since this snippet or a result that it quotes has changed"
   } else {
@@ -217,7 +224,7 @@ fn Session.answer(
       and if known.told.get(position) is some(said) {
         said.input != input or said.expects_errors != notes.snippets[above.size].expects_errors
       } else {
-        not known.is_trusted
+        known.state != :trusted
       }
   }
 
@@ -227,7 +234,7 @@ fn Session.answer(
 
   // A console that gave no reply is remembered as one that can't be told more.
   claim if Memory.tell returned some(_) {
-    @memories.get(notes.snippets[above.size].console)?.is_trusted == false
+    @memories.get(notes.snippets[above.size].console)?.state == :lost
   }
 
   claim if (old self).is_defined_by(notes) { @is_defined_by(notes) }
@@ -351,4 +358,11 @@ pub fn Session.run(edit self, notes: Notes, say: fn(Progress)) -> List<Outcome> 
 
     return @pass(notes, edit setbacks, say) catch StartOver(_) { continue }
   }
+}
+
+// Returns none if that console isn't running.
+pub fn Session.ask(edit self, name: Str, question: Str) -> Answer? {
+  edit known = @memories.get(name) else return none
+  known.check_alive()
+  if known.state is :lost { none } else { known.ask(question) }
 }

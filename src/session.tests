@@ -107,10 +107,57 @@ test "a console that won't start holds up no other" {
   expect Consoles.log == ["start sh", "sh c"]
 }
 
+test "a question is read as a try, by the console as it stands" {
+  var session = Session.new()
+  _ = session.work(["bc: a", "sh: b"])
+  Consoles.log.clear()
+  expect session.ask("bc", "slip") == :replied("<a,slip>")
+  expect session.ask("bc", "q") == :replied("<a,slip,q>")
+  expect session.ask("python", "q") is none
+  expect Consoles.log == ["bc try slip", "bc try q"]
+}
+
+test "a console that was asked repeats nothing, until it has a new snippet" {
+  var session = Session.new()
+  _ = session.work(["bc: a", "sh: b"])
+  _ = session.ask("bc", "q")
+  expect session.work(["bc: a", "sh: b", "sh: c"]) == "sh c"
+  expect session.ask("bc", "r") == :replied("<a,q,r>")
+  expect session.work(["bc: a", "bc: d", "sh: b"]) == "start bc; bc a; bc d"
+  expect session.work(["bc: a", "bc: d", "bc: e"]) == "bc e"
+}
+
+test "a console that has died or given no reply isn't asked, even if it's still there" {
+  var session = Session.new()
+  _ = session.work(["bc: a"])
+  match each("death", "snippet", "question", "cancel") {
+    "death" => _ = Consoles.stop("bc")
+    "snippet" => _ = session.work(["bc: a", "bc: hang"])
+    "question" => expect session.ask("bc", "hang") is some(:failed(_))
+    else => {
+      Consoles.enter.answer_next(each(:canceled, :timed_out, :malformed))
+      expect session.ask("bc", "q") == :failed(memory.interrupted())
+    }
+  }
+
+  Consoles.log.clear()
+  expect session.ask("bc", "q") is none and Consoles.log.is_empty()
+  expect session.work(["bc: a"]) == ""
+  expect session.work(["bc: a", "bc: b"]) == "start bc; bc a; bc b"
+}
+
 type Name = bc | sh | python
 type Slot = Int where 0 <= it <= 5
 type Body = a | b | roll | hang | slip | tried_slip | quote(Slot)
-type Change = put(Slot, Name, Body) | remove(Slot) | kill(Name) | new_session | run
+type Question = q | hang | slip
+
+type Change =
+  | put(Slot, Name, Body)
+  | remove(Slot)
+  | kill(Name)
+  | ask(Name, Question)
+  | new_session
+  | run
 
 // The notes as a person keeps them: six slots, each with a snippet and whatever is pasted below it.
 type Draft { snippets: List<Text> = List.filled(6, ""), pasted: List<Text> = List.filled(6, "") }
@@ -176,6 +223,15 @@ test "through any edits, just the results that follow from the notes are current
       }
       :remove(slot) => draft.snippets[slot] = ""
       :kill(name) => _ = Consoles.stop(name.name)
+      :ask(name, question) => {
+        heard = copy Consoles.heard.get(name.name)
+        Consoles.log.clear()
+        answer = session.ask(name.name, question.name)
+        expect Consoles.log == if answer is none { [] } else { ["{name.name} try {question.name}"] }
+        if answer is some(:replied(reply)) {
+          expect heard is some(earlier) and reply == "<{earlier.join(",")},{question.name}>"
+        }
+      }
       :new_session => session = Session.new()
       :run => {
         text = session.updated(draft.text())
