@@ -1,4 +1,4 @@
-// A command's side of the keeper: starts it, asks it to run the notes, and stops it.
+// A command's side of the keeper: starts it, has it run the notes or ask a console, and stops it.
 import error
 import exec { any_argument }
 import net
@@ -7,7 +7,7 @@ import streams { LineReader }
 import tasks
 import ./home { Home }
 import ./keepers { Running }
-import ./protocol { Listing, Message, Request }
+import ./protocol { Listing, Message, Request, Response }
 import ./results { Outcome }
 import ./session { Progress }
 import ./terminal { Limits }
@@ -72,15 +72,30 @@ fn follow(keeper: net.Conn, edit lines: LineReader, show: fn(Progress)) -> List<
   }
 }
 
+// If the task is canceled, this interrupts the keeper's work, and listens again for how that ended.
+fn hear_out<R, E>(keeper: net.Conn, listen: fn() -> R fails E) -> R {
+  listen() catch e {
+    if not tasks.is_canceled() { fail e }
+    Net.shutdown(keeper)
+    tasks.uncanceled(forever, listen)
+  }
+}
+
 // If the task is canceled, this interrupts the run, and still returns its outcomes.
 pub fn run(keeper: net.Conn, notes: Str, limits: Limits, show: fn(Progress)) -> List<Outcome> {
   protocol.send(keeper, Request.run(notes, limits))
   var lines = protocol.reader()
-  follow(keeper, edit lines, show) catch e {
-    if not tasks.is_canceled() { fail e }
-    Net.shutdown(keeper)
-    tasks.uncanceled(forever, () => follow(keeper, edit lines, show))
-  }
+  hear_out(keeper, () => follow(keeper, edit lines, show))
+}
+
+pub fn ask(keeper: net.Conn, console: Str, question: Str, limits: Limits) -> Response {
+  protocol.send(keeper, Request.ask(console, question, limits))
+  var lines = protocol.reader()
+
+  // A keeper from before `ask` just hangs up.
+  hear_out(keeper, () => protocol.receive<Response>(keeper, edit lines)) else fail error.other(
+    "the keeper of the consoles has ended, or is from an older livenotes and has to be stopped"
+  )
 }
 
 // Returns what each console has been told.

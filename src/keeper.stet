@@ -3,6 +3,7 @@
 import error
 import file_details
 import io
+import json { Json }
 import net
 import sockets { SignalQueue }
 import tasks
@@ -12,35 +13,45 @@ import ./keepers
 import ./living { Living }
 import ./memory { Consoles }
 import ./notes
-import ./protocol { Listing, Message, Request }
+import ./protocol { Listing, Message, Request, Response }
 import ./session { Session }
 import ./terminal { Limits }
 
 type Keeper { session: Session, living: Living, lock: io.Lock? }
 
 // A cancel would spoil the connection, and an interrupted run still has results to send.
-fn tell(client: net.Conn, message: Message) {
+fn tell<T: Json>(client: net.Conn, message: T) {
   // If the command has gone, the run is being canceled for that already.
   tasks.uncanceled(forever, () => protocol.send(client, message) catch _ {})
+}
+
+// Cancels `work` if the command closes its side of the connection.
+fn until_hung_up<R: Any>(client: net.Conn, work: fn() -> R) -> R {
+  tasks.cancel_when(work, () => {
+    _ = client.next() catch _ { none }
+  })
 }
 
 fn Keeper.run(edit self, client: net.Conn, text: Str, limits: Limits) {
   parsed = notes.parse(text) catch e { fail error.other("line {e.line}: {e.reason}") }
   @living.limits = limits
-  outcomes = tasks.cancel_when(
-    () => with Consoles = edit @living {
-      @session.run(parsed, progress => tell(client, :progress(progress)))
-    },
-    () => {
-      _ = client.next() catch _ { none }
-    },
-  )
+  outcomes = until_hung_up(client, () => with Consoles = edit @living {
+    @session.run(parsed, progress => tell(client, Message.progress(progress)))
+  })
 
-  tell(client, :finished(outcomes))
+  tell(client, Message.finished(outcomes))
 
   // The command hangs up once it has saved. So the next one waits for that, even if a logout has
   // removed the lock by which they take turns.
   _ = @living.tend_during(none, () => Net.wait_for_any([client.id()], []))
+}
+
+fn Keeper.ask(edit self, client: net.Conn, console: Str, question: Str, limits: Limits) {
+  @living.limits = limits
+  answer =
+    until_hung_up(client, () => with Consoles = edit @living { @session.ask(console, question) })
+
+  tell(client, if answer is some(given) { Response.answered(given) } else { Response.not_running })
 }
 
 fn Keeper.list(edit self, client: net.Conn) {
@@ -55,6 +66,7 @@ fn Keeper.serve(edit self, client: net.Conn) {
   var lines = protocol.reader()
   match protocol.receive<Request>(client, edit lines) else return {
     :run(text, limits) => @run(client, text, limits)
+    :ask(console, question, limits) => @ask(client, console, question, limits)
     :list => @list(client)
   }
 }

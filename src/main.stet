@@ -16,7 +16,7 @@ import ./living
 import ./memory
 import ./notes { Notes }
 import ./notes_file
-import ./protocol
+import ./protocol { Response }
 import ./results
 import ./session { Progress }
 import ./terminal { Limits }
@@ -67,13 +67,17 @@ type Action =
   | status(notes: cli.File)           // list the results that aren't current
   | mark(notes: cli.File)             // bring the marks in the notes up to date, and run nothing
   | consoles(notes: cli.File)         // show what each living console has been told
+  // give TEXT to a living console, and print its reply
+  | ask(notes: cli.File, console: Text, text: cli.AnyText, RunOptions)
   | stop(notes: cli.File)             // end the notes' consoles
   | keep(notes: cli.File, id: Text?)  // keep the consoles alive (run starts this by itself)
 
 data RunOptions {
-  timeout: Timeout?,           // interrupt a snippet that takes longer, such as 90s
-  max_reply: Size = 16 << 20,  // interrupt a snippet that prints more bytes
+  timeout: Timeout?,           // interrupt a snippet or TEXT that takes longer, such as 90s
+  max_reply: Size = 16 << 20,  // interrupt a snippet or TEXT that prints more bytes
 }
+
+fn RunOptions.limits(self) -> Limits { Limits { timeout: @timeout, max_reply_bytes: @max_reply } }
 
 type Timeout = Duration where it > 0s, "has to be more than 0s"
 
@@ -82,6 +86,7 @@ Options is cli.Cli { command as "COMMAND" }
 
 const all_current: u8 = 0
 const some_stale: u8 = 1
+const no_reply: u8 = 1
 const unusable: u8 = 2
 const edited_meanwhile: u8 = 3
 
@@ -152,9 +157,13 @@ fn mark(path: Path) -> u8 {
   save(path, before, results.marked(before))
 }
 
+fn show_output(heading: Str, output: Str) {
+  io.print_error(heading)
+  for line in output.lines() { io.print_error("  | {line}") }
+}
+
 fn show(path: Path, progress: Progress) {
-  io.print_error("{path}:{progress.line}: {progress.console}: {progress.text}")
-  for line in progress.output.lines() { io.print_error("  | {line}") }
+  show_output("{path}:{progress.line}: {progress.console}: {progress.text}", progress.output)
 }
 
 fn take_turn(place: Home, path: Path) -> io.Lock {
@@ -176,8 +185,7 @@ fn run(path: Path, options: RunOptions) -> u8 {
   found = reach_keeper(place, path)
   before = read_notes(path)
   keeper = found else client.start_keeper(place)
-  limits = Limits { timeout: options.timeout, max_reply_bytes: options.max_reply }
-  outcomes = client.run(keeper, before.text, limits, progress => show(path, progress))
+  outcomes = client.run(keeper, before.text, options.limits(), progress => show(path, progress))
 
   // A keeper from before `try` takes those snippets for prose.
   if outcomes.size != before.snippets.size { fail protocol.other_version() }
@@ -188,10 +196,41 @@ fn run(path: Path, options: RunOptions) -> u8 {
 }
 
 // Ctrl-C cancels `work`, which then has time to save. The program still ends by that signal.
-fn until_interrupted<E>(work: fn() -> u8 fails E) -> u8 {
-  (code, received) = sockets.until_signal([:int, :term, :hup], 30s, work)
+fn until_interrupted<R, E>(work: fn() -> R fails E) -> R {
+  (done, received) = sockets.until_signal([:int, :term, :hup], 30s, work)
   if received is some(signal) { Signals.exit_with_signal(signal) }
-  code
+  done
+}
+
+// Asks in its turn. If the question fails, it says so here, since Ctrl-C then ends the program.
+fn consult(path: Path, console: Str, question: Str, limits: Limits) -> Response {
+  place = home.of(path)
+  _turn = take_turn(place, path)
+  keeper = reach_keeper(place, path) else return :not_running
+  response = client.ask(keeper, console, question, limits)
+  if response is :answered(:failed(trouble)) {
+    show_output("{path}: {console}: {trouble.reason}", trouble.output)
+  }
+
+  response
+}
+
+fn ask(path: Path, console: Str, text: cli.AnyText, options: RunOptions) -> u8 {
+  question = system.raw_name_bytes(text.text()).into_text()
+    else return complain(unusable, "TEXT has a character that a snippet can't have: it isn't UTF-8")
+  if notes.has_control_character(question) {
+    return complain(unusable, "TEXT has a control character, which a snippet can't have")
+  }
+
+  // The reply is printed once the turn is over, so that a slow reader holds up no run.
+  match until_interrupted(() => consult(path, console, question, options.limits())) {
+    :answered(:replied(reply)) => {
+      if not reply.is_empty() { Console.print(reply) }
+      0
+    }
+    :answered(:failed(_)) => no_reply
+    :not_running => complain(unusable, "{path}: {console} isn't running")
+  }
 }
 
 fn consoles(path: Path) -> u8 {
@@ -225,6 +264,7 @@ fn perform(action: Action, path: Path) -> u8 {
     :status(_) => status(path)
     :mark(_) => mark(path)
     :consoles(_) => consoles(path)
+    :ask(_, console, text, options) => ask(path, console, text, options)
     :stop(_) => stop(path)
     :keep(_, _) => {
       keeper.keep(home.of(path))
@@ -257,6 +297,7 @@ fn main() -> u8 {
       | :status(named)
       | :mark(named)
       | :consoles(named)
+      | :ask(named, _, _, _)
       | :stop(named)
       | :keep(named, _) => named
   }

@@ -110,3 +110,11 @@ test "a folder isn't taken for notes" with scenarios {
       == CommandResult { exit_code: 2, stderr: "livenotes: .: it's a folder\n" }
   })
 }
+
+test "with no keeper, ask starts none" with scenarios {
+  with_home(() => {
+    write_file("/proc/version", "")  // Keepers are looked for in /proc.
+    expect run_command("ask n.md python 1")
+      == CommandResult { exit_code: 2, stderr: "livenotes: n.md: python isn't running\n" }
+  })
+}

@@ -237,6 +237,11 @@ fn check_margin(block: Block) {
   }
 }
 
+// A terminal would take these as keys such as Ctrl-C, and not as text.
+pub fn has_control_character(text: Str) -> Bool {
+  text.bytes.any(c => (c < ' ' and c is not '\n' | '\t') or c == 0x7f)
+}
+
 fn Reader.add_definition(edit self, block: Block, name: Str) {
   check_margin(block)
   if @defined.has(name) or @notes.consoles.has(name) {
@@ -259,9 +264,7 @@ fn Reader.add_snippet(edit self, block: Block, console: Str, is_try: Bool, label
   }
 
   check_margin(block)
-
-  // A terminal would take these as keys such as Ctrl-C, and not as text.
-  if block.body.bytes.any(c => (c < ' ' and c is not '\n' | '\t') or c == 0x7f) {
+  if has_control_character(block.body) {
     fail mistake(block, "this snippet has a control character")
   }
 

@@ -4,20 +4,29 @@ import json { Json }
 import net
 import streams { LineReader }
 import system
+import ./memory { Answer }
 import ./results { Outcome }
 import ./session { Progress }
 import ./terminal { Limits }
 
-// To interrupt a run, a command closes its side of the connection. So does being killed.
-pub type Request = run(notes: Text, limits: Limits) | list
+// To interrupt a run or a question, a command closes its side of the connection. So does being
+// killed.
+pub type Request =
+  | run(notes: Text, limits: Limits)
+  | ask(console: Text, question: Text, limits: Limits)
+  | list
 
 pub type Message = progress(Progress) | finished(List<Outcome>)
+
+// The answer to `ask` is one of these.
+pub type Response = answered(Answer) | not_running
 
 // The answer to `list` is one of these for each console.
 pub data Listing { name: Text, is_trusted: Bool, told: List<Text> }
 
 pub Request is Json
 pub Message is Json
+pub Response is Json
 pub Listing is Json
 
 pub fn send<T: Json>(connection: net.Conn, value: T) { connection.add(json.encode(value) + "\n") }

@@ -50,6 +50,14 @@ def livenotes(*arguments, code=0):
     return done.stderr + done.stdout
 
 
+def ask(console, text, *options):
+    """Returns the exit code, standard output and standard error. The notes have to be left alone."""
+    before = read(), os.stat("n.md").st_mtime_ns
+    done = subprocess.run([PROGRAM, "ask", *options, "n.md", console, text], capture_output=True, text=True, timeout=100)
+    equal((read(), os.stat("n.md").st_mtime_ns), before)
+    return done.returncode, done.stdout, done.stderr
+
+
 def equal(actual, expected):
     assert actual == expected, f"expected {expected!r:.2000}, but got {actual!r:.2000}"
 
