@@ -67,3 +67,21 @@ equal(
     (2, "", "livenotes: TEXT has a character that a snippet can't have: it isn't UTF-8\n"),
 )
 equal(reply("python", "len(xs)"), "3\n")
+
+# Each console replies as it would to `try` snippets, errors and all, one question after another.
+questions = {
+    "python": ["x = 2\n1 / 0\nx", "x +* 2", "def f():\n\n    return x\nf()", "import sys; print(x, file=sys.stderr)"],
+    "sh": ["x=2\nfalse\necho $x", "(exit 7)", "echo $?", "cat <<end\n\t$x\nend", "printf 'no newline'"],
+    "bc": ["x = 2\n1 / 0\nx", "x +* 2\nx", 'print "a: ", x'],
+    "sqlite": ["select nothing from t;\nselect 2;", "select x;\nselect 3;", ".nonsense", "select 4;"],
+    "plain": ["x = 2\n1 / 0\nx", "if x: x + 1"],
+}
+opening = [block("plain define", "like: python\nprompt: {token}>\ncontinuation: {token}+")]
+opening += [block(f"{console} run", "") for console in questions]
+asked = [(console, text) for console, texts in questions.items() for text in texts]
+livenotes("stop", "n.md")
+tried = run_afresh(*opening, *[block(f"{console} try", text) for console, text in asked])[len(questions):]
+equal([mark for mark, _ in tried], ["current"] * len(asked))
+write(*opening)
+livenotes("run", "n.md")
+equal([reply(console, text) for console, text in asked], [text and text + "\n" for _, text in tried])

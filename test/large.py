@@ -22,6 +22,10 @@ write(block("sqlite run", "select printf('%.*c', 16000000, char(10)) || 'end';")
 livenotes("run", "n.md")
 assert read().endswith("\n" * 16_000_000 + "end\n```\n")
 
+# So is this one, to a question. The next is about as long as an argument can be.
+equal(ask("sqlite", "select printf('%.*c', 16000000, char(10)) || 'end';"), (0, "\n" * 16_000_000 + "end\n", ""))
+equal(ask("sqlite", "select 1;\n" * 13_100), (0, "1\n" * 13_100, ""))
+
 # An editor adds lines while the marks are saved again and again. Not one may be lost.
 stale = block("bc run", "1") + block("result current 00", "1")
 
