@@ -47,6 +47,14 @@ fn Keeper.run(edit self, client: net.Conn, text: Str, limits: Limits) {
 }
 
 fn Keeper.ask(edit self, client: net.Conn, console: Str, question: Str, limits: Limits) {
+  claim never uses files except [files.read]
+  claim never uses Session.run
+  claim never uses terminal.Terminal.start
+
+  // The session gets the question as it came, once.
+  claim Session.ask.calls.size <= 1
+  claim before Session.ask(_, name, text) { name == console and text == question }
+
   @living.limits = limits
   answer =
     until_hung_up(client, () => with Consoles = edit @living { @session.ask(console, question) })

@@ -216,6 +216,16 @@ fn consult(path: Path, console: Str, question: Str, limits: Limits) -> Response 
 }
 
 fn ask(path: Path, console: Str, text: cli.AnyText, options: RunOptions) -> u8 {
+  // It writes only in the keeper's private folder, starts no keeper, and asks for no run.
+  claim never uses files except [files.read, home.make_folder, Home.take_turn]
+  claim never uses client.start_keeper
+  claim never uses client.run
+
+  // No console is sent what it could take for a key, such as Ctrl-C.
+  claim before client.ask(_, _, sent, _) {
+    every byte in sent.bytes { byte is '\t' | '\n' | ' '..='~' | 0x80..=0xff }
+  }
+
   question = system.raw_name_bytes(text.text()).into_text()
     else return complain(unusable, "TEXT has a character that a snippet can't have: it isn't UTF-8")
   if notes.has_control_character(question) {

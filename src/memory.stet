@@ -149,6 +149,19 @@ pub fn Memory.tell(edit self, input: Str, expects_errors: Bool) -> Trouble? {
 pub fn Memory.ask(edit self, question: Str) -> Answer {
   proved require @state != :lost
 
+  // The console is given just this, once, and the reply is its own.
+  claim Consoles.enter.calls.size == 1
+  claim before Consoles.enter(name, typed, is_try) {
+    name == old @name and typed == question and is_try == (old @console.built_in is not none)
+  }
+
+  claim every Consoles.enter returned answered {
+    if answered is :answered(given) { result == given } else { result is :failed(_) }
+  }
+
+  // It can be asked again just if it replied.
+  claim @told == old @told and @state == if result is :replied(_) { :asked } else { :lost }
+
   answer = @enter(question, expects_errors: @console.built_in is not none)
   @state = if answer is :replied(_) { :asked } else { :lost }
   answer

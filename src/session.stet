@@ -362,6 +362,28 @@ pub fn Session.run(edit self, notes: Notes, say: fn(Progress)) -> List<Outcome> 
 
 // Returns none if that console isn't running.
 pub fn Session.ask(edit self, name: Str, question: Str) -> Answer? {
+  // Nothing is started or stopped, and all that's typed is the question, once, at that console.
+  claim never uses Consoles except [Consoles.enter, Consoles.is_alive]
+  claim Consoles.enter.calls.size == if result is none { 0 } else { 1 }
+  claim before Consoles.enter(asked, typed, _) { asked == name and typed == question }
+
+  // It's asked just if it's alive, and has replied to all that it was given.
+  claim (result is not none)
+    == ((old @memories).get(name) is some(was)
+      and was.state != :lost
+      and Consoles.is_alive(name) returned true)
+
+  // Whatever a question does, no later snippet can see it, since only a trusted console gets one.
+  claim if Consoles.enter called {
+    @memories.get(name) is some(known) and known.state != :trusted
+  }
+
+  // No reply is forgotten, and no other console has to restart.
+  claim @memories.get(name)?.told == (old @memories).get(name)?.told
+  claim every other: Text {
+    if other != name { @memories.get(other) == (old @memories).get(other) }
+  }
+
   edit known = @memories.get(name) else return none
   known.check_alive()
   if known.state is :lost { none } else { known.ask(question) }
