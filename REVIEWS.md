@@ -130,3 +130,110 @@ says that these parts are only tested.
 - A result's mark is always read as `stale`.
 - The exit code is 0 with one stale result.
 - A console that's quietly at work for a second is taken to want input.
+
+## 2027-01-07, at 4b6d836
+The code is the same as above, so those four bugs are still open. With the same programs, and bash 5.2,
+I looked elsewhere:
+- what consoles inherit: bash as `sh`, `MAIL`, `nohup`, ignored signals and open descriptors
+- consoles defined for node, gdb, tclsh, bash, bc and Python's own prompt, with output that's like a prompt
+- about 50 more snippets for the built-in consoles, with process pools, asyncio, triggers and `.read`
+- a killed keeper, a closed terminal, a console that has ended, odd file names, and notes with an ACL
+- 1,500 random Markdown files. None caused a panic, and `run`, `status` and `mark` always agreed.
+- quotes of 100,000 lines in `sqlite` and `bc`, replies of 10 MB, and 300 jobs. None took 30 s.
+
+For bugs 1 and 3, I put a link named `sh` to bash first on `PATH`, as test/sh_errors.py does. I didn't
+try a system where /bin/sh is bash, such as Fedora or Arch, nor anything that the first review left out.
+
+### Bugs, worst first
+**1. Where `sh` is bash, running an `sh` snippet deletes all but 500 lines of the user's shell history.**
+
+Give `HOME` a .bash_history of 5,000 lines, and a .bashrc that sets `HISTSIZE` and `HISTFILESIZE` to
+100000 without exporting them. Run notes whose only snippet is the `sh` snippet `echo hi`.
+
+- Right: .bash_history is left alone. Nothing in the notes touches it.
+- Seen: it has 500 lines as soon as `run` has exited, with 0 and no warning. After `stop`, the snippet's
+  lines have been added to it too.
+
+**2. In README.md's `node` console, a snippet's answer lands under the next snippet, and both are current.**
+
+````markdown
+```node define
+command: NODE_NO_READLINE=1 node
+prompt: >
+continuation: ...
+```
+```node run
+process.stdout.write('sum => '); var s = 0; for (let i = 0; i < 1e8; i++) s += i; s
+```
+```node run
+1 + 1
+```
+````
+
+- Right: `sum => 4999999950000000` and `2`, by rule 1. That's how it goes with `sum: `. README.md says
+  that a fixed prompt is checked against what the console is doing, and excepts only a snippet that
+  then waits on a pipe or a socket. This one only computes.
+- Seen, in 5 runs of 5, with exit code 0: the first result is `sum =`, and that's what a quote of it
+  gets. The second is:
+
+      4999999950000000
+      > 2
+
+  With `Summing...` as the text, the first result is `Summing4999999950000000` and a line with `>`. A
+  snippet that prints `a -> ` and awaits a timer is cut short too.
+
+**3. In bash, an `sh` line with a `!` in a word is skipped or rewritten, and the result is current.**
+
+````markdown
+```python run c
+print('Sheet1!B2')
+```
+```sh run
+cell=none
+cell={{=c}}
+echo $cell
+```
+````
+
+- Right: `Sheet1!B2`, as with dash, or with the same bash on a script. Failing that, `error`. By rule 1,
+  a current result's console has finished every line of its snippet.
+- Seen: the second line never runs, the third does, and `run` exits with 0. The current result is:
+
+      sh: !B2: event not found
+      none
+
+  And `echo wow!!` runs with the previous line in place of `!!`. The skipped line also happens where
+  `sh` is dash, after a snippet has started `bash --norc`.
+
+**4. `you have mail` becomes part of a current `sh` result.**
+
+With `MAIL` naming a mailbox, as a login often sets it, run the `sh` snippet `x=6`. A second later,
+append a line to the mailbox. Add `echo $((x * 7))` as a second snippet, and run again.
+
+- Right: `42`, which is all that the snippet prints.
+- Seen: the two lines `42` and `you have mail`, marked current. A snippet that quotes it gets both.
+
+**5. A keeper whose only console has ended stays on, with its old environment.**
+
+Run the `python` snippet `import mylib`, which fails. Wait two minutes, and run again with a `PYTHONPATH`
+that has mylib.
+
+- Right: it's imported. The console was ended at its error, and NOTES.md says that the keeper ends "after
+  a minute with no consoles". Meanwhile, `consoles` should list none, as it's for living ones.
+- Seen: the same ModuleNotFoundError, until `stop`. `consoles` says "python: has to restart", while `ask`
+  says that it isn't running.
+
+### For the owner to decide
+I saw each of these. They're documented, or could be meant, but they could hurt.
+
+1. **Trimming a reply changes the data that's quoted.** `values (1),(null),(3),(null),(null);` reaches
+   `python` as three rows, and not five. After `.mode tabs`, a row that ends in a null loses that column.
+   All is current.
+2. **A carriage return within a line drops all that's before it.** `paste -d, a b` on files with CRLF
+   endings gives the current rows `,10` and `,20`, with no first column.
+3. **`exec < data` in `sh` runs the file's lines as commands,** as it would at a prompt. A line
+   `touch ran` in the data made that file. The snippet is then marked exited.
+4. **Where `sh` is bash, a result has its notices of jobs,** such as `[1] 24845` and `[1]+  Done`. The
+   number is a process's, so a replay changes the result. No page says so.
+5. **`consoles n.md | less` holds up every `run`** while a long listing is unread. The run says that it's
+   "waiting for another run".
