@@ -2,8 +2,10 @@
 import atexit
 import os
 import re
+import shutil
 import subprocess
 import time
+from unittest.mock import patch
 
 PROGRAM = os.environ["PROGRAM"]
 os.environ["XDG_RUNTIME_DIR"] = os.path.abspath("runtime")
@@ -72,6 +74,23 @@ def run_afresh(*blocks):
 
 def start(*arguments):
     return subprocess.Popen([PROGRAM, *arguments], stdout=subprocess.PIPE, stderr=subprocess.STDOUT, text=True)
+
+
+def require(program):
+    """Skips the rest of the script if this program isn't installed."""
+    if not shutil.which(program):
+        with open(os.environ["SKIP_FILE"], "w") as file:
+            file.write(f"{program} isn't installed")
+        raise SystemExit
+
+
+def sh_as(shell):
+    """Within this context, new consoles find that sh is this shell."""
+    folder = os.path.abspath(f"as-{shell}")
+    if not os.path.exists(folder):
+        os.mkdir(folder)
+        os.symlink(shutil.which(shell), f"{folder}/sh")
+    return patch.dict(os.environ, PATH=f"{folder}:{os.environ['PATH']}")
 
 
 def wait_until(is_done):
