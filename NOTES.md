@@ -30,6 +30,7 @@
 14. What a snippet prints never makes it an error, and never hides one.
 15. `ask` never changes my notes.
 16. `ask` never starts a console, and never runs a snippet from my notes.
+17. Consoles leave my shell's history alone.
 
 ## Other rules
 - A result stays current once its console has gone, as long as the text above it is what that console
@@ -74,7 +75,7 @@
 - A quote is the whole reply, however many lines it has. It can only name a snippet above.
 - Replies are plain text, without colors, redrawn lines or spaces at the ends of lines. In a built-in
   console, a last line that ends in a carriage return is kept.
-- Consoles have `PAGER`, `MANPAGER` and `GIT_PAGER` set to `cat`.
+- Consoles have `PAGER`, `MANPAGER` and `GIT_PAGER` set to `cat`, and an empty `HISTFILE`.
 - `bc` reads its snippets from `/dev/./tty`. Its errors still say `(standard_in)`, which takes the place
   of that name, before a space, anywhere in a reply.
 - `sh` has `PROMPT_COMMAND` and a few variables named `livenotes_…` in its environment, which its

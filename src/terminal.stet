@@ -106,6 +106,7 @@ pub fn Terminal.start(console: Definition, readline_settings: Str, limits: Limit
       exec.Variable { name: "MANPAGER", value: "cat" },  // These two outrank PAGER.
       exec.Variable { name: "GIT_PAGER", value: "cat" },
       exec.Variable { name: "INPUTRC", value: readline_settings },
+      exec.Variable { name: "HISTFILE", value: "" },  // Else bash cuts and adds to the user's.
     ],
   }
 

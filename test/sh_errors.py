@@ -1,8 +1,6 @@
 #!/usr/bin/env python3
 """Runs sh snippets with lines that fail. One that says `run` has to stop at the first of them."""
 import random
-import shutil
-from unittest.mock import patch
 from harness import *
 
 rng = random.Random(1)
@@ -81,8 +79,6 @@ check_all(fine)
 
 # On some systems, sh is bash. That one announces its jobs.
 if shutil.which("bash"):
-    os.mkdir("bin")
-    os.symlink(shutil.which("bash"), "bin/sh")
     del failing["(exit 3) & wait $!"]
-    with patch.dict(os.environ, PATH=f"{os.path.abspath('bin')}:{os.environ['PATH']}", HISTFILE="/dev/null"):
+    with sh_as("bash"):
         check_all([line for line in fine if line != "false &"])
