@@ -31,6 +31,7 @@
 15. `ask` never changes my notes.
 16. `ask` never starts a console, and never runs a snippet from my notes.
 17. Consoles leave my shell's history alone.
+18. A line of `sh` runs as it's written.
 
 ## Other rules
 - A result stays current once its console has gone, as long as the text above it is what that console
@@ -75,12 +76,15 @@
 - A quote is the whole reply, however many lines it has. It can only name a snippet above.
 - Replies are plain text, without colors, redrawn lines or spaces at the ends of lines. In a built-in
   console, a last line that ends in a carriage return is kept.
-- Consoles have `PAGER`, `MANPAGER` and `GIT_PAGER` set to `cat`, and an empty `HISTFILE`.
+- Consoles have `PAGER`, `MANPAGER` and `GIT_PAGER` set to `cat`, and `HISTFILE` and `HISTFILESIZE`
+  empty.
 - `bc` reads its snippets from `/dev/./tty`. Its errors still say `(standard_in)`, which takes the place
   of that name, before a space, anywhere in a reply.
 - `sh` has `PROMPT_COMMAND` and a few variables named `livenotes_…` in its environment, which its
   prompts need. Once a prompt has been changed, and in an inner shell, each prompt runs a subshell,
   and commands in front of it run twice.
+- `sh` also has `histchars` empty and `HISTIGNORE` set to `*`. So a bash there keeps no history, and `!`
+  and `^` mean what they do in a script.
 - Notes are UTF-8. A snippet's fence starts at the left margin, and its text has no control character
   but tab. Snippets inside an HTML comment or a block quote, or indented by four spaces, are left out.
 - Notes are refused if any block is never closed, or holds an opening fence of its own kind and length,

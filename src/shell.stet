@@ -86,12 +86,17 @@ pub fn prompt_for_bc(token: Str) -> Text { "<{mark_word(token)}" + `\q\q` + "<{m
 // its prompt, and a snippet that someone else interrupted would look finished.
 const startup = "trap 'exit 130' INT; ENV=; exec 3<&-"
 
+// As in a script, bash takes ! and ^ as they are, and keeps no line that another could bring back.
+// These are variables, and not options, so that they reach a bash that a snippet starts.
+const no_history = "histchars= HISTIGNORE='*'"
+
 // Returns the command that starts the shell.
 pub fn command(token: Str) -> Text {
   [
     "ENV=/proc/self/fd/3 livenotes_changed= livenotes_pid=$$ livenotes_mark='{mark_word(token)}'",
     "livenotes_describe='{describe_prompt}'",
     save_status,
+    no_history,
     prompt_settings(1, ">"),
     prompt_settings(2, "+"),
     "exec sh -i +m 3<<'end'\n{startup}\nend",

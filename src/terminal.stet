@@ -106,7 +106,9 @@ pub fn Terminal.start(console: Definition, readline_settings: Str, limits: Limit
       exec.Variable { name: "MANPAGER", value: "cat" },  // These two outrank PAGER.
       exec.Variable { name: "GIT_PAGER", value: "cat" },
       exec.Variable { name: "INPUTRC", value: readline_settings },
-      exec.Variable { name: "HISTFILE", value: "" },  // Else bash cuts and adds to the user's.
+      // bash then has no history file, and doesn't cut one that a snippet names.
+      exec.Variable { name: "HISTFILE", value: "" },
+      exec.Variable { name: "HISTFILESIZE", value: "" },
     ],
   }
 

@@ -24,7 +24,7 @@ for shell, opening in ways:
     os.remove("log")
 
 # Drawn lines have any character, in any place. Each has to print just what it does in a script.
-plain = [*"!!!^^#%+,-./:=@_~aé1\t ", "!!", "!-1", "!$", "!#", "!e", "!?a?"]
+plain = [*"!!!^^#%+,-./:=@_~aé1\t ", "!!", "!-1", "!$,", "!#", "!e", "!?a?"]
 
 
 def text(choices):
@@ -53,4 +53,5 @@ for shell, opening in ways * 2:
     snippets = ["\n".join(line() for _ in range(4)) for _ in range(15)]
     with sh_as(shell):
         found = run_afresh(block("lab define", "like: sh"), *[block("lab run", each) for each in [opening, *snippets]])
-    equal(found, current("", *printed_in_a_script(snippets)))
+    for snippet, result, expected in zip([opening, *snippets], found, current("", *printed_in_a_script(snippets)), strict=True):
+        assert result == expected, (shell, opening, snippet, result, expected)

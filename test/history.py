@@ -48,3 +48,8 @@ for shell, exported, (console, opening) in product(["sh", "bash"], exports, star
         with sh_as(shell), patch.dict(os.environ, exported):
             [(mark, _), *_] = run_afresh(*defined, block(f"{console} run", opening), block(f"{console} try", ending))
         assert (mark, at_home()) == ("current", untouched), (shell, exported, read(), at_home())
+
+# In sh, no line is saved even if a snippet names the history file again, as a startup file may.
+with sh_as("bash"):
+    equal(run_afresh(block("sh run", "HISTFILE=~/.bash_history\nbash --norc\necho hi\nexit")), current("hi\nexit"))
+equal(at_home(), untouched)
