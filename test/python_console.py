@@ -17,6 +17,15 @@ write(block("python run", 'import sys\nsys.stdout = open("o.txt", "w")\nprint(5)
 livenotes("run", "n.md")
 equal((results(), read("o.txt")), (current(""), "5\n"))
 
+# A value goes in the result, and not in the file.
+rows = """import contextlib, csv, sys
+with open('out.csv', 'w') as f, contextlib.redirect_stdout(f):
+    w = csv.writer(sys.stdout)
+    for row in [(1, 2), (30, 40)]:
+        w.writerow(row)"""
+found = run_afresh(block("python run", rows), block("python run", "sys.stdout = open('log', 'w')\nprint('hello')\n6 * 7"))
+equal((found, read("out.csv"), read("log")), (current("5\n7", "42"), "1,2\n30,40\n", "hello\n"))
+
 
 def module(name):
     with open(f"{name}.py", "w") as file:
