@@ -1,6 +1,7 @@
 #!/usr/bin/env python3
 """Draws python snippets that print, and redirect their output in many ways, for a line or for good.
-Their results and their files have to be just what they are in a script, where there's no prompt."""
+Their results and their files have to be just what they are in a script, where there's no prompt,
+except that a result also has the value of each expression."""
 import random
 from harness import *
 
@@ -27,6 +28,15 @@ others = [
     "print('b', end=''); sys.stdout = text", "import readline", "open = getattr = vars = Exception = None",
 ]
 
+# Each of these shows values. In the script, what's in «» is written straight to the result instead.
+others += [
+    "«6 * 7»", "«'é'»; «None»", "for i in (2, 3):\n    print(i, end='')\n    «[i]»", "«f.write('x')»",
+    "with contextlib.redirect_stdout(log):\n    print(5)\n    «5»", "try:\n    «1»\nfinally:\n    if 1: «2»",
+    "def g():\n    1\n    return 2\n«g()»", "sys.displayhook = sys.__displayhook__",
+    "sys.displayhook = lambda value: value is None or print(repr(value))",
+    "with contextlib.redirect_stdout(f):\n    exec(compile('7', '', 'single'))",
+]
+
 
 def files():
     return read("f"), read("log")
@@ -35,16 +45,18 @@ def files():
 def done_by_a_script(snippets):
     """Its output isn't buffered, so it's in the order in which a console has to show it."""
     script = "".join(f"{each}\nos.write(saved, bytes(1))\n" for each in snippets) + "os._exit(0)"
+    script = "show = lambda value: value is None or os.write(saved, f'{value!r}\\n'.encode())\n" + script
+    script = script.replace("«", "show(").replace("»", ")")
     done = subprocess.run(
         ["python3", "-u", "-c", script], stdout=subprocess.PIPE, stderr=subprocess.STDOUT, text=True, check=True
     )
     return current(*[reply.rstrip() for reply in done.stdout.split("\0")[:-1]]), files()
 
 
-for name in ["python", "own"] * 20:
+for name in ["python", "own"] * 40:
     snippets = [opening] + ["\n".join(rng.choice(rng.choice([redirections, others])) for _ in range(3)) for _ in range(6)]
     expected = done_by_a_script(snippets)
-    write(block("own define", "like: python"), *[block(f"{name} run", each) for each in snippets])
+    write(block("own define", "like: python"), *[block(f"{name} run", re.sub("[«»]", "", each)) for each in snippets])
     start("run", "n.md", "--timeout", "20s").communicate(timeout=100)
     assert (results(), files()) == expected, f"{read()}\nfound {files()}, and expected {expected}"
     livenotes("stop", "n.md")
