@@ -32,6 +32,7 @@
 16. `ask` never starts a console, and never runs a snippet from my notes.
 17. Consoles leave my shell's history alone.
 18. A line of `sh` runs as it's written.
+19. `python` puts in my files only what my code prints.
 
 ## Other rules
 - A result stays current once its console has gone, as long as the text above it is what that console
@@ -42,6 +43,8 @@
 - A `sh` that exits at a failed line, as after `set -e`, is marked exited.
 - A traceback's lines count the snippet with its quotes filled in. A process that a `python` snippet
   forks ends at the end of that snippet.
+- If a `python` snippet sets `sys.displayhook`, `sys.stdout` is the terminal while that shows a value,
+  for other threads too. The console keeps descriptor 255 for values.
 - The line numbers in `sqlite`'s and `bc`'s messages count all that the console has been given, and
   not from the snippet's start. In `sqlite`, they start again after each `try`.
 - `sqlite` is given a `.bail` line before each snippet, and after each `.bail` or `.read` in one. After

@@ -19,7 +19,7 @@ pub fn command(token: Str) -> Text {
         # Take no module from the working folder, and hide none that is there.
         path, loaded = sys.path[:], set(sys.modules)
         sys.path[:] = filter(None, path)
-        import __future__, ast, code, codeop, signal, warnings
+        import __future__, ast, builtins, code, codeop, signal, warnings
         sys.path[:] = path
         for name in set(sys.modules) - loaded:
             top = name.partition(".")[0]
@@ -38,8 +38,8 @@ pub fn command(token: Str) -> Text {
             interruptions.append(number)
             signal.default_int_handler(number, frame)
 
-        def flush():
-            for name in "stderr", "stdout", "__stderr__", "__stdout__":
+        def flush(names=("stderr", "stdout", "__stderr__", "__stdout__")):
+            for name in names:
                 try:
                     sys.__dict__[name].flush()
                 except Exception:
@@ -58,7 +58,49 @@ pub fn command(token: Str) -> Text {
                 pass  # It is an error even if its message has nowhere to go.
             settle()
 
-        # Each statement is compiled as if it were typed, so that its value is shown.
+        # Values have their own way to the terminal, far from the descriptors that snippets use.
+        screen = open(os.dup2(0, 255, False), "w", 1, "utf-8", "backslashreplace")
+
+        def show_value(value):
+            try:
+                if sys.displayhook is not sys.__displayhook__:
+                    show_by_hook(value)
+                elif value is not None:
+                    text = repr(value)
+                    flush(("stdout", "__stdout__"))
+                    screen.write(text + "\\n")
+                    builtins._ = value
+            except BaseException as error:
+                trace = error.__traceback__
+                while trace and trace.tb_frame.f_globals is globals():
+                    trace = trace.tb_next  # A traceback has no frames of this program.
+                error.__traceback__ = trace
+                raise
+
+        # A hook that a snippet has set, as sympy does, prints the value itself.
+        def show_by_hook(value):
+            flush(("stdout", "__stdout__"))
+            stdout, sys.stdout = sys.__dict__.get("stdout"), screen
+            try:
+                sys.displayhook(value)
+            finally:
+                sys.stdout = stdout
+                screen.flush()
+
+        # Each expression outside a function or a class is passed to show_value. That has no name
+        # there, so the token stands for it until the statement is compiled.
+        def compile_showing(statement):
+            pending = [statement]
+            for node in pending:
+                if isinstance(node, ast.Expr):
+                    stand_in = ast.copy_location(ast.Constant("{token}"), node)
+                    node.value = ast.copy_location(ast.Call(stand_in, [node.value], []), node)
+                elif not isinstance(node, (ast.expr, ast.FunctionDef, ast.AsyncFunctionDef, ast.ClassDef)):
+                    pending.extend(ast.iter_child_nodes(node))
+            compiled = compile(ast.Module([statement], []), "<console>", "exec", flags, True)
+            constants = (show_value if each == "{token}" else each for each in compiled.co_consts)
+            return compiled.replace(co_consts=tuple(constants))
+
         def statements_of(source):
             nonlocal flags
             flags |= compile(source, "<console>", "exec", flags, True).co_flags & futures
@@ -68,8 +110,7 @@ pub fn command(token: Str) -> Text {
                 sys.setrecursionlimit(max(limit, 10000))  # A tree takes more of it than text does.
                 try:
                     tree = compile(source, "<console>", "exec", flags | ast.PyCF_ONLY_AST, True)
-                    typed = (ast.Interactive([each]) for each in tree.body)
-                    return [compile(each, "<console>", "single", flags, True) for each in typed]
+                    return [compile_showing(each) for each in tree.body]
                 finally:
                     sys.setrecursionlimit(limit)
 

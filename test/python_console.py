@@ -26,6 +26,16 @@ with open('out.csv', 'w') as f, contextlib.redirect_stdout(f):
 found = run_afresh(block("python run", rows), block("python run", "sys.stdout = open('log', 'w')\nprint('hello')\n6 * 7"))
 equal((found, read("out.csv"), read("log")), (current("5\n7", "42"), "1,2\n30,40\n", "hello\n"))
 
+# Meanwhile, all that a thread prints goes on reaching the file.
+beside = """import sys, threading
+sys.stdout = open('log', 'w')
+t = threading.Thread(target=lambda: [print(n) for n in range(100_000)])
+t.start()
+while t.is_alive(): 'a'
+"""
+[(mark, text)] = run_afresh(block("python run", beside))
+equal((mark, set(text.split()) - {"'a'"}, read("log").split()), ("current", set(), [str(n) for n in range(100_000)]))
+
 
 def module(name):
     with open(f"{name}.py", "w") as file:

@@ -34,6 +34,10 @@ equal(
     current("") + [("error", "a" + traceback((3, "<module>"), (4, "f")))],
 )
 
+# Showing a value adds no frame of the console's own.
+equal(run("class A:\n    def __repr__(self): 1 / 0\nA()"), [("error", traceback((3, "<module>"), (2, "__repr__")))])
+equal(run("import sys\nsys.displayhook = lambda _: 1 / 0\n1"), [("error", traceback((3, "<module>"), (2, "<lambda>")))])
+
 # Under try, the next statement runs, and the next snippet isn't charged.
 equal(
     run_afresh(block("python try", "x = 1\nif x:\n    1 / 0\n    x = 5\n1 / 0; x += 1"), block("python run", "x")),
