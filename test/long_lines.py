@@ -1,7 +1,9 @@
 #!/usr/bin/env python3
 """Runs sh lines that are longer than the shell reads at once. No piece of one may run on its own."""
+import random
 from harness import *
 
+rng = random.Random(1)
 os.environ["HOME"] = os.getcwd()
 
 # A syntax error is the same with 1,300 numbers after it as with 9.
@@ -19,3 +21,35 @@ for count in 9, 1300:
     code, reply, _ = ask("sh", line.replace("{{=xs}}", results()[0][1]) + "\necho on")
     equal((code, re.sub(r"\d+", "1", reply, 1)), (0, f"{message}\non\n"))
     livenotes("stop", "n.md")
+
+# Padding a line changes nothing, wherever its mistake falls and whichever shell reads it. Each is
+# its text with gaps, and any piece of what fills those would make a file if it ran by itself.
+lines = [
+    ": {} mean(kg) {}", ": {} ) {}", ": {} ;; {}", ": {} $(fi) {}", ": {} `fi` {}; echo a", "echo a; : {} | | : {}",
+    "if true\nthen : {} ; done {}\nfi", ": '\n' {} ( {}", "cat > /dev/null <<E\n{} $(;) {}\nE",
+    ": {} {}; echo a", ": {} {}; (exit 2)", "for i in 1 2\ndo : {} {}; echo $i\ndone",
+]
+sizes = [0, 990, 2040, 4085, 8180, 20_000]
+setups = [":", 'PS1="(lab) $PS1"', "PS1='$(sleep 0.01) '$PS1", "sh +m", "sleep 600 &", "dash +m\nsh +m", "bash --norc"]
+
+
+def padding(size):
+    filler = ' "' + "é;touch ran;" * (size // 13) + '"'
+    return filler + " " * (size % 13 + rng.randrange(12))
+
+
+def outcome(setup, drawn, fill):
+    blocks = [block(f"lab {verb}", line.format(fill(), fill()) + "\necho $?") for verb, line in drawn]
+    found = run_afresh(block("lab define", "like: sh"), block("lab run", setup), *blocks)
+    return found[1:], os.path.exists("ran")
+
+
+for shell, setup in [("sh", setup) for setup in setups] + [("bash", ":"), ("bash", "dash +m")]:
+    if not all(map(shutil.which, [shell, *re.findall(".ash", setup)])):
+        continue
+    for _ in range(2):
+        drawn = [("try", line) for line in rng.sample(lines, len(lines))] + [("run", each) for each in rng.sample(lines, 3)]
+        with sh_as(shell):
+            short = outcome(setup, drawn, lambda: "x")
+            long = outcome(setup, drawn, lambda: "x" + padding(rng.choice(sizes)))
+        assert long == short and not long[1], (shell, setup, drawn, long, short)
