@@ -31,7 +31,7 @@
 15. `ask` never changes my notes.
 16. `ask` never starts a console, and never runs a snippet from my notes.
 17. Consoles leave my shell's history alone.
-18. A line of `sh` runs as it's written.
+18. A line of `sh` runs as it's written, and no piece of one ever runs on its own.
 19. `python` puts in my files only what my code prints.
 
 ## Other rules

@@ -34,7 +34,7 @@ type Thread = reads_terminal | polls_terminal | may_read | waits_for_others | wo
 
 fn summarize(threads: [Thread]) -> Activity {
   // Threads want input just when one is at the terminal, and none is at work or may be. A built-in
-  // console can also be found to want it by `is_blocked`.
+  // console can also be found to want it by `blocked_reader`.
   claim (result is :wants_input)
     == ((threads.has(:reads_terminal) or threads.has(:polls_terminal))
       and not threads.has(:works)
@@ -185,19 +185,21 @@ spec fn is_waited_for(console: Int, pid: Int) -> Bool {
   }
 }
 
-// Whether the console can't go on without input, whatever its jobs do. That's when its main thread
-// is reading the terminal, or waiting for a program that is. This is only for built-in consoles,
-// since another one's main thread may read while a second one does the work.
-pub fn Observer.is_blocked(self) -> Bool {
+// Returns the process that needs input, if the console can't go on without it, whatever its jobs
+// do. That's when its main thread is reading the terminal, or waiting for a program that is. This
+// is only for built-in consoles, since another one's main thread may read while a second one works.
+pub fn Observer.blocked_reader(self) -> Int? {
   // A console whose main thread is at work, or will go on by itself, is never taken to be blocked.
-  claim if result {
+  claim if result is not none {
     Observer.thread(pid: @pid, id: @pid) returned some(:reads_terminal | :waits_for_others)
   }
 
   // Nor is one in which nothing reads the terminal, or only a program that has other threads.
-  claim if result {
+  claim if result is some(reader) {
     any Observer.thread(_, pid, _) returned some(:reads_terminal) {
-      pid == @pid or any thread_ids(owner) returned some(ids) { owner == pid and ids.size == 1 }
+      pid == reader
+        and (pid == @pid
+          or any thread_ids(owner) returned some(ids) { owner == pid and ids.size == 1 })
     }
   }
 
@@ -208,7 +210,7 @@ pub fn Observer.is_blocked(self) -> Bool {
   // A console whose main thread reads the terminal always is, whatever else goes on in it.
   claim Observer.thread(pid: @pid, id: @pid) called
   claim every Observer.thread(_, pid, _) returned seen {
-    result or pid != @pid or seen != :reads_terminal
+    result is not none or pid != @pid or seen != :reads_terminal
   }
 
   var pending: List<Int> = [@pid]
@@ -217,13 +219,13 @@ pub fn Observer.is_blocked(self) -> Bool {
       or Observer.thread(pid: @pid, id: @pid) returned some(:waits_for_others)
 
     match @thread(pid, pid) {
-      some(:reads_terminal) if pid == @pid or thread_ids(pid)?.size == 1 => return true
+      some(:reads_terminal) if pid == @pid or thread_ids(pid)?.size == 1 => return pid
       some(:waits_for_others) => pending.append(children(pid, pid) else [])
       else => {}
     }
   }
 
-  false
+  none
 }
 
 // Whether two threads are reading the terminal, so that either could get what's typed.
@@ -232,15 +234,24 @@ pub fn Observer.has_rival_readers(self) -> Bool {
   threads.count(thread => thread is :reads_terminal | :polls_terminal) > 1
 }
 
-// Returns how many bytes a built-in console has read from any file, or none if /proc doesn't say.
-pub fn Observer.bytes_read(self) -> Int? {
-  if not @is_direct { return none }
-  counts = try read_proc("/proc/{@pid}/task/{@pid}/io")
-  (try counts.words().get(1)).to_int()
+// How many bytes a process has read from any file.
+pub data Position { pid: Int, bytes_read: Int }
+
+// Returns none if /proc doesn't say.
+pub fn position_of(pid: Int) -> Position? {
+  counts = try read_proc("/proc/{pid}/task/{pid}/io")
+  Position { pid, bytes_read: try (try counts.words().get(1)).to_int() }
 }
 
-// Whether the console has woken since it had read `earlier` bytes, and is back as the terminal's
-// only reader. Just after something is typed, it still looks as if it's reading.
-pub fn Observer.wants_more(self, earlier: Int) -> Bool {
-  @bytes_read() != earlier and @thread(@pid, @pid) == :reads_terminal and not @has_rival_readers()
+// Returns the position of a built-in console itself.
+pub fn Observer.position(self) -> Position? {
+  if @is_direct { position_of(@pid) } else { none }
+}
+
+// Whether that process has woken since then, and is back as the terminal's only reader. Just after
+// something is typed, it still looks as if it's reading.
+pub fn Observer.wants_more(self, earlier: Position) -> Bool {
+  position_of(earlier.pid) != earlier
+    and @thread(earlier.pid, earlier.pid) == :reads_terminal
+    and not @has_rival_readers()
 }

@@ -68,16 +68,16 @@ test "a console that reads its terminal is blocked, whatever its jobs do" {
   add_thread(10, 10, each(reading, "270 0x1 0x7ffe 0x0 0x0 0x0 0x0"), children: "11 ")
   add_thread(10, 12, "running")
   add_thread(11, 11, "running")
-  expect observer().is_blocked()
+  expect observer().blocked_reader() == 10
 }
 
 test "so is one that waits for a program that only reads it" {
   add_thread(10, 10, "61 0xffffffff 0x7ffe", children: "11 12 ")
   add_thread(11, 11, reading)
   add_thread(12, 12, "running")
-  expect observer().is_blocked()
+  expect observer().blocked_reader() == 11
   add_thread(11, 13, "running")
-  expect not observer().is_blocked()
+  expect observer().blocked_reader() is none
 }
 
 test "the console is what reads at the first prompt, below whatever started it" {
@@ -89,7 +89,7 @@ test "the console is what reads at the first prompt, below whatever started it" 
   watcher.find_console()
   add_thread(12, 12, reading)
   add_thread(12, 13, "running")
-  expect watcher.is_blocked() == (call == reading)
+  expect (watcher.blocked_reader() is not none) == (call == reading)
 }
 
 test "a built-in console isn't at a prompt while it waits for something else" {
@@ -110,7 +110,7 @@ test "one that will go on by itself isn't, even if a job reads the terminal" {
   call = each("running", "230 0x1 0x1", "270 0x1 0x7ffe 0x0 0x0 0x7ffd 0x0")
   add_thread(10, 10, call, children: "11 ")
   add_thread(11, 11, reading)
-  expect not observer().is_blocked()
+  expect observer().blocked_reader() is none
 }
 
 test "a job is a rival only if it reads the terminal too" {
@@ -129,5 +129,5 @@ test "/dev/tty is the console's terminal only in a process that has the same one
   Fs.files["/proc/10/stat"] = copy "10 (sh) S 9 10 10 34816 10".bytes
   Fs.files["/proc/11/stat"] = copy "11 (a) b) S 10 10 10 {number} 10".bytes
   watcher = Observer { ..observer(), dev_tty: file_identity(11, 0) }
-  expect watcher.is_blocked() == (number == 34816)
+  expect (watcher.blocked_reader() is not none) == (number == 34816)
 }

@@ -112,6 +112,9 @@ pub fn is_no_command(line: Str) -> Bool {
 // `failed` is the ready prompt, after a status other than 0.
 pub type Cue = ready | failed(status: Int) | continuation
 
+// What dash shows after a syntax error, without waiting for the end of the line.
+pub const syntax_error = Cue.failed(2)
+
 // A prompt that doesn't say how much of the text around it is its own.
 pub data Garbled {}
 

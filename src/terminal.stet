@@ -4,7 +4,7 @@ import exec
 import net
 import tasks
 import time
-import ./activity { Activity, Observer }
+import ./activity { Activity, Observer, Position, position_of }
 import ./bc
 import ./definition { BuiltIn, Definition, Signal, token_placeholder }
 import ./memory { Answer, Trouble, interrupted }
@@ -28,7 +28,7 @@ const longest_pause = 100ms
 
 const chunk_bytes = 1 << 16
 
-// sqlite takes this much from its terminal in one read.
+// sqlite and dash take this much from their terminal in one read.
 const piece_bytes = 1000
 
 pub type Terminal {
@@ -252,10 +252,16 @@ fn Terminal.next_piece(self, unsent: [u8]) -> [u8] {
   unsent.first_items(min(piece_bytes, unsent.size - probe_size))
 }
 
-// Types `text`, and reads until the console is waiting at a cue, which is left out of the reply.
-fn Terminal.converse(self, text: Str, edit reading: Reading) -> Cue {
+// Returns how far the reader of the next piece has got. In sh, that may be an inner shell.
+fn Terminal.position(self) -> Position? {
+  if @built_in == :sh { position_of(try @observer.blocked_reader()) } else { @observer.position() }
+}
+
+// Types `text`, and reads until the console is waiting at a cue, which is left out of the reply. If
+// the text is partial, so that no cue is due, it returns none once the console wants the rest.
+fn Terminal.converse(self, text: Str, edit reading: Reading, is_partial: Bool = false) -> Cue? {
   // Only a built-in console is judged by its main thread alone.
-  claim before Observer.is_blocked(_) { @signal is :marked(_, _) }
+  claim before Observer.blocked_reader(_) { @signal is :marked(_, _) or @built_in == :sh }
 
   // No cue counts until all of the text has been typed, once and in order.
   claim if succeeds { typed() == text }
@@ -271,30 +277,33 @@ fn Terminal.converse(self, text: Str, edit reading: Reading) -> Cue {
   // Lines that wait in the terminal could be taken by a program that an earlier one has started. So
   // a console that shows no prompts between them gets each piece only when it has run the last.
   is_paced = @signal is :marked(_, some(_))
-  var read_before_piece: Int? = none
+  var before_piece: Position? = none, is_followed = false, last_piece = Clock.monotonic()
   loop {
     reading.check_limits()
     unsent_before = unsent.size
-    if not unsent.is_empty() and read_before_piece is none {
+    if not unsent.is_empty() and before_piece is none {
       piece = if is_paced { @next_piece(unsent) } else { unsent }
-      read_so_far = if piece.size < unsent.size { @observer.bytes_read() } else { none }
+      position = if is_partial or piece.size < unsent.size { @position() } else { none }
       if Net.write_some(@master, piece) is :sent(count) and count > 0 {
         unsent = unsent[count..]
-        read_before_piece = read_so_far
+        before_piece = position
+        is_followed = position is not none
+        last_piece = Clock.monotonic()
       }
     }
 
     // The look comes before the read. So if the console is waiting, all that it printed before it
     // began to wait has then been read.
-    if read_before_piece is some(earlier) and @observer.wants_more(earlier) {
-      read_before_piece = none
-    }
+    if before_piece is some(earlier) and @observer.wants_more(earlier) { before_piece = none }
 
     was_busy = activity is :busy
-    cue = if has_printed and unsent_before == 0 { @cue(reading) } else { none }
-    if cue is not none or Clock.monotonic() - last_look >= longest_pause {
+    cue = if has_printed and unsent_before == 0 and not is_partial { @cue(reading) } else { none }
+
+    // If /proc can't follow a partial text, it's taken to be dealt with after a quiet spell.
+    may_be_done = cue is not none or (is_partial and unsent_before == 0 and not is_followed)
+    if may_be_done or Clock.monotonic() - last_look >= longest_pause {
       last_look = Clock.monotonic()
-      is_blocked = is_marked and @observer.is_blocked()
+      is_blocked = is_marked and @observer.blocked_reader() is not none
       activity = if is_blocked { :wants_input } else { @observer.activity() }
     }
 
@@ -303,15 +312,17 @@ fn Terminal.converse(self, text: Str, edit reading: Reading) -> Cue {
 
     // bc only finds fault with the probe if the snippet has left a statement open.
     if reading.watch?.has_stopped == true {
-      is_in_probe = unsent.is_empty() and @observer.bytes_read() is not none
+      is_in_probe = unsent.is_empty() and @observer.position() is not none
       fail if is_in_probe { stops_short() } else { @error_after(reading.flushed()) }
     }
 
     // sqlite has left its `.read`, and would run the rest outside it.
     if is_paced and not unsent.is_empty() and reading.sieve.cue == :continuation { fail exited() }
 
+    if is_partial and is_followed and unsent.is_empty() and before_piece is none { return none }
+
     // A job may never stop printing, so its output is no sign that the console is at work.
-    is_from_job = is_blocked or (is_marked and cue is not none)
+    is_from_job = is_blocked or (is_marked and may_be_done)
     has_moved = (has_read and not is_from_job) or unsent.size < unsent_before
 
     // It may have been busy right up to this look, which is spoiled by a process that ends during
@@ -328,8 +339,10 @@ fn Terminal.converse(self, text: Str, edit reading: Reading) -> Cue {
       continue
     }
 
+    is_quiet = now - last_busy >= prompt_patience
+    if is_partial and may_be_done and is_quiet { return none }
     if cue is not none
-        and (activity is :wants_input or now - last_busy >= prompt_patience)
+        and (activity is :wants_input or is_quiet)
         and @cue(reading) is some((kind, shown)) {
       // allow(slow-guard): it looks at the last few bytes, once for each line that's typed.
       if shown is some(word) { reading.transcript.remove(word) } else { reading.sieve.accept_cue() }
@@ -342,7 +355,10 @@ fn Terminal.converse(self, text: Str, edit reading: Reading) -> Cue {
 
     if Exec.has_ended(@child) and @read(edit reading) != true { fail exited() }
 
-    may_type = not unsent.is_empty() and read_before_piece is none
+    // A piece is usually taken in sooner than the shortest wait would end.
+    if before_piece is not none and now - last_piece < 1ms { continue }
+
+    may_type = not unsent.is_empty() and before_piece is none
     to_write: List<net.ConnId> = if may_type { [@master] } else { [] }
     _ = tasks.limit_waits(pause, () => Net.wait_for_any([@master], to_write))
     if not has_read { pause = min(pause * 2, longest_pause) }
@@ -350,8 +366,17 @@ fn Terminal.converse(self, text: Str, edit reading: Reading) -> Cue {
 }
 
 fn Terminal.type_text(self, text: Str, edit reading: Reading) -> Cue {
+  // All of the text is typed, once and in order, unless sh has refused it partway.
   claim if succeeds {
-    Terminal.converse.calls.size == 1 and Terminal.converse(text: text) returned result
+    (typed() == text and last Terminal.converse returned some(result))
+      or (@built_in == :sh and result == shell.syntax_error and text.bytes.starts_with(typed()))
+  }
+
+  // sh is given no more than it reads at once, and nothing after it has refused a line.
+  claim before Terminal.converse(_, piece, seen, _) {
+    @built_in != :sh
+      or (piece.size <= piece_bytes
+        and (Terminal.converse never called or seen.sieve.cue != shell.syntax_error))
   }
 
   claim if succeeds { reading.watch?.has_stopped != true }
@@ -369,7 +394,22 @@ fn Terminal.type_text(self, text: Str, edit reading: Reading) -> Cue {
     }
   }
 
-  @converse(text, edit reading)
+  // At a syntax error, dash drops what it has read, and would take the rest for a new line.
+  var rest = text
+  while @built_in == :sh and rest.size > piece_bytes {
+    invariant typed() + rest.bytes == text.bytes
+
+    piece = rest.first_bytes(piece_bytes)
+    _ = @converse(piece, edit reading, is_partial: true)
+    if reading.sieve.cue == shell.syntax_error {
+      reading.sieve.accept_cue()
+      return shell.syntax_error
+    }
+
+    rest = rest[piece.size..]
+  }
+
+  @converse(rest, edit reading) else panic("a whole text ends at a cue")
 }
 
 // What the console showed after each line so far.
@@ -559,7 +599,7 @@ fn Terminal.reply_in(self, transcript: Transcript) -> Text {
 fn Terminal.abandon(self, cause: Trouble, reading: Reading) -> Trouble {
   if cause.failure is :interrupted and Exec.signal(@child, :int, true) is :done {
     var farewell = Reading.new(@token, Limits { ..reading.limits, timeout: 1s })
-    _ = tasks.uncanceled(forever, () => @converse("", edit farewell) catch _ { :ready })
+    _ = tasks.uncanceled(forever, () => @converse("", edit farewell) catch _ { none })
   }
 
   stopped = tasks.uncanceled(forever, () => @stop())

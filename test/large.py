@@ -26,6 +26,11 @@ assert read().endswith("\n" * 16_000_000 + "end\n```\n")
 equal(ask("sqlite", "select printf('%.*c', 16000000, char(10)) || 'end';"), (0, "\n" * 16_000_000 + "end\n", ""))
 equal(ask("sqlite", "select 1;\n" * 13_100), (0, "1\n" * 13_100, ""))
 
+# A quote of several megabytes is one line of sh.
+write(block("python run xs", "print('x' * 4_000_000)"), block("sh run", "x={{=xs}}; echo ${#x}"))
+livenotes("run", "n.md")
+equal(results()[1], ("current", "4000000"))
+
 # An editor adds lines while the marks are saved again and again. Not one may be lost.
 stale = block("bc run", "1") + block("result current 00", "1")
 
