@@ -49,6 +49,10 @@
   not from the snippet's start. In `sqlite`, they start again after each `try`.
 - `sqlite` is given a `.bail` line before each snippet, and after each `.bail` or `.read` in one. After
   `.echo on`, those are left out of results, but not out of a file that `.output` names.
+- An `.open` has failed if, during that line or the `.read` that it's in, a message says so of the
+  database that's then in use, and that has no file. So a job, or that file, could forge one only for a
+  database that's in memory anyway. After any such message, `sqlite` is given up to three lines that
+  check it, and what's printed meanwhile is dropped.
 - The files and the clock that a snippet reads aren't tracked. After they change, stop the consoles
   and run the notes again.
 - A result is the `result` block directly beneath a snippet. One that's edited by hand is stale. One

@@ -4,6 +4,9 @@
 // So sqlite reads snippets through `.read`, which has a count of its own, and starts a new one
 // after each `try`. In there, `.quit` only ends the `.read`, and then the continuation prompt is
 // shown.
+//
+// A failed `.open` doesn't stop it. So a line that may open a database is typed by itself, and what
+// it prints is watched for the message.
 import ./shell
 
 pub fn probe(token: Str) -> Text { prompt(token, ">") }
@@ -121,6 +124,69 @@ pub fn script(input: Str, expects_errors: Bool) -> Script {
 
   Script { lines }
 }
+
+// The name is that of `.open`, or of a `.read` whose file may have one.
+fn may_open(name: Str) -> Bool {
+  name is "op" | "ope" | "open" | "rea" | "read" or name.has('\\')
+}
+
+// Whole lines, with their endings. One that may open a database has a part to itself.
+pub data Part { text: Text, may_open: Bool }
+
+pub data Parts { leading: List<Part>, rest: Text }
+
+pub spec fn Parts.whole(self) -> [u8] { @leading.flat_map(part => part.text.bytes) + @rest.bytes }
+
+// Splits a script's lines for typing. If errors are expected, there's nothing to stop for.
+pub fn parts(lines: [Text], expects_errors: Bool) -> Parts {
+  // No line is lost, added or moved.
+  claim result.whole() == lines.flat_map(line => line.bytes + "\n".bytes)
+
+  var split = Parts { leading: [], rest: "" }, scanner = Scanner {}
+  for at, line in lines {
+    invariant split.whole() == lines[..at].flat_map(each => each.bytes + "\n".bytes)
+
+    if not expects_errors and may_open(scanner.command_in(line) else "") {
+      above = replace(edit split.rest, "")
+      if not above.is_empty() { split.leading.push(Part { text: above, may_open: false }) }
+      split.leading.push(Part { text: line + "\n", may_open: true })
+    } else {
+      split.rest.add(line + "\n")
+    }
+  }
+
+  split
+}
+
+const cannot_open = `Error: unable to open database "`
+
+// Keeps what's printed from the first such message on. In a transcript, an escape sequence that's
+// left open could hide it.
+pub type Watch { kept: List<u8> = [] }
+
+pub fn Watch.new() -> Watch { Watch {} }
+
+pub fn Watch.add(edit self, printed: [u8]) {
+  @kept.extend(printed)
+  @kept.remove_range(0, @kept.find_bytes(cannot_open) else max(@kept.size - cannot_open.size, 0))
+}
+
+// Whether anything has said that a database can't be opened, whose name starts like this.
+pub fn Watch.has_seen(self, name: Str = "") -> Bool { @kept.contains(cannot_open + name) }
+
+// This prints to the terminal, wherever `.output` points.
+pub const list_connections = ".connection\n"
+
+// Returns the name that the database in use was opened by, even if that failed.
+pub fn active_name(listing: Str) -> Str? {
+  entry = try listing.cut_text("ACTIVE ").1
+  entry.cut('\n').0.cut_text(": ").1
+}
+
+// If the database has no file, this overflows. Otherwise it has no rows. A file that's read may
+// have turned `.bail` off.
+pub const fail_if_in_memory = "{bail_on}\n"
+  + "select abs(seq + (1 << 63)) from pragma_database_list where seq = 0 and file = '';\n"
 
 // Whether these end with the message for a statement that SIGINT has stopped.
 pub fn was_interrupted(printed: Str) -> Bool {

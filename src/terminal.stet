@@ -44,8 +44,9 @@ pub type Terminal {
 type Reading {
   transcript: Transcript,
   sieve: Sieve,
-  watch: bc.Watch? = none,  // for a snippet of the built-in bc
-  may_bail: Bool = false,   // whether it's sqlite, and would exit with 1 at an error
+  watch: bc.Watch? = none,        // for a snippet of the built-in bc
+  opening: sqlite.Watch? = none,  // for a line of the built-in sqlite that may open a database
+  may_bail: Bool = false,         // whether it's sqlite, and would exit with 1 at an error
   deadline: MonotonicTime?,
   limits: Limits,
 }
@@ -188,6 +189,7 @@ fn Terminal.read(self, edit reading: Reading) -> Bool? {
   }
 
   printed = try @drain()
+  if edit reading.opening is some(opening) { opening.add(printed) }
   if @signal is :marked(_, _) {
     shown = if edit reading.watch is some(watch) { watch.pass(printed) } else { copy printed }
     reading.sieve.add(shown, edit reading.transcript) catch _ {
@@ -317,7 +319,8 @@ fn Terminal.converse(self, text: Str, edit reading: Reading, is_partial: Bool = 
     }
 
     // sqlite has left its `.read`, and would run the rest outside it.
-    if is_paced and not unsent.is_empty() and reading.sieve.cue == :continuation { fail exited() }
+    is_more_due = is_partial or not unsent.is_empty()
+    if is_paced and is_more_due and reading.sieve.cue == :continuation { fail exited() }
 
     if is_partial and is_followed and unsent.is_empty() and before_piece is none { return none }
 
@@ -365,6 +368,22 @@ fn Terminal.converse(self, text: Str, edit reading: Reading, is_partial: Bool = 
   }
 }
 
+// Makes sure that what's typed next will reach the console as it is.
+fn Terminal.prepare(self) {
+  if @signal is :marked(_, _) and @observer.has_rival_readers() {
+    fail trouble(:unfinished, "unfinished: a job wants input, and could take part of a line")
+  }
+
+  // A snippet may have changed the modes, as `stty sane` does.
+  if Exec.modes(@master) is :ok(found) and (found.has(:echo) or found.has(:icanon)) {
+    var modes = copy found
+    make_plain(edit modes)
+    if Exec.set_modes(@master, modes) is :failed(cause) {
+      fail trouble(:interrupted, "interrupted: its terminal can't be set up: {cause}")
+    }
+  }
+}
+
 fn Terminal.type_text(self, text: Str, edit reading: Reading) -> Cue {
   // All of the text is typed, once and in order, unless sh has refused it partway.
   claim if succeeds {
@@ -381,18 +400,7 @@ fn Terminal.type_text(self, text: Str, edit reading: Reading) -> Cue {
 
   claim if succeeds { reading.watch?.has_stopped != true }
 
-  if @signal is :marked(_, _) and @observer.has_rival_readers() {
-    fail trouble(:unfinished, "unfinished: a job wants input, and could take part of a line")
-  }
-
-  // A snippet may have changed the modes, as `stty sane` does.
-  if Exec.modes(@master) is :ok(found) and (found.has(:echo) or found.has(:icanon)) {
-    var modes = copy found
-    make_plain(edit modes)
-    if Exec.set_modes(@master, modes) is :failed(cause) {
-      fail trouble(:interrupted, "interrupted: its terminal can't be set up: {cause}")
-    }
-  }
+  @prepare()
 
   // At a syntax error, dash drops what it has read, and would take the rest for a new line.
   var rest = text
@@ -487,16 +495,17 @@ fn Terminal.error_after(self, printed: Transcript, reason: Str = "error") -> Tro
   trouble(:error(@reply_in(printed)), reason)
 }
 
-fn Terminal.type_probed(self, input: Str, probe: Str, edit reading: Reading) {
+// Each of `lines` has its ending.
+fn Terminal.type_probed(self, lines: Str, probe: Str, edit reading: Reading) {
   // The snippet is typed once, and all that follows is the probe.
   claim Terminal.type_text.calls.size == 1
   claim if succeeds {
-    Terminal.type_text(text: "{input}\n{probe}\n") returned :ready | :failed(_)
+    Terminal.type_text(text: "{lines}{probe}\n") returned :ready | :failed(_)
   }
 
   claim if succeeds { reading.watch?.has_stopped != true }
 
-  if @type_text("{input}\n{probe}\n", edit reading) is :continuation { fail exited() }
+  if @type_text("{lines}{probe}\n", edit reading) is :continuation { fail exited() }
 
   // A console may echo each line before it runs it, as sqlite does after `.echo on`.
   if reading.transcript.ends_with(probe) { reading.transcript.remove(probe) }
@@ -517,19 +526,57 @@ fn Terminal.type_python(self, input: Str, expects_errors: Bool, edit reading: Re
   }
 }
 
+// Makes sqlite stop at an error, if it has gone on in memory. A job, or a file that's read, can
+// print the message too. So that has to name the database that's in use, which must have no file.
+fn Terminal.check_opened(self, watch: sqlite.Watch, limits: Limits) {
+  if not watch.has_seen() { return }
+  var aside = Reading.new(@token, limits)
+  _ = @converse(sqlite.list_connections, edit aside, is_partial: true)
+  listing = aside.flushed().text()
+  if sqlite.active_name(listing) is some(name) and not watch.has_seen(name) { return }
+  _ = @converse(sqlite.fail_if_in_memory, edit aside, is_partial: true)
+}
+
+fn Terminal.type_part(self, part: sqlite.Part, edit reading: Reading) {
+  // It's typed, and if it may open a database, it has passed the check.
+  claim if succeeds {
+    Terminal.converse(text: part.text) returned _
+      and (not part.may_open or Terminal.check_opened returned _)
+  }
+
+  @prepare()
+  if part.may_open { reading.opening = sqlite.Watch.new() }
+  _ = @converse(part.text, edit reading, is_partial: true)
+  if reading.opening.take() is some(watch) { @check_opened(watch, reading.limits) }
+}
+
+spec fn parts_of(input: Str, expects_errors: Bool) -> sqlite.Parts {
+  sqlite.parts(sqlite.script(input, expects_errors).lines, expects_errors)
+}
+
 fn Terminal.type_sqlite(self, input: Str, expects_errors: Bool, probe: Str, edit reading: Reading) {
   // It has only finished if its whole script has, and that had no line that exits.
   claim if succeeds {
     sqlite.script(input, expects_errors).exit is none
+      and Terminal.type_part.calls.size == parts_of(input, expects_errors).leading.size
       and Terminal.type_probed.calls.size == 1
-      and Terminal.type_probed(
-        input: sqlite.script(input, expects_errors).lines.join("\n")
-      ) returned _
+      and Terminal.type_probed(lines: parts_of(input, expects_errors).rest) returned _
   }
+
+  // Its parts are typed once, in order, and nothing is typed after one that has failed.
+  claim before Terminal.type_part(_, part, _) {
+    parts_of(input, expects_errors).leading.get(Terminal.type_part.calls.size) == part
+      and Terminal.type_part never failed
+      and Terminal.type_probed never called
+  }
+
+  claim before Terminal.type_text(_, _, _) { Terminal.type_part never failed }
 
   script = sqlite.script(input, expects_errors)
   reading.may_bail = not expects_errors
-  @type_probed(script.lines.join("\n"), probe, edit reading)
+  parts = sqlite.parts(script.lines, expects_errors)
+  for part in parts.leading { @type_part(part, edit reading) }
+  @type_probed(parts.rest, probe, edit reading)
   reading.may_bail = false
 
   // What's printed from here on is no part of the reply.
@@ -555,8 +602,8 @@ fn Terminal.type_snippet(self, input: Str, expects_errors: Bool, edit reading: R
         Terminal.type_python(input: input, expects_errors: expects_errors) returned _
       (some(:sqlite), some(_)) =>
         Terminal.type_sqlite(input: input, expects_errors: expects_errors) returned _
-      (some(:bc), some(_)) => Terminal.type_probed(input: bc.disguised(input)) returned _
-      (_, some(_)) => Terminal.type_probed(input: input) returned _
+      (some(:bc), some(_)) => Terminal.type_probed(lines: "{bc.disguised(input)}\n") returned _
+      (_, some(_)) => Terminal.type_probed(lines: "{input}\n") returned _
       (_, none) => Terminal.type_lines(input: input, expects_errors: expects_errors) returned _
     }
   }
@@ -577,9 +624,9 @@ fn Terminal.type_snippet(self, input: Str, expects_errors: Bool, edit reading: R
     (some(:sqlite), some(probe)) => @type_sqlite(input, expects_errors, probe, edit reading)
     (some(:bc), some(probe)) => {
       reading.watch = bc.Watch.new(expects_errors)
-      @type_probed(bc.disguised(input), probe, edit reading)
+      @type_probed("{bc.disguised(input)}\n", probe, edit reading)
     }
-    (_, some(probe)) => @type_probed(input, probe, edit reading)
+    (_, some(probe)) => @type_probed("{input}\n", probe, edit reading)
     (_, none) => @type_lines(input, expects_errors, edit reading)
   }
 }

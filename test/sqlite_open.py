@@ -35,12 +35,12 @@ openings = [
 around = [
     "", "select 'MESSAGE';", ".print 'MESSAGE'", ".shell cat message >&2", ".output stderr\nselect 'MESSAGE';", ".echo on",
     ".output out.txt", ".once out.txt", ".bail off", r".shell printf '\\033]0;'", ".shell sleep 0.15", ".read say.sql",
-    "select '\n.open MESSAGE';", ".open :memory:", "select 1;\n" * 150, ".connection 1", ".shell sh job.sh &",
+    "select '\n.open MESSAGE';", ".open :memory:", "-- " + "long " * 300, ".connection 1", ".shell sh job.sh &",
 ]
 for opening in openings:
     for name in ["lab.db", "nodir/lab.db"] * 4:
         files = {
-            "open.sql": f".open {name}\n", "say.sql": f"select '{message(name)}';\n", "message": message(name) + "\n",
+            "open.sql": f".bail off\n.open {name}\n", "say.sql": f"select '{message(name)}';\n", "message": message(name) + "\n",
             "job.sh": "for i in $(seq 3000); do cat message; done",
         }
         for path, text in files.items():
@@ -51,6 +51,6 @@ for opening in openings:
         [(mark, _)] = run_afresh(block("db define", "like: sqlite"), block("db run", snippet))
         saved = subprocess.run(["sqlite3", name, "select * from t"], capture_output=True, text=True).stdout
         expected = ("current", "7\n", True) if name == "lab.db" else ("error", "", False)
-        assert (mark, saved, os.path.exists("after")) == expected, (read(), saved)
+        assert (mark, saved, os.path.exists("after")) == expected, ([line[:40] for line in lines], name, mark, saved)
         for path in filter(os.path.exists, ["lab.db", "after"]):
             os.remove(path)
