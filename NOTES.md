@@ -68,6 +68,9 @@
   reader's output is captured in a console that isn't built in, or by a poll, as Python's
   `capture_output=True` does. It's also so if a thread is at work in the reader's process, unless the
   reader is a built-in console's main thread.
+- A prompt isn't believed while a thread that the console had at its first prompt is computing. Nor is
+  it while a later thread or program is, unless something reads the terminal or one of those first
+  threads may be listening to it. If that never ends, the snippet waits for Ctrl-C or `--timeout`.
 - If someone else sends SIGINT to a built-in console, it ends, and its snippet is marked exited,
   unless a snippet has set its own handler. If only a program that a snippet runs is interrupted, what
   was printed is the reply.

@@ -7,30 +7,42 @@ import unix { Process }
 pub type Activity =
   | wants_input  // It's reading its terminal, and nothing else in it is at work.
   | may_listen   // It may be reading its terminal, or /proc doesn't say.
-  | busy         // It isn't reading its terminal.
+  | busy         // It isn't reading its terminal, or it's still computing.
 
-type Call = read | select | poll | wait
+type Call = read | select | poll | epoll | wait
 
 // Returns the kind of a system call, among those that matter here. `wait` is for another thread or
 // process.
 table x86_call(number: Int) -> Call? {
-  0 or 19                       => :read
-  23 or 270                     => :select
-  7 or 232 or 271 or 281 or 441 => :poll
-  61 or 130 or 202 or 247       => :wait
-  else                          => none
+  0 or 19                 => :read
+  23 or 270               => :select
+  7 or 271                => :poll
+  232 or 281 or 441       => :epoll
+  61 or 130 or 202 or 247 => :wait
+  else                    => none
 }
 
 table arm_call(number: Int) -> Call? {
   63 or 65               => :read
   72                     => :select
-  22 or 73 or 441        => :poll
+  73                     => :poll
+  22 or 441              => :epoll
   95 or 98 or 133 or 260 => :wait
   else                   => none
 }
 
-// A thread that polls the terminal has a time limit, so it goes on even if nothing is typed.
-type Thread = reads_terminal | polls_terminal | may_read | waits_for_others | works
+type Thread =
+  | reads_terminal
+  | polls_terminal  // It has a time limit, so it goes on even if nothing is typed.
+  | reads_other     // It's reading some other file, which something may relay the terminal to.
+  | may_read        // It's waiting for files that may include the terminal.
+  | waits_for_others
+  | works     // It's in some other system call, such as a sleep.
+  | computes  // It's in none.
+
+fn is_at_terminal(threads: [Thread]) -> Bool {
+  threads.has(:reads_terminal) or threads.has(:polls_terminal)
+}
 
 fn summarize(threads: [Thread]) -> Activity {
   // Threads want input just when one is at the terminal, and none is at work or may be. A built-in
@@ -38,14 +50,42 @@ fn summarize(threads: [Thread]) -> Activity {
   claim (result is :wants_input)
     == ((threads.has(:reads_terminal) or threads.has(:polls_terminal))
       and not threads.has(:works)
+      and not threads.has(:computes)
+      and not threads.has(:reads_other)
       and not threads.has(:may_read))
 
   // They're busy just when none could be reading it.
   claim (result is :busy)
-    == not (threads.has(:reads_terminal) or threads.has(:polls_terminal) or threads.has(:may_read))
+    == not (threads.has(:reads_terminal)
+      or threads.has(:polls_terminal)
+      or threads.has(:reads_other)
+      or threads.has(:may_read))
 
-  if threads.all(thread => thread is :waits_for_others | :works) { return :busy }
-  if threads.any(thread => thread is :may_read | :works) { :may_listen } else { :wants_input }
+  if threads.all(thread => thread is :waits_for_others | :works | :computes) { return :busy }
+  if threads.any(thread => thread is :reads_other | :may_read | :works | :computes) {
+    :may_listen
+  } else {
+    :wants_input
+  }
+}
+
+// `own` are the threads that the console had at its first prompt. Any others may be jobs, so their
+// computing only counts if the console isn't listening meanwhile.
+fn judge(threads: [Thread]?, own: [Thread]) -> Activity {
+  // A console that's computing is never taken to be ready, whatever else waits or can't be seen.
+  claim if own.has(:computes) { result is :busy }
+
+  // A job's computing never holds up a console that's seen reading its terminal.
+  claim if threads is some(all) and all.has(:reads_terminal) and not own.has(:computes) {
+    result is not :busy
+  }
+
+  claim if result is :wants_input { threads is some(all) and summarize(all) is :wants_input }
+
+  if own.has(:computes) { return :busy }
+  all = threads else return :may_listen
+  if all.has(:computes) and not is_at_terminal(all) and not own.has(:may_read) { return :busy }
+  summarize(all)
 }
 
 // Watches one console, along with all the processes that it starts.
@@ -55,6 +95,7 @@ pub type Observer {
   terminal: Text?,
   dev_tty: Text? = none,
   is_direct: Bool = false,  // whether `pid` is a built-in console, which reads the terminal itself
+  own: List<(Int, Int)> = [],  // each thread that it had at its first prompt, after its process
 }
 
 // Call this as soon as the console has started, while it has the standard input that it was given.
@@ -95,10 +136,29 @@ fn Observer.is_terminal(self, pid: Int, descriptor: Int) -> Bool {
     or (file == @dev_tty and controlling_terminal(pid) == controlling_terminal(@pid))
 }
 
+// Returns the descriptors that an epoll descriptor waits for.
+fn watched_by(pid: Int, descriptor: Int) -> List<Int> {
+  details = read_proc("/proc/{pid}/fdinfo/{descriptor}") else return []
+  details.lines().filter_map(line => (try (try line.strip_prefix("tfd:")).words().first()).to_int())
+}
+
+fn Observer.watches_terminal(self, pid: Int, descriptor: Int) -> Bool {
+  watched_by(pid, descriptor).any(each => @is_terminal(pid, each))
+}
+
+// Whether this event loop can't hear the terminal, because that's in another of the process's.
+fn Observer.is_side_loop(self, pid: Int, descriptor: Int) -> Bool {
+  if @watches_terminal(pid, descriptor) { return false }
+  names = io.list_names("/proc/{pid}/fdinfo") catch _ { return false }
+  numbers = names.filter_map(name => name.to_int())
+  listener = numbers.first_where(each => @watches_terminal(pid, each)) else return false
+  not watched_by(pid, descriptor).has(listener)
+}
+
 // `line` is "running", or a system call's number followed by its arguments in hexadecimal.
 fn Observer.classify(self, pid: Int, line: Str) -> Thread {
   words = line.words().list()
-  [word, argument, ..] = words else return :works
+  [word, argument, ..] = words else return :computes
   number = word.to_int() else return :may_read
   call = match @machine {
     "x86_64" => x86_call(number)
@@ -118,8 +178,10 @@ fn Observer.classify(self, pid: Int, line: Str) -> Thread {
     }
     // Nothing relays a built-in console's input, so only its own event loop may be waiting for it.
     (some(:read), _) if @is_direct => :waits_for_others
-    (some(:select | :poll), _) if @is_direct and pid != @pid => :works
-    (some(:read | :select | :poll), _) => :may_read
+    (some(:read), _) => :reads_other
+    (some(:select | :poll | :epoll), _) if @is_direct and pid != @pid => :works
+    (some(:epoll), some(descriptor)) if @is_side_loop(pid, descriptor) => :works
+    (some(:select | :poll | :epoll), _) => :may_read
   }
 }
 
@@ -127,7 +189,11 @@ fn Observer.thread(self, pid: Int, id: Int) -> Thread? {
   thread = read_proc("/proc/{pid}/task/{id}/syscall").map(line => @classify(pid, line))
 
   // A job that has ended, but hasn't been waited for, looks as if it's at work, or is hidden.
-  if thread is none | some(:works) and has_ended(pid, id) { :waits_for_others } else { thread }
+  if thread is none | some(:works | :computes) and has_ended(pid, id) {
+    :waits_for_others
+  } else {
+    thread
+  }
 }
 
 fn has_ended(pid: Int, id: Int) -> Bool {
@@ -174,8 +240,19 @@ pub fn Observer.find_console(edit self) {
   }
 }
 
+// Call this at the console's first prompt, when no snippet can have started a job.
+pub fn Observer.note_own_threads(edit self) {
+  var pending: List<Int> = [@pid]
+  while pending.pop() is some(pid) {
+    for id in (thread_ids(pid) else []) {
+      @own.push((pid, id))
+      pending.append(children(pid, id) else [])
+    }
+  }
+}
+
 pub fn Observer.activity(self) -> Activity {
-  if @threads() is some(threads) { summarize(threads) } else { :may_listen }
+  judge(@threads(), @own.filter_map(((pid, id)) => @thread(pid, id)))
 }
 
 // Whether this is the console, or was started by a main thread that was seen to be waiting.

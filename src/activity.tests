@@ -131,3 +131,37 @@ test "/dev/tty is the console's terminal only in a process that has the same one
   watcher = Observer { ..observer(), dev_tty: file_identity(11, 0) }
   expect (watcher.blocked_reader() is not none) == (number == 34816)
 }
+
+test "a console's own computing counts, and a job's only if the console isn't listening" {
+  polling = "7 0x7ffe 0x2"
+  add_thread(10, 10, reading)
+  add_thread(10, 12, "202 0x7f00 0x80")
+  var watcher = observer()
+  watcher.note_own_threads()
+  add_thread(10, 13, polling)
+  add_thread(10, 14, "running")
+  (main, second, expected): (Str, Str, Activity) = each(
+    (reading, "running", :busy),
+    ("running", polling, :busy),
+    ("202 0x7f00 0x80", "0 0x3 0x55bf", :busy),
+    (reading, "202 0x7f00 0x80", :may_listen),
+    (polling, "202 0x7f00 0x80", :may_listen),
+  )
+
+  add_thread(10, 10, main)
+  add_thread(10, 12, second)
+  expect watcher.activity() == expected
+}
+
+fn add_loop(descriptor: Int, watched: Int) {
+  Fs.files["/proc/10/fdinfo/{descriptor}"] = copy "ino:\t7\ntfd:    {watched} events: 19\n".bytes
+}
+
+test "an event loop isn't listening if the terminal is in another, unless that's within it" {
+  add_thread(10, 10, "281 0x5 0x7ffe")
+  (in_this, in_other, expected): (Int, Int, Activity) =
+    each((0, 9, :may_listen), (9, 0, :busy), (6, 0, :may_listen), (9, 9, :may_listen))
+  add_loop(5, in_this)
+  add_loop(6, in_other)
+  expect observed() == expected
+}

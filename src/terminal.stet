@@ -143,6 +143,7 @@ pub fn Terminal.start(console: Definition, readline_settings: Str, limits: Limit
   }
 
   _ = terminal.converse(opening, edit banner) catch e { fail terminal.abandon(e, banner) }
+  terminal.observer.note_own_threads()
   if terminal.signal is :marked(_, _) { terminal.observer.find_console() }
   terminal
 }
