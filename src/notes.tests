@@ -166,3 +166,20 @@ test "notes that have lost any one closing fence are refused" (
   expect refusal("{before}{damaged.opening}\n1\n{damaged.closing}\nprose\n{after}") == "accepted"
   expect refusal("{before}{damaged.opening}\n1\nprose\n{after}") != "accepted"
 }
+
+test "a snippet isn't left out for being in a list, in a quote or below an open comment" {
+  (middle, expected): (Str, Str) = each(
+    (
+      "1. Then:\n\n    ```python run\n    x=2\n    ```",
+      "7: this block has to start at the left margin",
+    ),
+    ("> ```python run\n> x=2\n> ```", "5: this block has to start at the left margin"),
+    (
+      "<!-- to do\n\n```python run\nx=2\n```",
+      "7: this block is below the <!-- on line 5, which is never closed",
+    ),
+  )
+
+  expect refusal(block("python run", "x=1") + "\n{middle}\n\n" + block("python run", "x"))
+    == expected
+}
