@@ -183,3 +183,72 @@ test "a snippet isn't left out for being in a list, in a quote or below an open 
   expect refusal(block("python run", "x=1") + "\n{middle}\n\n" + block("python run", "x"))
     == expected
 }
+
+// What's in front of a block's first line, and of its others.
+table Margin | first: Str | rest: Str {
+  one        | " "        | " "
+  four       | "    "     | "    "
+  tab        | "\t"       | "\t"
+  quote      | "> "       | "> "
+  tight      | ">"        | ">"
+  bullet     | "- "       | "  "
+  tabbed     | "*\t"      | "\t"
+  numbered   | "10. "     | "    "
+  wide       | "+     "   | "      "
+}
+
+fn inside(margins: [Margin], text: Str) -> Text {
+  (first, rest) = (margins.map(margin => margin.first), margins.map(margin => margin.rest))
+  first.join("") + text.replace("\n", "\n" + rest.join(""))
+}
+
+table Runnable | text: Str {
+  snippet      | "```bc run\n2\n```"
+  labeled      | "~~~~ bc try x\n\n2\n~~~~"
+  definition   | "```calc define\nlike: bc\n```"
+}
+
+// Returns notes with a snippet at each end, and the line where `middle` starts.
+fn around(above: [Passage], middle: Str) -> (Text, Int) {
+  start = block("bc run", "1") + above.map(passage => "{passage.text}\n\nso\n\n").join("")
+  ("{start}{middle}\n\n" + block("bc run", "3"), start.count("\n") + 1)
+}
+
+test "wherever a snippet or a definition is, it's used or its line is named" (
+  above: [Passage],
+  margins: [Margin],
+  runnable: Runnable,
+  is_crlf: Bool,
+) {
+  // An example that's just above, in the same place, hides nothing.
+  example = each("", "````\n```bc run\n````\n", "<!--\n```\n-->\n", "```c\n```\n")
+  (text, line) = around(above, inside(margins, example + runnable.text))
+  said = refusal(if is_crlf { text.replace("\n", "\r\n") } else { text })
+  if margins.is_empty() {
+    expect said == "accepted"
+  } else {
+    expect said == "{line + example.count("\n")}: this block has to start at the left margin"
+  }
+}
+
+test "nor is one hidden by a comment that's never closed" (
+  above: [Passage],
+  margins: [Margin],
+  runnable: Runnable,
+) {
+  prose = each("", "```c\n```\n", "````\n```bc run\n````\n", "<!-- again\n", "```\n")
+  (text, line) = around(above, "<!--\n{prose}" + inside(margins, runnable.text))
+  expect refusal(text).starts_with("{line + 1 + prose.count("\n")}: ")
+}
+
+test "inside a closed comment or a longer fence, it's only text" (
+  above: [Passage],
+  outer: [Margin],
+  inner: [Margin],
+  runnable: Runnable,
+) {
+  (opening, closing): (Str, Str) =
+    each(("<!-- a", "b -->"), ("`````md", "`````"), ("~~~~~", "~~~~~"))
+  (text, _) = around(above, inside(outer, "{opening}\n{inside(inner, runnable.text)}\n{closing}"))
+  expect parse(text).snippets.map(snippet => copy snippet.block.body) == ["1", "3"]
+}
