@@ -95,8 +95,10 @@
   and commands in front of it run twice.
 - `sh` also has `histchars` empty and `HISTIGNORE` set to `*`. So a bash there keeps no history, and `!`
   and `^` mean what they do in a script.
-- Notes are UTF-8. A snippet's fence starts at the left margin, and its text has no control character
-  but tab. Snippets inside an HTML comment or a block quote, or indented by four spaces, are left out.
+- Notes are UTF-8, and a snippet's text has no control character but tab.
+- A snippet or a definition that's indented at all, even outside a list, is refused. So is one in a
+  block quote, or below a `<!--` that's never closed. Inside a closed comment or a longer fence it's only
+  text, also where that is itself indented or quoted. A comment has to start its line or its list item.
 - Notes are refused if any block is never closed, or holds an opening fence of its own kind and length,
   which is what a lost closing fence looks like. To show such a line, give the block a longer fence.
 - Consoles run in the notes' folder, with the environment of the `run` that started their keeper,

@@ -1,6 +1,6 @@
 // Reads the snippets, results and console definitions out of a researcher's notes.
 import ./definition { Definition }
-import ./markdown { Block }
+import ./markdown { Block, Hidden }
 
 pub type Notes {
   pub readonly text: Text,
@@ -231,10 +231,25 @@ fn check_closed(block: Block) {
   if not block.is_closed { fail mistake(block, "this block is never closed") }
 }
 
+const off_margin = "this block has to start at the left margin"
+
 fn check_margin(block: Block) {
-  if block.is_indented {
-    fail mistake(block, "this block has to start at the left margin")
+  if block.is_indented { fail mistake(block, off_margin) }
+}
+
+// Whether this would start a snippet or a definition, if it weren't hidden.
+fn is_left_out(fence: Hidden) -> Bool {
+  fence.info.words().list() is [name, "run" | "try" | "define", ..] and name != "result"
+}
+
+fn left_out_mistake(fence: Hidden) -> Mistake {
+  reason = if fence.comment is some(line) {
+    "this block is below the <!-- on line {line}, which is never closed"
+  } else {
+    off_margin
   }
+
+  Mistake { line: fence.line, reason }
 }
 
 // A terminal would take these as keys such as Ctrl-C, and not as text.
@@ -352,6 +367,11 @@ pub fn parse(text: Str) -> Notes {
     every block in markdown.blocks(text) { block.is_closed and block.runs_into is none }
   }
 
+  // No snippet or definition is left out without a word.
+  claim if succeeds {
+    every fence in markdown.outline(text).hidden { not is_left_out(fence) }
+  }
+
   // Nothing is taken for a result but a closed block that says it's one.
   claim every block: Block {
     if succeeds and result.has_result(block) {
@@ -360,7 +380,9 @@ pub fn parse(text: Str) -> Notes {
   }
 
   var reader = Reader { notes: Notes { text, consoles: Map(), snippets: [], orphans: [] } }
-  blocks = markdown.blocks(text)
+  outline = markdown.outline(text)
+  blocks = outline.blocks
+  left_out = outline.hidden.first_where(is_left_out)
   for at, block in blocks {
     invariant reader.notes.text == text and has_snippets_of(reader.notes, blocks[..at])
     invariant every other: Block {
@@ -369,6 +391,8 @@ pub fn parse(text: Str) -> Notes {
       }
     }
 
+    // The first mistake is the one that's named.
+    if left_out is some(fence) and fence.line < block.line { fail left_out_mistake(fence) }
     check_closed(block)
     words = block.info.words().list()
     prove words.size == block.info.word_list().size
@@ -387,5 +411,6 @@ pub fn parse(text: Str) -> Notes {
     }
   }
 
+  if left_out is some(fence) { fail left_out_mistake(fence) }
   reader.notes
 }

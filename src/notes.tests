@@ -192,7 +192,7 @@ table Margin | first: Str | rest: Str {
   quote      | "> "       | "> "
   tight      | ">"        | ">"
   bullet     | "- "       | "  "
-  tabbed     | "*\t"      | "\t"
+  tabbed     | "*\t"      | " \t"
   numbered   | "10. "     | "    "
   wide       | "+     "   | "      "
 }
@@ -236,7 +236,7 @@ test "nor is one hidden by a comment that's never closed" (
   margins: [Margin],
   runnable: Runnable,
 ) {
-  prose = each("", "```c\n```\n", "````\n```bc run\n````\n", "<!-- again\n", "```\n")
+  prose = each("", "```c\n```\n", "````\n```bc run\n````\n", "<!-- again\n", "`````\n")
   (text, line) = around(above, "<!--\n{prose}" + inside(margins, runnable.text))
   expect refusal(text).starts_with("{line + 1 + prose.count("\n")}: ")
 }
