@@ -1,8 +1,9 @@
 // These tests run the real main on a simulated machine.
+import file_details
 import sim
 import server/scenarios {
-  CommandResult, check_all_or_nothing, check_concurrent, read_file, run_command, start_command,
-  write_file,
+  CommandResult, main_host, check_all_or_nothing, check_concurrent, read_file, run_command,
+  start_command, write_file,
 }
 import ./samples { block, finished }
 
@@ -84,6 +85,29 @@ test "an edit survives, at whatever instant it comes" with scenarios {
     } else {
       expect read_file("n.md") == "my edit"
     }
+  })
+}
+
+test "notes that are made read-only, at whatever instant, don't change after that" with scenarios {
+  with_notes(edited(), () => {
+    operation = each(1..=70)
+    (result, found) = sim.pause_at_file_operation(
+      operation,
+      1m,
+      () => run_command("mark n.md"),
+      _ => {
+        main_host().edit_disk(disk => {
+          with Fs, Disk, FileInfo, FileControl = edit disk { file_details.chmod("n.md", 0o444) }
+        })
+
+        read_file("n.md")
+      },
+    )
+
+    if operation == 70 { expect found is none }  // So no instant was left out.
+    if found is some(text) { expect read_file("n.md") == text }
+    expect (result.exit_code == 1) == (read_file("n.md") != edited())
+    if result.exit_code != 1 { expect result.exit_code == 2 and result.stdout.is_empty() }
   })
 }
 

@@ -22,6 +22,18 @@ test "edited notes are left alone, on any disk" {
   expect_only(edit_made)
 }
 
+test "notes are saved just if their owner may write them, on any disk and through a link" {
+  Fs.supports_swaps = each(true, false)
+  mode = each(0o400, 0o444, 0o464, 0o555, 0o600, 0o644, 0o755)
+  io.save("n.md", "old")
+  file_details.chmod("n.md", mode)
+  file_details.make_symlink("n.md", "link")
+  named: Path = if each(false, true) { "link" } else { "n.md" }
+  replace_if_unchanged(named, "old", "new") catch _ {}
+  io.remove("link")
+  expect_only(if mode >= 0o600 { "new" } else { "old" })
+}
+
 test "notes that were removed don't come back" {
   Fs.supports_swaps = each(true, false)
   expect replace_if_unchanged("n.md", "old", "new") fails Changed {}
