@@ -109,8 +109,10 @@
 - Each `XDG_RUNTIME_DIR` has its own consoles. If a login is given another path, `run` starts new ones,
   but `stop` also ends those whose folder has been removed.
 - Notes that another program has open for writing count as changed, if there's anything to write.
-- A save puts a new file in the notes' place, even if they're read-only. It has their owner and
-  permissions, but other hard links keep the old text.
+- Notes are read-only if their owner has no permission to write them, whoever runs the command. `run`
+  still runs their snippets, since only that shows whether there's anything to write.
+- A save puts a new file in the notes' place. It has their owner and permissions, but other hard links
+  keep the old text.
 - If the notes are edited twice within the instant of a save, one version is left beside them, and
   the message names it. On a disk that can't exchange two files, such as NFS, an edit in that instant
   can be missed.

@@ -290,6 +290,7 @@ fn attempt(action: Action, path: Path) -> u8 {
       notes.Mistake(mistake) => complain(unusable, "{path}:{mistake.line}: {mistake.reason}")
       io.Error(cause) => complain(unusable, cause.unquoted())
       error.Error(_) | settings.Invalid(_) => complain(unusable, "{e}")
+      notes_file.ReadOnly(_) => complain(unusable, "{path} is read-only, so nothing was written")
       notes_file.Changed(_) =>
         complain(edited_meanwhile, "{path} changed meanwhile, so nothing was written")
       notes_file.SetAside(aside) => complain(

@@ -14,6 +14,21 @@ pub data Changed {}
 // The notes were edited just as they were replaced, and that version couldn't be put back.
 pub data SetAside { path: Text }
 
+// The notes' owner may not write them, so they were left as they are.
+pub data ReadOnly {}
+
+// This goes by the mode. The system would let root write the file, and anyone replace it who may
+// write its folder.
+fn is_read_only(path: Path) -> Bool {
+  claim if succeeds {
+    any file_details.metadata(file, _) returned found {
+      file == path and result == (found is some(details) and (details.mode & 0o200) == 0)
+    }
+  }
+
+  file_details.metadata(path, true) is some(details) and (details.mode & 0o200) == 0
+}
+
 // Fails unless the notes still hold `seen`.
 pub fn check_unchanged(path: Path, seen: Str) {
   claim if succeeds {
@@ -63,7 +78,7 @@ fn spare_for(path: Path) -> Path {
   "{folder}/{start}.livenotes-{Random.below(1_000_000_000)}"
 }
 
-// Replaces the notes with `text` if they still hold `seen`.
+// Replaces the notes with `text` if they still hold `seen`, and aren't read-only.
 pub fn replace_if_unchanged(named: Path, seen: Str, text: Str) {
   // The rules below cover every way in which this changes a file.
   claim never uses files except [
@@ -74,7 +89,10 @@ pub fn replace_if_unchanged(named: Path, seen: Str, text: Str) {
     file_changes.Snapshot.replace_if_unchanged,
   ]
 
-  claim before io.stage(_, staged, _, _) { staged == text }
+  // Nothing is written unless the notes were found not to be read-only.
+  claim before io.stage(target, staged, _, _) {
+    staged == text and is_read_only(target) returned false
+  }
 
   // The notes are only exchanged for the spare file straight after they were seen to hold the old
   // text, or if that's being undone, the new.
@@ -103,11 +121,13 @@ pub fn replace_if_unchanged(named: Path, seen: Str, text: Str) {
   // If it succeeds, the new text was put in, and what it replaced was the old.
   claim if succeeds {
     file_changes.Snapshot.replace_if_unchanged returned _
-      or (io.swap.calls.size == 1
-        and any io.swap(spare, _, _) returned true { was_just_seen(spare, seen) })
+      or (io.swap.calls.size == 1 and any io.swap(spare, _, _) returned true {
+        was_just_seen(spare, seen) and is_read_only(spare) returned false
+      })
   }
 
   path = file_details.resolve_link(named)
+  if is_read_only(path) { fail ReadOnly {} }
   spare = spare_for(path)
   io.stage(path, text, at: spare)
   is_swapped = exchange(spare, path, seen) catch e {
@@ -120,10 +140,11 @@ pub fn replace_if_unchanged(named: Path, seen: Str, text: Str) {
   if not is_swapped {
     if is_settled(spare, text) { io.remove(spare) }
     replace_without_swap(path, seen, text)
-  } else if is_settled(spare, seen) {
+  } else if not is_read_only(spare) and is_settled(spare, seen) {
     io.remove(spare)
   } else if (put_back(spare, path, text) catch _ { false }) {
     io.remove(spare)
+    if is_read_only(path) { fail ReadOnly {} }
     fail Changed {}
   } else {
     fail SetAside { path: spare.display() }
