@@ -548,7 +548,10 @@ fn Terminal.type_part(self, part: sqlite.Part, edit reading: Reading) {
   @prepare()
   if part.may_open { reading.opening = sqlite.Watch.new() }
   _ = @converse(part.text, edit reading, is_partial: true)
-  if reading.opening.take() is some(watch) { @check_opened(watch, reading.limits) }
+  if part.may_open {
+    watch = reading.opening.take() else panic("it was set above")
+    @check_opened(watch, reading.limits)
+  }
 }
 
 spec fn parts_of(input: Str, expects_errors: Bool) -> sqlite.Parts {
