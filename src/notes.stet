@@ -237,8 +237,16 @@ fn check_margin(block: Block) {
   if block.is_indented { fail mistake(block, off_margin) }
 }
 
+spec fn names_console(words: [[u8]]) -> Bool {
+  words.size >= 2
+    and words[0] != "result"
+    and (words[1] == "run" or words[1] == "try" or words[1] == "define")
+}
+
 // Whether this would start a snippet or a definition, if it weren't hidden.
 fn is_left_out(fence: Hidden) -> Bool {
+  claim result == names_console(fence.info.word_list())
+
   fence.info.words().list() is [name, "run" | "try" | "define", ..] and name != "result"
 }
 
@@ -369,7 +377,7 @@ pub fn parse(text: Str) -> Notes {
 
   // No snippet or definition is left out without a word.
   claim if succeeds {
-    every fence in markdown.outline(text).hidden { not is_left_out(fence) }
+    every fence in markdown.outline(text).hidden { not names_console(fence.info.word_list()) }
   }
 
   // Nothing is taken for a result but a closed block that says it's one.
