@@ -1,12 +1,8 @@
 # Notes
 
 ## Open questions
-- Is it all right that a question costs a replay? It can change anything, as `x = 0` or `xs.pop()`
-  does, and there's no telling whether it has. So for rule 1, a console that has been asked restarts
-  before its next new snippet. For rule 6, I count the question as a change in what it was told.
-- Should `run` bring back a console that a question has ended, even with nothing new to run? I took
-  "as for a snippet" and rule 6 to mean that it shouldn't. So to ask it again, add a snippet, or `stop`
-  and `run`.
+- Should a snippet that's indented four spaces outside any list be refused too? Markdown shows it as an
+  example. I took it that only a closed comment or a longer fence makes it text, so it's refused.
 
 ## Rules that must always hold
 1. A result is marked current only if its console ran exactly the snippets above it, in order, and
@@ -17,14 +13,16 @@
    again. Nor is one whose question was interrupted or left unfinished.
 4. Results are never written over notes that changed during the run.
 5. Nothing in my notes changes except the result blocks.
-6. A console carries on, and repeats no work, unless something that it was told has changed.
+6. A console carries on, and repeats no work, unless something that it was told has changed. A question
+   counts as a change.
 7. A current `sh` result has all that its snippet printed, and no part of a prompt.
 8. In a built-in console, a snippet that waits for its jobs finishes, and its result has all that they
    printed. README.md gives the one exception, a clock in front of `sh`'s prompt.
 9. After `run` or `mark`, no result says `current` unless it is.
 10. Logging out and in never leaves a console alive that `stop` can't end.
 11. Consoles are closed to other users, and to other machines that share my home folder.
-12. Saved results that are current today stay current, even tracebacks, until their snippets run again.
+12. Saved results that are current today stay current, even tracebacks, until their snippets run again,
+    unless the notes are now refused.
 13. No line of a `run` snippet runs after its error, and neither its result nor any that depends on it
     is current. This is for the built-in consoles, and those that are only `like` one.
 14. What a snippet prints never makes it an error, and never hides one.

@@ -1,4 +1,8 @@
 # Reviews
+Each review is as it was written. Since then, these have been fixed:
+- from the first, bugs 1 and 2, the failed `.open` in point 5, the snippets that are left out in point 6,
+  and the read-only notes in point 10
+- from the second, bugs 1, 2 and 3
 
 ## 2027-01-07, at a61a338
 On the built program, with Python 3.11, dash, sqlite 3.40, GNU bc and node 22, I tried:
