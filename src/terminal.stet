@@ -255,16 +255,18 @@ fn Terminal.next_piece(self, unsent: [u8]) -> [u8] {
   unsent.first_items(min(piece_bytes, unsent.size - probe_size))
 }
 
-// Returns how far the reader of the next piece has got. In sh, that may be an inner shell.
+// Returns how far the reader of the next piece has got. In a console that shows its own prompts,
+// as sh does, that may be an inner shell.
 fn Terminal.position(self) -> Position? {
-  if @built_in == :sh { position_of(try @observer.blocked_reader()) } else { @observer.position() }
+  if @signal is not :marked(_, none) { return @observer.position() }
+  position_of(try @observer.blocked_reader())
 }
 
 // Types `text`, and reads until the console is waiting at a cue, which is left out of the reply. If
 // the text is partial, so that no cue is due, it returns none once the console wants the rest.
 fn Terminal.converse(self, text: Str, edit reading: Reading, is_partial: Bool = false) -> Cue? {
   // Only a built-in console is judged by its main thread alone.
-  claim before Observer.blocked_reader(_) { @signal is :marked(_, _) or @built_in == :sh }
+  claim before Observer.blocked_reader(_) { @signal is :marked(_, _) }
 
   // No cue counts until all of the text has been typed, once and in order.
   claim if succeeds { typed() == text }
