@@ -1,41 +1,34 @@
 # Notes
 
-## Open questions
-- Should a snippet that's indented four spaces outside any list be refused too? Markdown shows it as an
-  example. I took it that only a closed comment or a longer fence makes it text, so it's refused.
-
 ## Rules that must always hold
-1. A result is marked current only if its console ran exactly the snippets above it, in order, and
-   finished every line of its own snippet, in order. README.md gives the limits for consoles that the
+1. A result is current only if its console ran exactly the snippets above it, in order, and finished
+   every line of its own snippet, in order, and only if each result that it quotes is current too. After
+   `run` or `mark`, no other result says `current`. README.md gives the limits for consoles that the
    notes define.
-2. A result that quotes a stale result is stale too.
+2. Results that an earlier version saved as current stay current, even tracebacks, until their snippets
+   run again, unless the notes are refused.
 3. A console whose snippet was interrupted, left unfinished or marked `error` is never told anything
    again. Nor is one whose question was interrupted or left unfinished.
-4. Results are never written over notes that changed during the run.
-5. Nothing in my notes changes except the result blocks.
-6. A console carries on, and repeats no work, unless something that it was told has changed. A question
+4. A console carries on, and repeats no work, unless something that it was told has changed. A question
    counts as a change.
-7. A current `sh` result has all that its snippet printed, and no part of a prompt.
-8. In a built-in console, a snippet that waits for its jobs finishes, and its result has all that they
-   printed. README.md gives the one exception, a clock in front of `sh`'s prompt.
-9. After `run` or `mark`, no result says `current` unless it is.
-10. Logging out and in never leaves a console alive that `stop` can't end.
-11. Consoles are closed to other users, and to other machines that share my home folder.
-12. Saved results that are current today stay current, even tracebacks, until their snippets run again,
-    unless the notes are now refused.
-13. No line of a `run` snippet runs after its error, and neither its result nor any that depends on it
-    is current. This is for the built-in consoles, and those that are only `like` one.
-14. What a snippet prints never makes it an error, and never hides one.
-15. `ask` never changes my notes.
-16. `ask` never starts a console, and never runs a snippet from my notes.
-17. Consoles leave my shell's history alone.
-18. A line of `sh` runs as it's written, and no piece of one ever runs on its own.
-19. `python` puts in my files only what my code prints.
+5. Nothing in my notes changes except the result blocks, and those are never written over notes that
+   changed during the run.
+6. `ask` never changes my notes, never starts a console, and never runs a snippet from my notes.
+7. A current `sh` result has all that its snippet printed, and no part of a prompt. In any built-in
+   console, a snippet that waits for its jobs finishes, and its result has all that they printed. The
+   one exception is a clock in front of `sh`'s prompt.
+8. No line of a `run` snippet runs after its error, and neither its result nor any that depends on it
+   is current. What a snippet prints never makes it an error, and never hides one. This is for the
+   built-in consoles, and those that are only `like` one.
+9. A line of `sh` runs as it's written, and no piece of one ever runs on its own.
+10. Consoles leave my shell's history alone, and `python` puts in my files only what my code prints.
+11. Logging out and in never leaves a console alive that `stop` can't end.
+12. Consoles are closed to other users, and to other machines that share my home folder.
 
 ## Other rules
 - A result stays current once its console has gone, as long as the text above it is what that console
   ran. So notes can be checked on another machine.
-- If a `bc` line has several errors, the result ends with the first one's message. For rule 13, it's
+- If a `bc` line has several errors, the result ends with the first one's message. For rule 8, it's
   enough there that nothing from after an error is kept.
 - In a console with settings of its own, changing `run` to `try` isn't an edit.
 - A `sh` that exits at a failed line, as after `set -e`, is marked exited.
@@ -99,9 +92,11 @@
   text, also where that is itself indented or quoted. A comment has to start its line or its list item.
 - Notes are refused if any block is never closed, or holds an opening fence of its own kind and length,
   which is what a lost closing fence looks like. To show such a line, give the block a longer fence.
-- Consoles run in the notes' folder, with the environment of the `run` that started their keeper,
-  until `stop`. The keeper also ends after a minute with no consoles, or with the notes gone. Its
+- Consoles run in the notes' folder, with the environment of the `run` that started their keeper. Its
   folder is under `XDG_RUNTIME_DIR`, or else `HOME`, which has to be an absolute path.
+- The keeper ends at `stop`. It also ends after a minute without a command, if the notes have gone or it
+  remembers no console. It remembers one that has ended, as at an error, and `consoles` says that this
+  has to restart. So a keeper whose only console has ended stays on, with its old environment.
 - A run that's going on at a logout carries on, and `run`, `ask` and `consoles` after the login wait
   for it.
 - Each `XDG_RUNTIME_DIR` has its own consoles. If a login is given another path, `run` starts new ones,
