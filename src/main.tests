@@ -51,6 +51,31 @@ test "notes that can't be read exit with 2" with scenarios {
   })
 }
 
+test "status passes over examples, and names a result that has lost its snippet" with scenarios {
+  text = "> <!--\n> ```bc run\n> 1\n> ```\n> -->\n\n"
+    + "- An example:\n\n    ````\n    ```bc run\n    2\n    ```\n    ````\n\n"
+    + "~~~bc run\n3\n~~~\nSo:\n"
+    + block("result current 00", "3")
+  expected = """
+    n.md:15: bc: no result: it hasn't been run
+    n.md:19: stale: this result has no snippet directly above it
+    0 of 1 result current
+
+    """
+  with_notes(text, () => {
+    expect run_command("status n.md") == CommandResult { exit_code: 1, stdout: expected }
+  })
+}
+
+test "mark leaves notes alone if it refuses them" with scenarios {
+  text = block("bc run", "1") + "<!-- to do\n\n" + block("calc define", "like: bc")
+  refusal = "livenotes: n.md:6: this block is below the <!-- on line 4, which is never closed\n"
+  with_notes(text, () => {
+    expect run_command("mark n.md") == CommandResult { exit_code: 2, stderr: refusal }
+    expect read_file("n.md") == text
+  })
+}
+
 fn edited() -> Text { finished().replace("2 + 3", "2 + 4") }
 
 test "mark writes the marks into the notes" with scenarios {

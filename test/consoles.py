@@ -107,6 +107,7 @@ assert not os.path.exists(f"/proc/{read('pid').strip()}")
 # Notes that change during the run are left alone.
 said = run(block("sh run", "echo edited >> n.md"), code=3)
 equal(read(), block("sh run", "echo edited >> n.md") + "edited\n")
+assert said.endswith("n.md changed meanwhile, so nothing was written\n"), said
 
 # That's said even if the run had nothing new to write.
 run(block("sh run", "[ -e again ] && sed -i s/again/edited/ n.md; :"))

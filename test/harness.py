@@ -52,6 +52,12 @@ def livenotes(*arguments, code=0):
     return done.stderr + done.stdout
 
 
+def report(command, *options):
+    """Gives this command for n.md. Returns the exit code, and the lines of standard output."""
+    done = subprocess.run([PROGRAM, command, *options, "n.md"], capture_output=True, text=True, timeout=100)
+    return done.returncode, done.stdout.splitlines()
+
+
 def ask(console, text, *options):
     """Returns the exit code, standard output and standard error. The notes have to be left alone."""
     before = read(), os.stat("n.md").st_mtime_ns
