@@ -3,9 +3,20 @@
 // A snippet can print any text, and a second stream for messages would lose their order. But each
 // message has a colon, which is legal only in strings and comments. So bc is given a control
 // character in place of every colon, and any colon that it prints is its own.
+import ./prompts
 
 // bc reads its snippets as this file. It's spelled so that nothing else will be taken for it.
 pub const file = "/dev/./tty"
+
+// The semicolon keeps a probe from becoming the body of an unfinished `if` or loop.
+pub fn probe_printing(answer: Str) -> Text { "; print \"{answer}\"" }
+
+// Returns the line that shows the ready prompt. bc's `print` has no octal escapes to keep the mark
+// out of this line, but nor can a snippet print what bc was told.
+pub fn probe(token: Str) -> Text {
+  mark = "<{prompts.mark_word(token)}"
+  probe_printing(mark + `\q\q` + mark + ">")
+}
 
 // No snippet or reply has this in it.
 const stand_in: u8 = 1

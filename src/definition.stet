@@ -34,23 +34,24 @@ pub fn Signal.probe_line(self) -> Str? {
 
 pub const token_placeholder = `{token}`
 
-// This console is built on Python's `code` module, which has no line editor and saves no history.
-const plain_python = `python3 -c "import sys; sys.ps1, sys.ps2 = '{token}>', '{token}+'; del sys; `
-  + `__import__('code').InteractiveConsole(globals()).interact('')"`
+// This isn't the built-in python, whose program is in python.stet. It's an ordinary prompt that's
+// typed at a line at a time, from Python's `code` module, which has no line editor or history.
+const python_at_a_prompt =
+  `python3 -c "import sys; sys.ps1, sys.ps2 = '{token}>', '{token}+'; del sys; `
+    + `__import__('code').InteractiveConsole(globals()).interact('')"`
 
 const bc_command = "BC_LINE_LENGTH=0 bc -lq"
 const sqlite_command = "sqlite3 -batch"
 
-// The semicolon keeps the probe from becoming the body of an unfinished `if` or loop.
-fn bc_probe(answer: Str) -> Text { "; print \"{answer}\"" }
-
-// Returns the settings that `like` fills in. Each works without the others.
-fn settings_of(name: Str) -> Definition? {
+// Returns what `like` fills in for a console that has settings of its own. These can't be taken
+// from `built_in`, whose command and prompts only work together: each of these still works when the
+// notes replace the other. They're hashed into stamps, so any change makes saved results stale.
+fn settings_like(name: Str) -> Definition? {
   prompts = Signal.prompts(`{token}>`, `{token}+`)
   match name {
-    "python" => Definition { command: plain_python, signal: prompts }
+    "python" => Definition { command: python_at_a_prompt, signal: prompts }
     "sh" => Definition { command: `ENV= PS1='{token}>' PS2='{token}+' sh -i +m`, signal: prompts }
-    "bc" => Definition { command: bc_command, signal: :probe(bc_probe(token_placeholder)) }
+    "bc" => Definition { command: bc_command, signal: :probe(bc.probe_printing(token_placeholder)) }
     "sqlite" => Definition { command: sqlite_command, signal: :probe(`.print {token}`) }
     else => none
   }
@@ -59,7 +60,7 @@ fn settings_of(name: Str) -> Definition? {
 // bc reads its snippets as a file, so read(), which reads standard input, can't take their lines.
 // Nor does it then take itself to be interactive, which would make it go on after SIGINT.
 fn marked_bc() -> Definition {
-  probe = bc_probe("{shell.prompt_for_bc(token_placeholder)}>")
+  probe = bc.probe(token_placeholder)
   Definition {
     ..marked(:bc, "{bc_command} {bc.file}", "b3e0676ae2bb63af", probe),
     terminal_file: bc.file,
@@ -125,7 +126,7 @@ pub fn parse(body: Str) -> Definition {
   settings = read_settings(body)
   signal = read_signal(settings)
   if settings.get("like") is some(name) {
-    found = if settings.size == 1 { built_in(name) } else { settings_of(name) }
+    found = if settings.size == 1 { built_in(name) } else { settings_like(name) }
     base = found else fail Invalid { reason: "{name} isn't a built-in console" }
     return Definition {
       ..base,

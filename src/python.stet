@@ -1,7 +1,7 @@
 // The built-in python: a small program that's handed one whole snippet at a time, and reads it as
 // it would a file. It answers each with one marked prompt, which is the continuation prompt if the
 // snippet stops short, and has the status 1 after an error.
-import ./shell
+import ./prompts
 
 // Returns what to type for a snippet.
 pub fn framed(input: Str, expects_errors: Bool) -> Text {
@@ -26,9 +26,9 @@ pub fn command(token: Str) -> Text {
             if os.path.exists(top + ".py") or os.path.exists(top + "/__init__.py"):
                 del sys.modules[name]
 
-        ready = b"{shell.escaped_prompt(token)}>"
-        failed = b"{shell.escaped_prompt(token, status: "1")}>"
-        stops_short = b"{shell.escaped_prompt(token)}+"
+        ready = b"{prompts.escaped_prompt(token)}>"
+        failed = b"{prompts.escaped_prompt(token, status: "1")}>"
+        stops_short = b"{prompts.escaped_prompt(token)}+"
         console, pid, interruptions = code.InteractiveInterpreter(variables), os.getpid(), []
         futures = sum(getattr(__future__, name).compiler_flag for name in __future__.all_feature_names)
         flags = 0

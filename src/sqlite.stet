@@ -7,11 +7,11 @@
 //
 // A failed `.open` doesn't stop it. So a line that may open a database is typed by itself, and what
 // it prints is watched for the message.
-import ./shell
+import ./prompts
 
 pub fn probe(token: Str) -> Text { prompt(token, ">") }
 
-fn prompt(token: Str, ending: Str) -> Text { ".print \"{shell.escaped_prompt(token)}{ending}\"" }
+fn prompt(token: Str, ending: Str) -> Text { ".print \"{prompts.escaped_prompt(token)}{ending}\"" }
 
 // Returns what starts a `.read`. sqlite takes it in whole, so the last line waits for that to end.
 pub fn opening(token: Str) -> Text { "{probe(token)}\n.read /dev/tty\n{prompt(token, "+")}\n" }

@@ -8,9 +8,10 @@ import ./activity { Activity, Observer, Position, position_of }
 import ./bc
 import ./definition { BuiltIn, Definition, Signal, token_placeholder }
 import ./memory { Answer, Trouble, interrupted }
+import ./prompts { Cue, Sieve }
 import ./python
 import ./results { Failure }
-import ./shell { Cue, Sieve }
+import ./shell
 import ./sqlite
 import ./transcript { Transcript }
 

@@ -1,4 +1,4 @@
-// These play the shell's side. test/ tries the prompts on a real one.
+// These play the console's side. test/ tries the prompts on real ones.
 import codec
 import sha256
 
