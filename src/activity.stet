@@ -320,9 +320,9 @@ pub fn position_of(pid: Int) -> Position? {
   Position { pid, bytes_read: try (try counts.words().get(1)).to_int() }
 }
 
-// Returns the position of a built-in console itself.
-pub fn Observer.position(self) -> Position? {
-  if @is_direct { position_of(@pid) } else { none }
+// Returns a built-in console's own process, if that was seen reading at its first prompt.
+pub fn Observer.direct_reader(self) -> Int? {
+  if @is_direct { @pid } else { none }
 }
 
 // Whether that process has woken since then, and is back as the terminal's only reader. Just after

@@ -4,9 +4,10 @@ import exec
 import net
 import tasks
 import time
-import ./activity { Activity, Observer, Position, position_of }
+import ./activity { Observer }
 import ./bc
 import ./definition { BuiltIn, Definition, Signal, token_placeholder }
+import ./lookout { Lookout, Patience, Turn }
 import ./memory { Answer, Trouble, interrupted }
 import ./prompts { Cue, Sieve }
 import ./python
@@ -14,23 +15,12 @@ import ./results { Failure }
 import ./shell
 import ./sqlite
 import ./transcript { Transcript }
+import ./typist { Typist, piece_bytes, typed }
 
 // These apply to each snippet, and to a console's start.
 pub data Limits { timeout: time.Milliseconds?, max_reply_bytes: Int }
 
-// How long a console that only may be reading has to sit at its prompt, before that's believed.
-const prompt_patience = 50ms
-
-// How long a console has to want input, with no prompt, before its snippet counts as unfinished.
-const input_patience = 1s
-
-// The longest wait between two looks at a console.
-const longest_pause = 100ms
-
 const chunk_bytes = 1 << 16
-
-// sqlite and dash take this much from their terminal in one read.
-const piece_bytes = 1000
 
 pub type Terminal {
   child: exec.Child,
@@ -230,42 +220,82 @@ fn Terminal.cue(self, reading: Reading) -> (Cue, Text?)? {
   }
 }
 
-// All that the terminal has taken so far.
-spec fn typed() -> [u8] {
-  Net.write_some.calls.flat_map(call => {
-    if call.result is some(:sent(count)) and 0 <= count <= call.args.bytes.size {
-      call.args.bytes[..count]
-    } else {
-      []
-    }
-  })
+// Returns how much to type next. bc's probe is a piece of its own, so that an error in it can be
+// told from one in the snippet.
+fn Terminal.piece_size(self, unsent: Size) -> Size {
+  :marked(_, some(probe)) = @signal else return unsent
+  probe_size = if @built_in == :bc { probe.size + 1 } else { 0 }
+  if unsent <= probe_size { unsent } else { min(piece_bytes, unsent - probe_size) }
 }
 
-// Returns what to type next at a console that's given a piece at a time. bc's probe is a piece of
-// its own, so that an error in it can be told from one in the snippet.
-fn Terminal.next_piece(self, unsent: [u8]) -> [u8] {
-  claim unsent.starts_with(result)
+// Returns the process that's to read the next piece. In a console that shows its own prompts, as sh
+// does, that may be an inner shell.
+fn Terminal.reader(self) -> Int? {
+  if @signal is :marked(_, none) { @observer.blocked_reader() } else { @observer.direct_reader() }
+}
 
-  probe_size = if @built_in == :bc and @signal.probe_line() is some(probe) {
-    probe.size + 1
-  } else {
-    0
+// Fails if what has been read shows that bc or sqlite has stopped short of the text's end.
+fn Terminal.check_progress(self, typist: Typist, reading: Reading) {
+  // bc only finds fault with the probe if the snippet has left a statement open. Where /proc can't
+  // follow bc, the probe is typed without waiting, and the error may as well be the snippet's.
+  if reading.watch?.has_stopped == true {
+    is_in_probe = typist.has_typed_all() and typist.is_followed
+    fail if is_in_probe { stops_short() } else { @error_after(reading.flushed()) }
   }
 
-  if unsent.size <= probe_size { return unsent }
-  unsent.first_items(min(piece_bytes, unsent.size - probe_size))
+  // sqlite has left its `.read`, and would run the rest outside it.
+  if @built_in == :sqlite and typist.is_more_due() and reading.sieve.cue == :continuation {
+    fail exited()
+  }
 }
 
-// Returns how far the reader of the next piece has got. In a console that shows its own prompts,
-// as sh does, that may be an inner shell.
-fn Terminal.position(self) -> Position? {
-  if @signal is not :marked(_, none) { return @observer.position() }
-  position_of(try @observer.blocked_reader())
+// The typing of one text, and the wait for the console to deal with it.
+type Conversation {
+  typist: Typist,
+  lookout: Lookout,
+  patience: Patience,
+  has_printed: Bool = false,
 }
 
-// Types `text`, and reads until the console is waiting at a cue, which is left out of the reply. If
-// the text is partial, so that no cue is due, it returns none once the console wants the rest.
-fn Terminal.converse(self, text: Str, edit reading: Reading, is_partial: Bool = false) -> Cue? {
+fn Conversation.new(typist: Typist) -> Conversation {
+  Conversation { typist, lookout: Lookout.new(), patience: Patience.new(Clock.monotonic()) }
+}
+
+// Types the next piece if it's due, looks at the console, and reads what it has printed.
+fn Terminal.take_turn(self, edit talk: Conversation, may_be_done: Bool, edit reading: Reading) {
+  claim before Observer.blocked_reader(_) { @signal is :marked(_, _) }
+  claim typed() + talk.typist.unsent == old talk.typist.unsent
+  claim if succeeds { reading.watch?.has_stopped != true }
+
+  reading.check_limits()
+  size = @piece_size(talk.typist.unsent.size)
+  has_typed = talk.typist.may_type() and talk.typist.type_piece(@master, size, () => @reader())
+
+  // The looks come before the read. So if the console is waiting, all that it printed before it
+  // began to wait has then been read.
+  talk.typist.follow(@observer)
+  sight = talk.lookout.look(@observer, @signal is :marked(_, _), may_be_done)
+  has_read = @read(edit reading) else fail exited()
+  talk.patience.note(Turn { has_typed, sight, has_read }, Clock.monotonic())
+  if has_read { talk.has_printed = true }
+  @check_progress(talk.typist, reading)
+}
+
+// Waits until there may be something to do, or fails if there never will be.
+fn Terminal.wait_for_turn(self, edit talk: Conversation, edit reading: Reading) {
+  if talk.patience.has_moved() { return }
+  if talk.patience.has_run_out() {
+    fail trouble(:unfinished, "unfinished: the console wants input, and shows no prompt")
+  }
+
+  if Exec.has_ended(@child) and @read(edit reading) != true { fail exited() }
+  if talk.typist.is_piece_fresh() { return }
+  to_write: List<net.ConnId> = if talk.typist.may_type() { [@master] } else { [] }
+  _ = tasks.limit_waits(talk.patience.next_pause(), () => Net.wait_for_any([@master], to_write))
+}
+
+// Types `text`, and reads until the console is waiting at a cue, which is left out of the reply.
+fn Terminal.converse(self, text: Str, edit reading: Reading) -> Cue {
   // Only a built-in console is judged by its main thread alone.
   claim before Observer.blocked_reader(_) { @signal is :marked(_, _) }
 
@@ -275,100 +305,36 @@ fn Terminal.converse(self, text: Str, edit reading: Reading, is_partial: Bool = 
   // Nor does one count once an error of bc's has been found.
   claim if succeeds { reading.watch?.has_stopped != true }
 
-  var unsent = text.bytes, has_printed = false, pause = 200us
-  var last_busy = Clock.monotonic(), last_turn = Clock.monotonic(), stuck_for = 0s
-  var last_look = Clock.monotonic(), activity = Activity.busy, is_blocked = false
-  is_marked = @signal is :marked(_, _)
-
-  // Lines that wait in the terminal could be taken by a program that an earlier one has started. So
-  // a console that shows no prompts between them gets each piece only when it has run the last.
-  is_paced = @signal is :marked(_, some(_))
-  var before_piece: Position? = none, is_followed = false, last_piece = Clock.monotonic()
+  var talk = Conversation.new(Typist.whole(text))
   loop {
-    reading.check_limits()
-    unsent_before = unsent.size
-    if not unsent.is_empty() and before_piece is none {
-      piece = if is_paced { @next_piece(unsent) } else { unsent }
-      position = if is_partial or piece.size < unsent.size { @position() } else { none }
-      if Net.write_some(@master, piece) is :sent(count) and count > 0 {
-        unsent = unsent[count..]
-        before_piece = position
-        is_followed = position is not none
-        last_piece = Clock.monotonic()
-      }
-    }
+    invariant typed() + talk.typist.unsent == text.bytes
 
-    // The look comes before the read. So if the console is waiting, all that it printed before it
-    // began to wait has then been read.
-    if before_piece is some(earlier) and @observer.wants_more(earlier) { before_piece = none }
-
-    was_busy = activity is :busy
-    cue = if has_printed and unsent_before == 0 and not is_partial { @cue(reading) } else { none }
-
-    // If /proc can't follow a partial text, it's taken to be dealt with after a quiet spell.
-    may_be_done = cue is not none or (is_partial and unsent_before == 0 and not is_followed)
-    if may_be_done or Clock.monotonic() - last_look >= longest_pause {
-      last_look = Clock.monotonic()
-      is_blocked = is_marked and @observer.blocked_reader() is not none
-      activity = if is_blocked { :wants_input } else { @observer.activity() }
-    }
-
-    has_read = @read(edit reading) else fail exited()
-    now = Clock.monotonic()
-
-    // bc only finds fault with the probe if the snippet has left a statement open.
-    if reading.watch?.has_stopped == true {
-      is_in_probe = unsent.is_empty() and @observer.position() is not none
-      fail if is_in_probe { stops_short() } else { @error_after(reading.flushed()) }
-    }
-
-    // sqlite has left its `.read`, and would run the rest outside it.
-    is_more_due = is_partial or not unsent.is_empty()
-    if is_paced and is_more_due and reading.sieve.cue == :continuation { fail exited() }
-
-    if is_partial and is_followed and unsent.is_empty() and before_piece is none { return none }
-
-    // A job may never stop printing, so its output is no sign that the console is at work.
-    is_from_job = is_blocked or (is_marked and may_be_done)
-    has_moved = (has_read and not is_from_job) or unsent.size < unsent_before
-
-    // It may have been busy right up to this look, which is spoiled by a process that ends during
-    // it.
-    if has_moved or was_busy or activity is :busy { last_busy = now }
-
-    // If the keeper itself was held up, it didn't see what the console did meanwhile.
-    is_stuck = not has_moved and activity is :wants_input
-    stuck_for = if is_stuck { stuck_for + min(now - last_turn, longest_pause) } else { 0s }
-    last_turn = now
-    has_printed = has_printed or has_read
-    if has_moved {
-      pause = 200us
-      continue
-    }
-
-    is_quiet = now - last_busy >= prompt_patience
-    if is_partial and may_be_done and is_quiet { return none }
-    if cue is not none
-        and (activity is :wants_input or is_quiet)
-        and @cue(reading) is some((kind, shown)) {
+    may_be_done = talk.typist.has_typed_all() and talk.has_printed and @cue(reading) is not none
+    @take_turn(edit talk, may_be_done, edit reading)
+    if may_be_done and talk.patience.believes_prompt() and @cue(reading) is some((cue, shown)) {
       // allow(slow-guard): it looks at the last few bytes, once for each line that's typed.
       if shown is some(word) { reading.transcript.remove(word) } else { reading.sieve.accept_cue() }
-      return kind
+      return cue
     }
 
-    if stuck_for >= input_patience {
-      fail trouble(:unfinished, "unfinished: the console wants input, and shows no prompt")
-    }
+    @wait_for_turn(edit talk, edit reading)
+  }
+}
 
-    if Exec.has_ended(@child) and @read(edit reading) != true { fail exited() }
+// Types `text`, after which no cue is due, and reads until the console wants what follows.
+fn Terminal.feed(self, text: Str, edit reading: Reading) {
+  claim before Observer.blocked_reader(_) { @signal is :marked(_, _) }
+  claim if succeeds { typed() == text and reading.watch?.has_stopped != true }
 
-    // A piece is usually taken in sooner than the shortest wait would end.
-    if before_piece is not none and now - last_piece < 1ms { continue }
+  var talk = Conversation.new(Typist.leading(text))
+  loop {
+    invariant typed() + talk.typist.unsent == text.bytes
 
-    may_type = not unsent.is_empty() and before_piece is none
-    to_write: List<net.ConnId> = if may_type { [@master] } else { [] }
-    _ = tasks.limit_waits(pause, () => Net.wait_for_any([@master], to_write))
-    if not has_read { pause = min(pause * 2, longest_pause) }
+    // If /proc can't follow the text, it's taken to be dealt with after a quiet spell.
+    may_be_done = talk.typist.has_typed_all() and not talk.typist.is_followed
+    @take_turn(edit talk, may_be_done, edit reading)
+    if talk.typist.is_all_taken() or (may_be_done and talk.patience.is_quiet()) { return }
+    @wait_for_turn(edit talk, edit reading)
   }
 }
 
@@ -388,19 +354,22 @@ fn Terminal.prepare(self) {
   }
 }
 
+spec fn may_give(terminal: Terminal, piece: [u8], seen: Reading) -> Bool {
+  terminal.built_in != :sh
+    or (piece.size <= piece_bytes
+      and (Terminal.feed never called or seen.sieve.cue != shell.syntax_error))
+}
+
 fn Terminal.type_text(self, text: Str, edit reading: Reading) -> Cue {
   // All of the text is typed, once and in order, unless sh has refused it partway.
   claim if succeeds {
-    (typed() == text and last Terminal.converse returned some(result))
+    (typed() == text and last Terminal.converse returned result)
       or (@built_in == :sh and result == shell.syntax_error and text.bytes.starts_with(typed()))
   }
 
   // sh is given no more than it reads at once, and nothing after it has refused a line.
-  claim before Terminal.converse(_, piece, seen, _) {
-    @built_in != :sh
-      or (piece.size <= piece_bytes
-        and (Terminal.converse never called or seen.sieve.cue != shell.syntax_error))
-  }
+  claim before Terminal.feed(_, piece, seen) { may_give(self, piece, seen) }
+  claim before Terminal.converse(_, piece, seen) { may_give(self, piece, seen) }
 
   claim if succeeds { reading.watch?.has_stopped != true }
 
@@ -412,7 +381,7 @@ fn Terminal.type_text(self, text: Str, edit reading: Reading) -> Cue {
     invariant typed() + rest.bytes == text.bytes
 
     piece = rest.first_bytes(piece_bytes)
-    _ = @converse(piece, edit reading, is_partial: true)
+    @feed(piece, edit reading)
     if reading.sieve.cue == shell.syntax_error {
       reading.sieve.accept_cue()
       return shell.syntax_error
@@ -421,7 +390,7 @@ fn Terminal.type_text(self, text: Str, edit reading: Reading) -> Cue {
     rest = rest[piece.size..]
   }
 
-  @converse(rest, edit reading) else panic("a whole text ends at a cue")
+  @converse(rest, edit reading)
 }
 
 // What the console showed after each line so far.
@@ -535,22 +504,22 @@ fn Terminal.type_python(self, input: Str, expects_errors: Bool, edit reading: Re
 fn Terminal.check_opened(self, watch: sqlite.Watch, limits: Limits) {
   if not watch.has_seen() { return }
   var aside = Reading.new(@token, limits)
-  _ = @converse(sqlite.list_connections, edit aside, is_partial: true)
+  @feed(sqlite.list_connections, edit aside)
   listing = aside.flushed().text()
   if sqlite.active_name(listing) is some(name) and not watch.has_seen(name) { return }
-  _ = @converse(sqlite.fail_if_in_memory, edit aside, is_partial: true)
+  @feed(sqlite.fail_if_in_memory, edit aside)
 }
 
 fn Terminal.type_part(self, part: sqlite.Part, edit reading: Reading) {
   // It's typed, and if it may open a database, it has passed the check.
   claim if succeeds {
-    Terminal.converse(text: part.text) returned _
+    Terminal.feed(text: part.text) returned _
       and (not part.may_open or Terminal.check_opened returned _)
   }
 
   @prepare()
   if part.may_open { reading.opening = sqlite.Watch.new() }
-  _ = @converse(part.text, edit reading, is_partial: true)
+  @feed(part.text, edit reading)
   if part.may_open {
     watch = reading.opening.take() else panic("it was set above")
     @check_opened(watch, reading.limits)
@@ -653,7 +622,9 @@ fn Terminal.reply_in(self, transcript: Transcript) -> Text {
 fn Terminal.abandon(self, cause: Trouble, reading: Reading) -> Trouble {
   if cause.failure is :interrupted and Exec.signal(@child, :int, true) is :done {
     var farewell = Reading.new(@token, Limits { ..reading.limits, timeout: 1s })
-    _ = tasks.uncanceled(forever, () => @converse("", edit farewell) catch _ { none })
+    tasks.uncanceled(forever, () => {
+      _ = @converse("", edit farewell) catch _ {}
+    })
   }
 
   stopped = tasks.uncanceled(forever, () => @stop())
