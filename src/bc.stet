@@ -8,14 +8,16 @@ import ./prompts
 // bc reads its snippets as this file. It's spelled so that nothing else will be taken for it.
 pub const file = "/dev/./tty"
 
-// The semicolon keeps a probe from becoming the body of an unfinished `if` or loop.
-pub fn probe_printing(answer: Str) -> Text { "; print \"{answer}\"" }
+// As that's not its standard input, read() can't take their lines. Nor does bc then take itself to
+// be interactive, which would make it go on after SIGINT.
+pub const command = "BC_LINE_LENGTH=0 bc -lq {file}"
 
-// Returns the line that shows the ready prompt. bc's `print` has no octal escapes to keep the mark
-// out of this line, but nor can a snippet print what bc was told.
+// Returns the line that shows the ready prompt. The semicolon keeps it from becoming the body of an
+// unfinished `if` or loop. bc's `print` has no octal escapes to keep the mark out of this line, but
+// nor can a snippet print what bc was told.
 pub fn probe(token: Str) -> Text {
   mark = "<{prompts.mark_word(token)}"
-  probe_printing(mark + `\q\q` + mark + ">")
+  `; print "` + mark + `\q\q` + mark + `>"`
 }
 
 // No snippet or reply has this in it.

@@ -1,38 +1,40 @@
-// Says how to start a console, and how it shows that it's ready for more.
-import ./bc
-import ./python
-import ./shell
-import ./sqlite
+// Says which console a name stands for: a built-in one, or one with settings of its own.
 
 // In every text here, {token} stands for a word that's made up each time the console starts.
-pub data Definition {
-  command: Text,
-  signal: Signal,
-  built_in: BuiltIn? = none,  // which one it is, if any. Only their errors are noticed.
-  // The name by which it opens its terminal as a file, if it does. Its standard input is then a
-  // pipe that never has anything in it.
-  terminal_file: Text? = none,
+pub type Definition =
+  | built_in(BuiltIn)  // Only these have marked prompts, and only their errors are noticed.
+  | custom(command: Text, signal: Signal)
+
+// `origin` is the console's first stamp. That's given, and not worked out from a command, so that a
+// new way to drive a console leaves its saved results current.
+pub table BuiltIn | origin: Str {
+  python          | "b3c88f96af913e58"
+  sh              | "7d012ccbdd6b586b"
+  sqlite          | "e9cb65c07bf7d2d2"
+  bc              | "b3e0676ae2bb63af"
 }
 
-pub type BuiltIn = python | sh | sqlite | bc
-
+// How a custom console shows that it's ready for more.
 pub type Signal =
   | prompts(ready: Text, continuation: Text?)
   | probe(Text)  // For a console without prompts: a line that makes it print the token.
-  // A built-in console whose prompts a Sieve can find. `origin` is its first stamp. That's given,
-  // and not worked out from the command, so that a new way to show prompts leaves results current.
-  // If it has a probe, that's what makes it show a prompt.
-  | marked(origin: Text, probe: Text?)
-
-// Returns the line to type after a snippet, if the console has no prompts of its own.
-pub fn Signal.probe_line(self) -> Str? {
-  match self {
-    :probe(probe) | :marked(_, some(probe)) => probe
-    :prompts(_, _) | :marked(_, none) => none
-  }
-}
 
 pub const token_placeholder = `{token}`
+
+pub fn built_in(name: Str) -> Definition? { :built_in(try BuiltIn.from_name(name)) }
+
+pub fn Definition.with_token(self, token: Str) -> Definition {
+  :custom(command, signal) = self else return self
+  filled: Signal = match signal {
+    :prompts(ready, continuation) => :prompts(
+      ready.replace(token_placeholder, token),
+      continuation.map(text => text.replace(token_placeholder, token)),
+    )
+    :probe(probe) => :probe(probe.replace(token_placeholder, token))
+  }
+
+  :custom(command.replace(token_placeholder, token), filled)
+}
 
 // This isn't the built-in python, whose program is in python.stet. It's an ordinary prompt that's
 // typed at a line at a time, from Python's `code` module, which has no line editor or history.
@@ -40,44 +42,16 @@ const python_at_a_prompt =
   `python3 -c "import sys; sys.ps1, sys.ps2 = '{token}>', '{token}+'; del sys; `
     + `__import__('code').InteractiveConsole(globals()).interact('')"`
 
-const bc_command = "BC_LINE_LENGTH=0 bc -lq"
-const sqlite_command = "sqlite3 -batch"
-
-// Returns what `like` fills in for a console that has settings of its own. These can't be taken
-// from `built_in`, whose command and prompts only work together: each of these still works when the
-// notes replace the other. They're hashed into stamps, so any change makes saved results stale.
-fn settings_like(name: Str) -> Definition? {
+// Returns the command and the signal that `like` fills in for a custom console. A built-in
+// console's own won't do, since they only work together, and the notes may replace either. These
+// are also hashed into stamps, so any change to them makes saved results stale.
+fn settings_like(model: BuiltIn) -> (Text, Signal) {
   prompts = Signal.prompts(`{token}>`, `{token}+`)
-  match name {
-    "python" => Definition { command: python_at_a_prompt, signal: prompts }
-    "sh" => Definition { command: `ENV= PS1='{token}>' PS2='{token}+' sh -i +m`, signal: prompts }
-    "bc" => Definition { command: bc_command, signal: :probe(bc.probe_printing(token_placeholder)) }
-    "sqlite" => Definition { command: sqlite_command, signal: :probe(`.print {token}`) }
-    else => none
-  }
-}
-
-// bc reads its snippets as a file, so read(), which reads standard input, can't take their lines.
-// Nor does it then take itself to be interactive, which would make it go on after SIGINT.
-fn marked_bc() -> Definition {
-  probe = bc.probe(token_placeholder)
-  Definition {
-    ..marked(:bc, "{bc_command} {bc.file}", "b3e0676ae2bb63af", probe),
-    terminal_file: bc.file,
-  }
-}
-
-fn marked(kind: BuiltIn, command: Str, origin: Str, probe: Text? = none) -> Definition {
-  Definition { command, signal: :marked(origin, probe), built_in: kind }
-}
-
-pub fn built_in(name: Str) -> Definition? {
-  match name {
-    "python" => marked(:python, python.command(token_placeholder), "b3c88f96af913e58")
-    "sh" => marked(:sh, shell.command(token_placeholder), "7d012ccbdd6b586b")
-    "sqlite" => marked(:sqlite, sqlite_command, "e9cb65c07bf7d2d2", sqlite.probe(token_placeholder))
-    "bc" => marked_bc()
-    else => none
+  match model {
+    :python => (python_at_a_prompt, prompts)
+    :sh => (`ENV= PS1='{token}>' PS2='{token}+' sh -i +m`, prompts)
+    :sqlite => ("sqlite3 -batch", :probe(`.print {token}`))
+    :bc => ("BC_LINE_LENGTH=0 bc -lq", :probe(`; print "{token}"`))
   }
 }
 
@@ -126,17 +100,14 @@ pub fn parse(body: Str) -> Definition {
   settings = read_settings(body)
   signal = read_signal(settings)
   if settings.get("like") is some(name) {
-    found = if settings.size == 1 { built_in(name) } else { settings_like(name) }
-    base = found else fail Invalid { reason: "{name} isn't a built-in console" }
-    return Definition {
-      ..base,
-      command: settings.get("command") else base.command,
-      signal: signal else base.signal,
-    }
+    model = BuiltIn.from_name(name) else fail Invalid { reason: "{name} isn't a built-in console" }
+    if settings.size == 1 { return :built_in(model) }
+    (usual_command, usual_signal) = settings_like(model)
+    return :custom(settings.get("command") else usual_command, signal else usual_signal)
   }
 
-  Definition {
-    command: settings.get("command") else fail Invalid { reason: "a console needs a command" },
-    signal: signal else fail Invalid { reason: "a console needs a prompt or a probe" },
-  }
+  :custom(
+    settings.get("command") else fail Invalid { reason: "a console needs a command" },
+    signal else fail Invalid { reason: "a console needs a prompt or a probe" },
+  )
 }

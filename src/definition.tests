@@ -1,27 +1,27 @@
 test "a definition gives prompts or a probe" {
   expect parse("command: calc -x: y\n\nprompt: > \ncontinuation: ...")
-    == Definition { command: "calc -x: y", signal: :prompts(">", "...") }
-  expect parse("command: dc\nprobe: [\{token}]P")
-    == Definition { command: "dc", signal: :probe(`[{token}]P`) }
+    == :custom("calc -x: y", :prompts(">", "..."))
+  expect parse("command: dc\nprobe: [\{token}]P") == :custom("dc", :probe(`[{token}]P`))
 }
 
 test "a definition can start from a built-in one" {
   name = each("bc", "python", "sh", "sqlite")
   expect parse("like: {name}") == built_in(name)
   expect parse("like: sqlite\ncommand: sqlite3 -batch my.db")
-    == Definition { command: "sqlite3 -batch my.db", signal: :probe(`.print {token}`) }
+    == :custom("sqlite3 -batch my.db", :probe(`.print {token}`))
 }
 
-// What's proved about prompts is about marked ones.
-test "every built-in console has marked prompts" {
-  expect built_in(each("bc", "python", "sh", "sqlite"))?.signal is some(:marked(_, _))
+// What's proved about prompts is about the built-in consoles' marked ones.
+test "each of the four names stands for its built-in console" {
+  name = each("bc", "python", "sh", "sqlite")
+  expect built_in(name) is some(:built_in(console)) and console.name == name
 }
 
 test "sh's own prompts go only with its own command" {
   expect parse("like: sh") == built_in("sh")
-  expect parse("like: sh\ncommand: ksh")
-    == Definition { command: "ksh", signal: :prompts(`{token}>`, `{token}+`) }
-  expect parse("like: sh\nprompt: >").command == `ENV= PS1='{token}>' PS2='{token}+' sh -i +m`
+  expect parse("like: sh\ncommand: ksh") == :custom("ksh", :prompts(`{token}>`, `{token}+`))
+  expect parse("like: sh\nprompt: >")
+    == :custom(`ENV= PS1='{token}>' PS2='{token}+' sh -i +m`, :prompts(">", none))
 }
 
 fn refusal(body: Str) -> Text {

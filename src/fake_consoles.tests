@@ -14,7 +14,7 @@ pub fn FakeConsoles.new() -> FakeConsoles { FakeConsoles {} }
 
 pub FakeConsoles is Consoles {
   fn start(edit self, name: Str, console: Definition) -> Consoles.start {
-    if console.command == "missing" {
+    if console is :custom("missing", _) {
       return :failed(Trouble { failure: :exited, reason: "it exited" })
     }
 

@@ -152,7 +152,7 @@ pub fn Memory.ask(edit self, question: Str) -> Answer {
   // The console is given just this, once, and the reply is its own.
   claim Consoles.enter.calls.size == 1
   claim before Consoles.enter(name, typed, is_try) {
-    name == old @name and typed == question and is_try == (old @console.built_in is not none)
+    name == old @name and typed == question and is_try == (old @console is :built_in(_))
   }
 
   claim every Consoles.enter returned answered {
@@ -162,7 +162,7 @@ pub fn Memory.ask(edit self, question: Str) -> Answer {
   // It can be asked again just if it replied.
   claim @told == old @told and @state == if result is :replied(_) { :asked } else { :lost }
 
-  answer = @enter(question, expects_errors: @console.built_in is not none)
+  answer = @enter(question, expects_errors: @console is :built_in(_))
   @state = if answer is :replied(_) { :asked } else { :lost }
   answer
 }

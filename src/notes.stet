@@ -281,7 +281,7 @@ fn Reader.add_snippet(edit self, block: Block, console: Str, is_try: Bool, label
       and @notes.snippets == old @notes.snippets + [new]
       and new.block == block
       and new.console == console
-      and new.expects_errors == (is_try and @notes.consoles.get(console)?.built_in is not none)
+      and new.expects_errors == (is_try and @notes.consoles.get(console) is some(:built_in(_)))
       and new.label == label
       and new.pasted is none
   }
@@ -310,7 +310,7 @@ fn Reader.add_snippet(edit self, block: Block, console: Str, is_try: Bool, label
     @labels[name] = @notes.snippets.size
   }
 
-  expects_errors = is_try and @notes.consoles.get(console)?.built_in is not none
+  expects_errors = is_try and @notes.consoles.get(console) is some(:built_in(_))
   @notes.snippets.push(Snippet { block, console, expects_errors, label, parts, pasted: none })
 }
 

@@ -23,7 +23,7 @@ test "try is the same as run in a console that has settings of its own" {
 
 test "a console can be defined, even in place of a built-in one" {
   notes = parse(block("bc define", "command: mine\nprompt: >") + block("bc run", "1"))
-  expect notes.consoles.get("bc")?.command == "mine"
+  expect notes.consoles.get("bc") is some(:custom("mine", _))
 }
 
 test "a result belongs to the snippet directly above it" {

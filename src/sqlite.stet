@@ -9,6 +9,8 @@
 // it prints is watched for the message.
 import ./prompts
 
+pub const command = "sqlite3 -batch"
+
 pub fn probe(token: Str) -> Text { prompt(token, ">") }
 
 fn prompt(token: Str, ending: Str) -> Text { ".print \"{prompts.escaped_prompt(token)}{ending}\"" }
@@ -74,8 +76,8 @@ fn is_terminator(line: Str) -> Bool {
 // Takes the next line. Returns the name that it gives, if it's a dot command.
 fn Scanner.command_in(edit self, line: Str) -> Str? {
   if @is_at_rest() and line.starts_with("#") { return none }
-  if @is_at_rest() and line.strip_prefix(".") is some(command) {
-    return (command.words().first() else "").trim_chars(quotes)
+  if @is_at_rest() and line.strip_prefix(".") is some(written) {
+    return (written.words().first() else "").trim_chars(quotes)
   }
 
   if @closer is none and is_terminator(line) { @is_pending = false } else { @scan(line) }

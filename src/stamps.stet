@@ -20,10 +20,10 @@ fn hash(fields: [Str]) -> Text {
 
 // Returns the stamp of a console that has been told nothing.
 pub fn origin(console: Definition) -> Text {
-  match console.signal {
-    :prompts(ready, continuation) => hash(["prompts", console.command, ready, continuation else ""])
-    :probe(probe) => hash(["probe", console.command, probe])
-    :marked(given, _) => given
+  match console {
+    :built_in(which) => which.origin
+    :custom(command, :prompts(ready, more)) => hash(["prompts", command, ready, more else ""])
+    :custom(command, :probe(probe)) => hash(["probe", command, probe])
   }
 }
 

@@ -6,7 +6,7 @@ import tasks
 import time
 import ./activity { Observer }
 import ./bc
-import ./definition { BuiltIn, Definition, Signal, token_placeholder }
+import ./definition { Definition }
 import ./lookout { Lookout, Patience, Turn }
 import ./memory { Answer, Trouble, interrupted }
 import ./prompts { Cue, Sieve }
@@ -26,8 +26,7 @@ pub type Terminal {
   child: exec.Child,
   master: net.ConnId,
   observer: Observer,
-  signal: Signal,  // with the token filled in
-  built_in: BuiltIn?,
+  console: Definition,  // with the token filled in
   token: Text,
 }
 
@@ -80,12 +79,13 @@ fn make_plain(edit modes: exec.TerminalModes) {
 }
 
 // `readline_settings` names a file that keeps a tab from being taken as a request for completions.
-pub fn Terminal.start(console: Definition, readline_settings: Str, limits: Limits) -> Terminal {
+pub fn Terminal.start(defined: Definition, readline_settings: Str, limits: Limits) -> Terminal {
   token = "ln{codec.hex(Random.bytes(6))}"
+  console = defined.with_token(token)
   var modes = exec.TerminalModes {}
   make_plain(edit modes)
   options = exec.Start {
-    input: if console.terminal_file is none { :terminal } else { :pipe },
+    input: if console is not :built_in(:bc) { :terminal } else { :pipe },
     output: :terminal,
     error: :terminal,
     group: :tree(0s),
@@ -104,38 +104,37 @@ pub fn Terminal.start(console: Definition, readline_settings: Str, limits: Limit
     ],
   }
 
-  command = exec.any_program("sh", ["-c", console.command.replace(token_placeholder, token)])
+  line: Text = match console {
+    :built_in(:python) => python.command(token)
+    :built_in(:sh) => shell.command(token)
+    :built_in(:sqlite) => sqlite.command
+    :built_in(:bc) => bc.command
+    :custom(given, _) => given
+  }
+
+  command = exec.any_program("sh", ["-c", line])
   child = match exec.start(command, options) {
     :started(started) => started
     :not_runnable => fail trouble(:exited, "sh can't be run")
     :failed(cause) => fail trouble(:exited, "sh can't be run: {cause}")
   }
 
-  signal: Signal = match console.signal {
-    :prompts(ready, continuation) => :prompts(
-      ready.replace(token_placeholder, token),
-      continuation.map(text => text.replace(token_placeholder, token)),
-    )
-    :probe(probe) => :probe(probe.replace(token_placeholder, token))
-    :marked(origin, probe) =>
-      :marked(origin, probe.map(text => text.replace(token_placeholder, token)))
-  }
-
-  master = Exec.stream(child, if console.terminal_file is none { :input } else { :output })
+  master = Exec.stream(child, if console is not :built_in(:bc) { :input } else { :output })
     else panic("that stream is a terminal")
   observer = Observer.new(Exec.pid(child))
-  var terminal = Terminal { child, master, observer, signal, built_in: console.built_in, token }
+  var terminal = Terminal { child, master, observer, console, token }
 
   var banner = Reading.new(token, limits)
-  opening = match terminal.signal.probe_line() {
-    some(_) if console.built_in == :sqlite => sqlite.opening(token)
-    some(probe) => "{probe}\n"
-    none => ""
+  opening = match terminal.console {
+    :built_in(:sqlite) => sqlite.opening(token)
+    :built_in(:bc) => "{bc.probe(token)}\n"
+    :custom(_, :probe(probe)) => "{probe}\n"
+    else => ""
   }
 
   _ = terminal.converse(opening, edit banner) catch e { fail terminal.abandon(e, banner) }
   terminal.observer.note_own_threads()
-  if terminal.signal is :marked(_, _) { terminal.observer.find_console() }
+  if terminal.console is :built_in(_) { terminal.observer.find_console() }
   terminal
 }
 
@@ -157,12 +156,12 @@ fn Terminal.drain(self) -> List<u8>? {
 // Adds the output that has arrived. Returns whether there was any, or none if the console has gone.
 fn Terminal.read(self, edit reading: Reading) -> Bool? {
   // All that a built-in console prints goes through the sieve, and nothing goes round it.
-  claim if @signal is :marked(_, _) and (old reading.sieve).has_filled(old reading.transcript) {
+  claim if @console is :built_in(_) and (old reading.sieve).has_filled(old reading.transcript) {
     reading.sieve.has_filled(reading.transcript)
   }
 
   claim every Terminal.drain returned drained {
-    if @signal is :marked(_, _) and old reading.watch is none {
+    if @console is :built_in(_) and old reading.watch is none {
       reading.sieve.printed() == (old reading.sieve).printed() + (drained else [])
     }
   }
@@ -174,7 +173,7 @@ fn Terminal.read(self, edit reading: Reading) -> Bool? {
 
   claim if succeeds
       and result is not none
-      and @signal is :marked(_, _)
+      and @console is :built_in(_)
       and old reading.watch is not none {
     last bc.Watch.pass returned shown
       and reading.sieve.printed() == (old reading.sieve).printed() + shown
@@ -182,7 +181,7 @@ fn Terminal.read(self, edit reading: Reading) -> Bool? {
 
   printed = try @drain()
   if edit reading.opening is some(opening) { opening.add(printed) }
-  if @signal is :marked(_, _) {
+  if @console is :built_in(_) {
     shown = if edit reading.watch is some(watch) { watch.pass(printed) } else { copy printed }
     reading.sieve.add(shown, edit reading.transcript) catch _ {
       fail trouble(:unfinished, "unfinished: its prompt can't be told from its output")
@@ -198,14 +197,14 @@ fn Terminal.read(self, edit reading: Reading) -> Bool? {
 // it's marked, it has to be the last thing printed.
 fn Terminal.cue(self, reading: Reading) -> (Cue, Text?)? {
   transcript = reading.transcript
-  match @signal {
-    :marked(_, _) => (try reading.sieve.cue, none)
+  match @console {
+    :built_in(_) => (try reading.sieve.cue, none)
     // A snippet that copies its input prints the whole probe, and that's no answer to it.
-    :probe(probe) => {
+    :custom(_, :probe(probe)) => {
       is_copy = probe != @token and transcript.ends_with(probe)
       if transcript.ends_with(@token) and not is_copy { (:ready, @token) } else { none }
     }
-    :prompts(ready, continuation) => {
+    :custom(_, :prompts(ready, continuation)) => {
       is_ready = transcript.ends_with_prompt(ready)
 
       // If one prompt ends with the other, as >> does with >, the longer one is meant.
@@ -223,15 +222,15 @@ fn Terminal.cue(self, reading: Reading) -> (Cue, Text?)? {
 // Returns how much to type next. bc's probe is a piece of its own, so that an error in it can be
 // told from one in the snippet.
 fn Terminal.piece_size(self, unsent: Size) -> Size {
-  :marked(_, some(probe)) = @signal else return unsent
-  probe_size = if @built_in == :bc { probe.size + 1 } else { 0 }
+  if @console is not :built_in(:bc | :sqlite) { return unsent }
+  probe_size = if @console is :built_in(:bc) { bc.probe(@token).size + 1 } else { 0 }
   if unsent <= probe_size { unsent } else { min(piece_bytes, unsent - probe_size) }
 }
 
 // Returns the process that's to read the next piece. In a console that shows its own prompts, as sh
 // does, that may be an inner shell.
 fn Terminal.reader(self) -> Int? {
-  if @signal is :marked(_, none) { @observer.blocked_reader() } else { @observer.direct_reader() }
+  if @console is :built_in(:sh) { @observer.blocked_reader() } else { @observer.direct_reader() }
 }
 
 // Fails if what has been read shows that bc or sqlite has stopped short of the text's end.
@@ -244,7 +243,9 @@ fn Terminal.check_progress(self, typist: Typist, reading: Reading) {
   }
 
   // sqlite has left its `.read`, and would run the rest outside it.
-  if @built_in == :sqlite and typist.is_more_due() and reading.sieve.cue == :continuation {
+  if @console is :built_in(:sqlite)
+      and typist.is_more_due()
+      and reading.sieve.cue == :continuation {
     fail exited()
   }
 }
@@ -263,7 +264,7 @@ fn Conversation.new(typist: Typist) -> Conversation {
 
 // Types the next piece if it's due, looks at the console, and reads what it has printed.
 fn Terminal.take_turn(self, edit talk: Conversation, may_be_done: Bool, edit reading: Reading) {
-  claim before Observer.blocked_reader(_) { @signal is :marked(_, _) }
+  claim before Observer.blocked_reader(_) { @console is :built_in(_) }
   claim typed() + talk.typist.unsent == old talk.typist.unsent
   claim if succeeds { reading.watch?.has_stopped != true }
 
@@ -274,7 +275,7 @@ fn Terminal.take_turn(self, edit talk: Conversation, may_be_done: Bool, edit rea
   // The looks come before the read. So if the console is waiting, all that it printed before it
   // began to wait has then been read.
   talk.typist.follow(@observer)
-  sight = talk.lookout.look(@observer, @signal is :marked(_, _), may_be_done)
+  sight = talk.lookout.look(@observer, @console is :built_in(_), may_be_done)
   has_read = @read(edit reading) else fail exited()
   talk.patience.note(Turn { has_typed, sight, has_read }, Clock.monotonic())
   if has_read { talk.has_printed = true }
@@ -297,7 +298,7 @@ fn Terminal.wait_for_turn(self, edit talk: Conversation, edit reading: Reading) 
 // Types `text`, and reads until the console is waiting at a cue, which is left out of the reply.
 fn Terminal.converse(self, text: Str, edit reading: Reading) -> Cue {
   // Only a built-in console is judged by its main thread alone.
-  claim before Observer.blocked_reader(_) { @signal is :marked(_, _) }
+  claim before Observer.blocked_reader(_) { @console is :built_in(_) }
 
   // No cue counts until all of the text has been typed, once and in order.
   claim if succeeds { typed() == text }
@@ -323,7 +324,7 @@ fn Terminal.converse(self, text: Str, edit reading: Reading) -> Cue {
 
 // Types `text`, after which no cue is due, and reads until the console wants what follows.
 fn Terminal.feed(self, text: Str, edit reading: Reading) {
-  claim before Observer.blocked_reader(_) { @signal is :marked(_, _) }
+  claim before Observer.blocked_reader(_) { @console is :built_in(_) }
   claim if succeeds { typed() == text and reading.watch?.has_stopped != true }
 
   var talk = Conversation.new(Typist.leading(text))
@@ -340,7 +341,7 @@ fn Terminal.feed(self, text: Str, edit reading: Reading) {
 
 // Makes sure that what's typed next will reach the console as it is.
 fn Terminal.prepare(self) {
-  if @signal is :marked(_, _) and @observer.has_rival_readers() {
+  if @console is :built_in(_) and @observer.has_rival_readers() {
     fail trouble(:unfinished, "unfinished: a job wants input, and could take part of a line")
   }
 
@@ -355,7 +356,7 @@ fn Terminal.prepare(self) {
 }
 
 spec fn may_give(terminal: Terminal, piece: [u8], seen: Reading) -> Bool {
-  terminal.built_in != :sh
+  terminal.console is not :built_in(:sh)
     or (piece.size <= piece_bytes
       and (Terminal.feed never called or seen.sieve.cue != shell.syntax_error))
 }
@@ -364,7 +365,9 @@ fn Terminal.type_text(self, text: Str, edit reading: Reading) -> Cue {
   // All of the text is typed, once and in order, unless sh has refused it partway.
   claim if succeeds {
     (typed() == text and last Terminal.converse returned result)
-      or (@built_in == :sh and result == shell.syntax_error and text.bytes.starts_with(typed()))
+      or (@console is :built_in(:sh)
+        and result == shell.syntax_error
+        and text.bytes.starts_with(typed()))
   }
 
   // sh is given no more than it reads at once, and nothing after it has refused a line.
@@ -377,7 +380,7 @@ fn Terminal.type_text(self, text: Str, edit reading: Reading) -> Cue {
 
   // At a syntax error, dash drops what it has read, and would take the rest for a new line.
   var rest = text
-  while @built_in == :sh and rest.size > piece_bytes {
+  while @console is :built_in(:sh) and rest.size > piece_bytes {
     invariant typed() + rest.bytes == text.bytes
 
     piece = rest.first_bytes(piece_bytes)
@@ -530,7 +533,7 @@ spec fn parts_of(input: Str, expects_errors: Bool) -> sqlite.Parts {
   sqlite.parts(sqlite.script(input, expects_errors).lines, expects_errors)
 }
 
-fn Terminal.type_sqlite(self, input: Str, expects_errors: Bool, probe: Str, edit reading: Reading) {
+fn Terminal.type_sqlite(self, input: Str, expects_errors: Bool, edit reading: Reading) {
   // It has only finished if its whole script has, and that had no line that exits.
   claim if succeeds {
     sqlite.script(input, expects_errors).exit is none
@@ -552,7 +555,7 @@ fn Terminal.type_sqlite(self, input: Str, expects_errors: Bool, probe: Str, edit
   reading.may_bail = not expects_errors
   parts = sqlite.parts(script.lines, expects_errors)
   for part in parts.leading { @type_part(part, edit reading) }
-  @type_probed(parts.rest, probe, edit reading)
+  @type_probed(parts.rest, sqlite.probe(@token), edit reading)
   reading.may_bail = false
 
   // What's printed from here on is no part of the reply.
@@ -573,20 +576,21 @@ fn Terminal.type_sqlite(self, input: Str, expects_errors: Bool, probe: Str, edit
 fn Terminal.type_snippet(self, input: Str, expects_errors: Bool, edit reading: Reading) {
   // It has only finished if it was typed in its console's way, and that finished.
   claim if succeeds {
-    match (@built_in, @signal.probe_line()) {
-      (some(:python), _) =>
+    match @console {
+      :built_in(:python) =>
         Terminal.type_python(input: input, expects_errors: expects_errors) returned _
-      (some(:sqlite), some(_)) =>
+      :built_in(:sqlite) =>
         Terminal.type_sqlite(input: input, expects_errors: expects_errors) returned _
-      (some(:bc), some(_)) => Terminal.type_probed(lines: "{bc.disguised(input)}\n") returned _
-      (_, some(_)) => Terminal.type_probed(lines: "{input}\n") returned _
-      (_, none) => Terminal.type_lines(input: input, expects_errors: expects_errors) returned _
+      :built_in(:bc) => Terminal.type_probed(lines: "{bc.disguised(input)}\n") returned _
+      :custom(_, :probe(_)) => Terminal.type_probed(lines: "{input}\n") returned _
+      :built_in(:sh) | :custom(_, :prompts(_, _)) =>
+        Terminal.type_lines(input: input, expects_errors: expects_errors) returned _
     }
   }
 
   // bc's output is always watched.
   claim before Terminal.type_probed(_, _, _, watched) {
-    @built_in != :bc or watched.watch == bc.Watch.new(expects_errors)
+    @console is not :built_in(:bc) or watched.watch == bc.Watch.new(expects_errors)
   }
 
   // A snippet is typed in only one way, once.
@@ -595,15 +599,15 @@ fn Terminal.type_snippet(self, input: Str, expects_errors: Bool, edit reading: R
       + Terminal.type_probed.calls.size
     <= 1
 
-  match (@built_in, @signal.probe_line()) {
-    (some(:python), _) => @type_python(input, expects_errors, edit reading)
-    (some(:sqlite), some(probe)) => @type_sqlite(input, expects_errors, probe, edit reading)
-    (some(:bc), some(probe)) => {
+  match @console {
+    :built_in(:python) => @type_python(input, expects_errors, edit reading)
+    :built_in(:sqlite) => @type_sqlite(input, expects_errors, edit reading)
+    :built_in(:bc) => {
       reading.watch = bc.Watch.new(expects_errors)
-      @type_probed("{bc.disguised(input)}\n", probe, edit reading)
+      @type_probed("{bc.disguised(input)}\n", bc.probe(@token), edit reading)
     }
-    (_, some(probe)) => @type_probed("{input}\n", probe, edit reading)
-    (_, none) => @type_lines(input, expects_errors, edit reading)
+    :custom(_, :probe(probe)) => @type_probed("{input}\n", probe, edit reading)
+    :built_in(:sh) | :custom(_, :prompts(_, _)) => @type_lines(input, expects_errors, edit reading)
   }
 }
 
@@ -611,9 +615,9 @@ fn Terminal.type_snippet(self, input: Str, expects_errors: Bool, edit reading: R
 // it's reading, so they're worded as if that were standard input.
 fn Terminal.reply_in(self, transcript: Transcript) -> Text {
   text = transcript.text()
-  match @built_in {
-    some(:bc) => text.replace("{bc.file} ", "(standard_in) ")
-    some(:sqlite) => sqlite.without_echoes(text)
+  match @console {
+    :built_in(:bc) => text.replace("{bc.file} ", "(standard_in) ")
+    :built_in(:sqlite) => sqlite.without_echoes(text)
     else => text
   }
 }

@@ -13,7 +13,7 @@ with scenarios
 fn answer_to(input: Str, steps: List<ScriptStep>) -> Answer {
   opening: List<ScriptStep> = [:stdout("Welcome\n> "), :read_until("\n")]
   Exec.register_once("sh", Script { steps: opening + steps, code: 7 })
-  console = Definition { command: "calc", signal: :prompts(">", ">>") }
+  console = Definition.custom("calc", :prompts(">", ">>"))
   Terminal.start(console, "", usual).enter(input, false, usual)
 }
 
