@@ -4,6 +4,7 @@ import io
 import tasks
 import unix { Process }
 import ./definition { Definition }
+import ./drivers
 import ./memory { Consoles }
 import ./terminal { Limits, Terminal }
 
@@ -56,7 +57,7 @@ pub Living is Consoles {
   fn start(edit self, name: Str, console: Definition) -> Consoles.start {
     started = @tend_during(
       none,
-      () => Terminal.start(console, @readline_settings, @limits),
+      () => drivers.start(console, @readline_settings, @limits),
     ) catch trouble {
       return :failed(trouble)
     }
@@ -67,12 +68,12 @@ pub Living is Consoles {
   }
 
   fn enter(edit self, name: Str, input: Str, expects_errors: Bool) -> Consoles.enter {
-    claim Terminal.enter.calls.size == 1
+    claim drivers.enter.calls.size == 1
     claim result is :answered(answer)
-      and Terminal.enter(input: input, expects_errors: expects_errors) returned answer
+      and drivers.enter(input: input, expects_errors: expects_errors) returned answer
 
     terminal = @terminals.get(name) else panic("a console is started before it's told anything")
-    answer = @tend_during(name, () => terminal.enter(input, expects_errors, @limits))
+    answer = @tend_during(name, () => drivers.enter(terminal, input, expects_errors, @limits))
     if answer is :failed(_) { _ = @terminals.swap_remove(name) }
     :answered(answer)
   }

@@ -1,16 +1,45 @@
 // The built-in python: a small program that's handed one whole snippet at a time, and reads it as
 // it would a file. It answers each with one marked prompt, which is the continuation prompt if the
 // snippet stops short, and has the status 1 after an error.
+import ./driver { Driver, stops_short }
 import ./prompts
+import ./terminal { Reading, Terminal }
+
+pub data Python { token: Text }
+
+pub Python is Driver {
+  fn command(self) -> Text { command_for(@token) }
+
+  fn type_snippet(
+    edit self,
+    terminal: Terminal,
+    input: Str,
+    expects_errors: Bool,
+    edit reading: Reading,
+  ) {
+    // The snippet is handed over once, and has only finished if python says so.
+    claim Terminal.type_text<Python>.calls.size == 1
+    claim before Terminal.type_text<Python>(_, _, text, _) { text == framed(input, expects_errors) }
+    claim succeeds
+      == (Terminal.type_text<Python> returned :ready
+        or (expects_errors and Terminal.type_text<Python> returned :failed(_)))
+
+    match terminal.type_text(edit self, framed(input, expects_errors), edit reading) {
+      :ready => {}
+      :failed(_) => if not expects_errors { fail @error_after(reading.transcript) }
+      :continuation => fail stops_short()
+    }
+  }
+}
 
 // Returns what to type for a snippet.
-pub fn framed(input: Str, expects_errors: Bool) -> Text {
+fn framed(input: Str, expects_errors: Bool) -> Text {
   "{if expects_errors { "try" } else { "run" }} {input.size}\n{input}"
 }
 
 // Returns the command that starts the console. The snippets have the main module to themselves: the
 // program leaves no name there, and uses none.
-pub fn command(token: Str) -> Text {
+fn command_for(token: Str) -> Text {
   """
     python3 -c '
     def serve(variables):

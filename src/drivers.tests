@@ -1,6 +1,8 @@
 // These play scripted consoles. There's no /proc here, so test/ tries the rest on real ones.
 import exec { Script, ScriptStep }
 import server/scenarios
+import ./driver { trouble }
+import ./memory { Trouble }
 
 const usual = Limits { timeout: 1m, max_reply_bytes: 100 }
 
@@ -14,7 +16,7 @@ fn answer_to(input: Str, steps: List<ScriptStep>) -> Answer {
   opening: List<ScriptStep> = [:stdout("Welcome\n> "), :read_until("\n")]
   Exec.register_once("sh", Script { steps: opening + steps, code: 7 })
   console = Definition.custom("calc", :prompts(">", ">>"))
-  Terminal.start(console, "", usual).enter(input, false, usual)
+  enter(start(console, "", usual), input, false, usual)
 }
 
 test "a reply leaves out the banner and the prompts" {
