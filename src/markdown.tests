@@ -14,6 +14,17 @@ test "inline code, indented code and comments hold no blocks" {
   expect summary("```a``` b\n    ```c\n<!--\n```d\n```\n-->\n<!-- e -->\n```f\n```") == ["8 f: "]
 }
 
+test "a fence starts a block only if its line plainly shows that, and is otherwise hidden" {
+  expect blocks(each("   ```", "-    ```", "1. + ```"))[0].misplacement == :off_margin
+  expect outline(each("    ```", "\t```", "> ```", "-     ```", "-\t```")).hidden
+    == [Hidden { line: 1, info: "", misplacement: :off_margin }]
+  expect outline("<!--\n  <!--\n```").hidden[0].misplacement == :below_comment(1)
+}
+
+test "neither a tab before a fence nor a line outside its list item ends a block" {
+  expect summary("- ```a\n\t```\nb\n```\n") == ["1 a: \t```\nb"]
+}
+
 test "a block knows its place and its line ending" {
   text = "\u{feff}```a\r\nb\r\n```\r\nrest"
   [block] = blocks(text) else panic("expected one block")

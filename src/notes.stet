@@ -1,6 +1,6 @@
 // Reads the snippets, results and console definitions out of a researcher's notes.
 import ./definition { Definition }
-import ./markdown { Block, Hidden }
+import ./markdown { Block, Hidden, Misplacement }
 
 pub type Notes {
   pub readonly text: Text,
@@ -231,10 +231,14 @@ fn check_closed(block: Block) {
   if not block.is_closed { fail mistake(block, "this block is never closed") }
 }
 
-const off_margin = "this block has to start at the left margin"
+// Any fence may be misplaced, but it's only a mistake in one that would be used.
+fn check_place(line: Int, misplacement: Misplacement?) {
+  reason = match misplacement else return {
+    :off_margin => "this block has to start at the left margin"
+    :below_comment(start) => "this block is below the <!-- on line {start}, which is never closed"
+  }
 
-fn check_margin(block: Block) {
-  if block.is_indented { fail mistake(block, off_margin) }
+  fail Mistake { line, reason }
 }
 
 spec fn names_console(words: [[u8]]) -> Bool {
@@ -243,21 +247,12 @@ spec fn names_console(words: [[u8]]) -> Bool {
     and (words[1] == "run" or words[1] == "try" or words[1] == "define")
 }
 
-// Whether this would start a snippet or a definition, if it weren't hidden.
+// Whether this would start a snippet or a definition, if it weren't hidden. A hidden result is
+// only text, since it's never read or written.
 fn is_left_out(fence: Hidden) -> Bool {
   claim result == names_console(fence.info.word_list())
 
   fence.info.words().list() is [name, "run" | "try" | "define", ..] and name != "result"
-}
-
-fn left_out_mistake(fence: Hidden) -> Mistake {
-  reason = if fence.comment is some(line) {
-    "this block is below the <!-- on line {line}, which is never closed"
-  } else {
-    off_margin
-  }
-
-  Mistake { line: fence.line, reason }
 }
 
 // A terminal would take these as keys such as Ctrl-C, and not as text.
@@ -266,7 +261,7 @@ pub fn has_control_character(text: Str) -> Bool {
 }
 
 fn Reader.add_definition(edit self, block: Block, name: Str) {
-  check_margin(block)
+  check_place(block.line, block.misplacement)
   if @defined.has(name) or @notes.consoles.has(name) {
     fail mistake(block, "{name} is already defined or used above")
   }
@@ -286,7 +281,7 @@ fn Reader.add_snippet(edit self, block: Block, console: Str, is_try: Bool, label
       and new.pasted is none
   }
 
-  check_margin(block)
+  check_place(block.line, block.misplacement)
   if has_control_character(block.body) {
     fail mistake(block, "this snippet has a control character")
   }
@@ -333,10 +328,10 @@ fn Reader.add_result(edit self, block: Block, mark: Mark?, word: Str?) {
   pasted = Pasted { block, mark: mark else :stale, stamp }
   if edit @notes.snippets.last() is some(snippet)
       and @notes.text[snippet.block.end..block.start].is_blank() {
-    check_margin(block)
+    check_place(block.line, block.misplacement)
     snippet.pasted = pasted
   } else if mark is not none {
-    check_margin(block)
+    check_place(block.line, block.misplacement)
     @notes.orphans.push(pasted)
   }
 }
@@ -400,7 +395,10 @@ pub fn parse(text: Str) -> Notes {
     }
 
     // The first mistake is the one that's named.
-    if left_out is some(fence) and fence.line < block.line { fail left_out_mistake(fence) }
+    if left_out is some(fence) and fence.line < block.line {
+      check_place(fence.line, fence.misplacement)
+    }
+
     check_closed(block)
     words = block.info.words().list()
     prove words.size == block.info.word_list().size
@@ -419,6 +417,6 @@ pub fn parse(text: Str) -> Notes {
     }
   }
 
-  if left_out is some(fence) { fail left_out_mistake(fence) }
+  if left_out is some(fence) { check_place(fence.line, fence.misplacement) }
   reader.notes
 }
