@@ -40,38 +40,21 @@ type Thread =
   | works     // It's in some other system call, such as a sleep.
   | computes  // It's in none.
 
-fn is_at_terminal(threads: [Thread]) -> Bool {
-  threads.has(:reads_terminal) or threads.has(:polls_terminal)
-}
-
-fn summarize(threads: [Thread]) -> Activity {
-  // Threads want input just when one is at the terminal, and none is at work or may be. A built-in
+// `threads` are all of a console's, or none if some can't be seen. `own` are those that it had at
+// its first prompt. Any others may be jobs, so their computing only counts if the console isn't
+// listening meanwhile.
+fn decide_activity(threads: [Thread]?, own: [Thread]) -> Activity {
+  // It wants input just when a thread is at the terminal, and none is at work or may be. A built-in
   // console can also be found to want it by `blocked_reader`.
   claim (result is :wants_input)
-    == ((threads.has(:reads_terminal) or threads.has(:polls_terminal))
-      and not threads.has(:works)
-      and not threads.has(:computes)
-      and not threads.has(:reads_other)
-      and not threads.has(:may_read))
+    == (not own.has(:computes)
+      and threads is some(all)
+      and (all.has(:reads_terminal) or all.has(:polls_terminal))
+      and not all.has(:works)
+      and not all.has(:computes)
+      and not all.has(:reads_other)
+      and not all.has(:may_read))
 
-  // They're busy just when none could be reading it.
-  claim (result is :busy)
-    == not (threads.has(:reads_terminal)
-      or threads.has(:polls_terminal)
-      or threads.has(:reads_other)
-      or threads.has(:may_read))
-
-  if threads.all(thread => thread is :waits_for_others | :works | :computes) { return :busy }
-  if threads.any(thread => thread is :reads_other | :may_read | :works | :computes) {
-    :may_listen
-  } else {
-    :wants_input
-  }
-}
-
-// `own` are the threads that the console had at its first prompt. Any others may be jobs, so their
-// computing only counts if the console isn't listening meanwhile.
-fn judge(threads: [Thread]?, own: [Thread]) -> Activity {
   // A console that's computing is never taken to be ready, whatever else waits or can't be seen.
   claim if own.has(:computes) { result is :busy }
 
@@ -80,12 +63,29 @@ fn judge(threads: [Thread]?, own: [Thread]) -> Activity {
     result is not :busy
   }
 
-  claim if result is :wants_input { threads is some(all) and summarize(all) is :wants_input }
+  // It's busy if no thread could be reading the terminal. Otherwise only computing makes it so.
+  claim if threads is some(all) {
+    could_read = all.has(:reads_terminal)
+      or all.has(:polls_terminal)
+      or all.has(:reads_other)
+      or all.has(:may_read)
+    if could_read {
+      result is not :busy or all.has(:computes) or own.has(:computes)
+    } else {
+      result is :busy
+    }
+  }
 
   if own.has(:computes) { return :busy }
   all = threads else return :may_listen
-  if all.has(:computes) and not is_at_terminal(all) and not own.has(:may_read) { return :busy }
-  summarize(all)
+  may_be_reading = all.has(:reads_other) or all.has(:may_read)
+  if all.has(:reads_terminal) or all.has(:polls_terminal) {
+    is_in_doubt = may_be_reading or all.has(:works) or all.has(:computes)
+    return if is_in_doubt { :may_listen } else { :wants_input }
+  }
+
+  if all.has(:computes) and not own.has(:may_read) { return :busy }
+  if may_be_reading { :may_listen } else { :busy }
 }
 
 // Watches one console, along with all the processes that it starts.
@@ -211,17 +211,32 @@ fn thread_ids(pid: Int) -> List<Int>? {
   names.filter_map(name => name.to_int())
 }
 
-// Returns none if any part of the console can't be seen.
-fn Observer.threads(self) -> List<Thread>? {
-  var threads = List<Thread>(), pending: List<Int> = [@pid]
+// Calls `visit` with the process and the id of each thread at or below `root`, until that returns
+// false. Returns whether it got to all of them. A thread is visited before its children are listed,
+// so if it's seen waiting for one, that one isn't missed.
+fn visit_threads(root: Int, visit: fn(Int, Int) -> Bool) -> Bool {
+  var pending: List<Int> = [root], is_complete = true
   while pending.pop() is some(pid) {
-    for id in (try thread_ids(pid)) {
-      threads.push(try @thread(pid, id))
-      pending.append(try children(pid, id))
+    ids = thread_ids(pid)
+    if ids is none { is_complete = false }
+    for id in (ids else []) {
+      if not visit(pid, id) { return false }
+      if children(pid, id) is some(started) { pending.append(started) } else { is_complete = false }
     }
   }
 
-  threads
+  is_complete
+}
+
+// Returns none if any part of the console can't be seen.
+fn Observer.threads(self) -> List<Thread>? {
+  var threads = List<Thread>()
+  is_complete = visit_threads(@pid, (pid, id) => {
+    threads.push(@thread(pid, id) else return false)
+    true
+  })
+
+  if is_complete { threads } else { none }
 }
 
 // The shell or a script that started the console may still be there, waiting for it. Call this at
@@ -242,17 +257,14 @@ pub fn Observer.find_console(edit self) {
 
 // Call this at the console's first prompt, when no snippet can have started a job.
 pub fn Observer.note_own_threads(edit self) {
-  var pending: List<Int> = [@pid]
-  while pending.pop() is some(pid) {
-    for id in (thread_ids(pid) else []) {
-      @own.push((pid, id))
-      pending.append(children(pid, id) else [])
-    }
-  }
+  _ = visit_threads(@pid, (pid, id) => {
+    @own.push((pid, id))
+    true
+  })
 }
 
-pub fn Observer.activity(self) -> Activity {
-  judge(@threads(), @own.filter_map(((pid, id)) => @thread(pid, id)))
+pub fn Observer.read_activity(self) -> Activity {
+  decide_activity(@threads(), @own.filter_map(((pid, id)) => @thread(pid, id)))
 }
 
 // Whether this is the console, or was started by a main thread that was seen to be waiting.
@@ -305,6 +317,11 @@ pub fn Observer.blocked_reader(self) -> Int? {
   none
 }
 
+// Returns a built-in console's own process, if that was seen reading at its first prompt.
+pub fn Observer.direct_reader(self) -> Int? {
+  if @is_direct { @pid } else { none }
+}
+
 // Whether two threads are reading the terminal, so that either could get what's typed.
 pub fn Observer.has_rival_readers(self) -> Bool {
   threads = @threads() else return false
@@ -312,23 +329,18 @@ pub fn Observer.has_rival_readers(self) -> Bool {
 }
 
 // How many bytes a process has read from any file.
-pub data Position { pid: Int, bytes_read: Int }
+pub data ReadCount { pid: Int, bytes_read: Int }
 
 // Returns none if /proc doesn't say.
-pub fn position_of(pid: Int) -> Position? {
+pub fn read_count_of(pid: Int) -> ReadCount? {
   counts = try read_proc("/proc/{pid}/task/{pid}/io")
-  Position { pid, bytes_read: try (try counts.words().get(1)).to_int() }
-}
-
-// Returns a built-in console's own process, if that was seen reading at its first prompt.
-pub fn Observer.direct_reader(self) -> Int? {
-  if @is_direct { @pid } else { none }
+  ReadCount { pid, bytes_read: try (try counts.words().get(1)).to_int() }
 }
 
 // Whether that process has woken since then, and is back as the terminal's only reader. Just after
 // something is typed, it still looks as if it's reading.
-pub fn Observer.wants_more(self, earlier: Position) -> Bool {
-  position_of(earlier.pid) != earlier
+pub fn Observer.wants_more(self, earlier: ReadCount) -> Bool {
+  read_count_of(earlier.pid) != earlier
     and @thread(earlier.pid, earlier.pid) == :reads_terminal
     and not @has_rival_readers()
 }

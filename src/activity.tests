@@ -11,15 +11,15 @@ fn add_thread(pid: Int, id: Int, call: Str, children: Str = "", input: Str = ter
   Fs.files["/proc/{pid}/fdinfo/0"] = copy input.bytes
 }
 
-fn observed(machine: Str = "x86_64") -> Activity {
-  Observer { pid: 10, machine, terminal: file_identity(10, 0) }.activity()
+fn observer(machine: Str = "x86_64") -> Observer {
+  Observer { pid: 10, machine, terminal: file_identity(10, 0) }
 }
 
 // Returns the activity of a shell that's waiting for a child, which is in this call.
 fn with_child(call: Str, input: Str = terminal_details) -> Activity {
   add_thread(10, 10, "61 0xffffffff 0x7ffe", children: "11 ")
   add_thread(11, 11, call, input: input)
-  observed()
+  observer().read_activity()
 }
 
 test "a read or a select of the terminal wants input" {
@@ -38,28 +38,25 @@ test "a wait for a pipe or for events isn't taken for unfinished input" {
 test "a second thread counts only if it's at work" {
   add_thread(10, 10, "0 0x0 0x55bf")
   add_thread(10, 12, "202 0x7f00 0x80")
-  expect observed() == :wants_input
+  expect observer().read_activity() == :wants_input
   add_thread(10, 12, "running")
-  expect observed() == :may_listen
+  expect observer().read_activity() == :may_listen
 }
 
 test "each processor has its own numbers, and what's unknown may be listening" {
-  expect observed() == :may_listen
+  expect observer().read_activity() == :may_listen
   add_thread(10, 10, "63 0x0 0x55bf")
-  expect [observed(), observed("aarch64"), observed("vax")] == [:busy, :wants_input, :may_listen]
+  expect ["x86_64", "aarch64", "vax"].map(machine => observer(machine).read_activity())
+    == [:busy, :wants_input, :may_listen]
 }
 
 test "a job that has ended isn't at work, even if it's hidden" {
   add_thread(10, 10, "0 0x0 0x55bf", children: "11 ")
   add_thread(11, 11, "-1 0x0 0x0")
   if each(false, true) { _ = Fs.files.swap_remove("/proc/11/task/11/syscall") }
-  expect observed() == :may_listen
+  expect observer().read_activity() == :may_listen
   Fs.files["/proc/11/task/11/status"] = copy "Name:\techo\nState:\tZ (zombie)\n".bytes
-  expect observed() == :wants_input
-}
-
-fn observer() -> Observer {
-  Observer { pid: 10, machine: "x86_64", terminal: file_identity(10, 0) }
+  expect observer().read_activity() == :wants_input
 }
 
 const reading = "0 0x0 0x55bf"
@@ -99,11 +96,11 @@ test "a built-in console isn't at a prompt while it waits for something else" {
   polling = each("281 0x10 0x7ffe", "270 0x5 0x7ffe")
   add_thread(10, 10, each("0 0x3 0x55bf", "61 0xffffffff 0x7ffe"), children: "11 ")
   add_thread(11, 11, each(polling, "0 0x3 0x55bf"))
-  expect watcher.activity() == :busy
+  expect watcher.read_activity() == :busy
 
   // Its own event loop may be waiting for input, as a plot's window does.
   add_thread(10, 10, polling)
-  expect watcher.activity() == :may_listen
+  expect watcher.read_activity() == :may_listen
 }
 
 test "one that will go on by itself isn't, even if a job reads the terminal" {
@@ -150,7 +147,7 @@ test "a console's own computing counts, and a job's only if the console isn't li
 
   add_thread(10, 10, main)
   add_thread(10, 12, second)
-  expect watcher.activity() == expected
+  expect watcher.read_activity() == expected
 }
 
 fn add_loop(descriptor: Int, watched: Int) {
@@ -163,5 +160,5 @@ test "an event loop isn't listening if the terminal is in another, unless that's
     each((0, 9, :may_listen), (9, 0, :busy), (6, 0, :may_listen), (9, 9, :may_listen))
   add_loop(5, in_this)
   add_loop(6, in_other)
-  expect observed() == expected
+  expect observer().read_activity() == expected
 }

@@ -31,7 +31,7 @@ pub fn Lookout.look(edit self, observer: Observer, is_built_in: Bool, may_be_don
   if may_be_done or Clock.monotonic() - @last_look >= longest_pause {
     @last_look = Clock.monotonic()
     @is_blocked = is_built_in and observer.blocked_reader() is not none
-    @activity = if @is_blocked { :wants_input } else { observer.activity() }
+    @activity = if @is_blocked { :wants_input } else { observer.read_activity() }
   }
 
   Sight {

@@ -2,7 +2,7 @@
 // a program that an earlier one has started, so each piece waits until the last has been dealt
 // with.
 import net
-import ./activity { Observer, Position, position_of }
+import ./activity { Observer, ReadCount, read_count_of }
 
 // sqlite and dash take this much from their terminal in one read.
 pub const piece_bytes = 1000
@@ -15,7 +15,7 @@ pub type Typist {
   awaited: Piece? = none,  // that piece, until its reader wants more
 }
 
-type Piece { reader_before: Position, typed_at: MonotonicTime }
+type Piece { read_before: ReadCount, typed_at: MonotonicTime }
 
 // For a text that ends at a prompt.
 pub fn Typist.whole(text: Str) -> Typist { Typist { unsent: text.bytes, has_sequel: false } }
@@ -53,16 +53,16 @@ pub fn Typist.type_piece(edit self, master: net.ConnId, size: Size, reader: fn()
 
   piece = @unsent.first_items(size)
   is_last = not @has_sequel and piece.size == @unsent.size
-  position = if not is_last and reader() is some(pid) { position_of(pid) } else { none }
+  read_before = if not is_last and reader() is some(pid) { read_count_of(pid) } else { none }
   :sent(count) = Net.write_some(master, piece) else return false
   if count <= 0 { return false }
   @unsent = @unsent[count..]
-  @awaited = position.map(before => Piece { reader_before: before, typed_at: Clock.monotonic() })
-  if not is_last { @is_followed = position is not none }
+  @awaited = read_before.map(bytes => Piece { read_before: bytes, typed_at: Clock.monotonic() })
+  if not is_last { @is_followed = read_before is not none }
   true
 }
 
 // Notices when the latest piece has been dealt with.
 pub fn Typist.follow(edit self, observer: Observer) {
-  if @awaited is some(piece) and observer.wants_more(piece.reader_before) { @awaited = none }
+  if @awaited is some(piece) and observer.wants_more(piece.read_before) { @awaited = none }
 }
