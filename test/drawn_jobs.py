@@ -123,10 +123,7 @@ def plain(printed):
 
 
 def run(console, snippets):
-    write(*[block(f"{console.name} run", each) for each in [rng.choice(console.setups), *snippets]])
-    start("run", "n.md", "--timeout", "20s").communicate(timeout=100)
-    livenotes("stop", "n.md")
-    return results()[1:]
+    return run_afresh(*[block(f"{console.name} run", each) for each in [rng.choice(console.setups), *snippets]])[1:]
 
 
 def check(found, expected):

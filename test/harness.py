@@ -15,6 +15,10 @@ def block(info, body):
     return f"```{info}\n{body}\n```\n"
 
 
+def sh(*snippets):
+    return [block("sh run", snippet) for snippet in snippets]
+
+
 written = set()
 
 
@@ -70,12 +74,20 @@ def equal(actual, expected):
     assert actual == expected, f"expected {expected!r:.2000}, but got {actual!r:.2000}"
 
 
-def run_afresh(*blocks):
+def run_afresh(*blocks, path="n.md", timeout="20s"):
     """Runs these notes in new consoles, whatever comes of it, and returns their results."""
+    write(*blocks, path=path)
+    start("run", path, "--timeout", timeout).communicate(timeout=100)
+    livenotes("stop", path)
+    return results(path)
+
+
+def run_and_stop(*blocks, code=0):
+    """Runs these notes, checks the exit code, and ends their consoles. Returns all that `run` printed."""
     write(*blocks)
-    start("run", "n.md", "--timeout", "20s").communicate(timeout=100)
+    said = livenotes("run", "n.md", "--timeout", "20s", code=code)
     livenotes("stop", "n.md")
-    return results()
+    return said
 
 
 def start(*arguments):

@@ -6,10 +6,7 @@ from harness import *
 
 def results_with(settings, *blocks):
     with patch.dict(os.environ, settings):
-        write(*blocks)
-        start("run", "n.md", "--timeout", "20s").communicate(timeout=100)
-        livenotes("stop", "n.md")
-    return results()
+        return run_afresh(*blocks)
 
 
 [(mark, text)] = results_with({"MANPAGER": "less -R"}, block("python run", "help(len)"))

@@ -56,7 +56,6 @@ def done_by_a_script(snippets):
 for name in ["python", "own"] * 40:
     snippets = [opening] + ["\n".join(rng.choice(rng.choice([redirections, others])) for _ in range(3)) for _ in range(6)]
     expected = done_by_a_script(snippets)
-    write(block("own define", "like: python"), *[block(f"{name} run", re.sub("[«»]", "", each)) for each in snippets])
-    start("run", "n.md", "--timeout", "20s").communicate(timeout=100)
-    assert (results(), files()) == expected, f"{read()}\nfound {files()}, and expected {expected}"
-    livenotes("stop", "n.md")
+    blocks = [block(f"{name} run", re.sub("[«»]", "", each)) for each in snippets]
+    found = run_afresh(block("own define", "like: python"), *blocks)
+    assert (found, files()) == expected, f"{read()}\nfound {files()}, and expected {expected}"

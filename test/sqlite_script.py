@@ -18,8 +18,6 @@ def printed_in_a_script(snippets):
 
 for settings in ["like: sqlite", "like: sqlite\ncommand: sqlite3 -batch"] * 10:
     snippets = ["\n".join(rng.choices(lines, k=rng.randint(1, 3))) for _ in range(5)]
-    write(block("db define", settings), *[block("db run", each) for each in snippets])
-    livenotes("run", "n.md")
-    livenotes("stop", "n.md")
+    run_and_stop(block("db define", settings), *[block("db run", each) for each in snippets])
     so_far = [printed_in_a_script(snippets[:count]) for count in range(len(snippets) + 1)]
     equal(results(), current(*[after[len(before):].rstrip() for before, after in zip(so_far, so_far[1:])]))

@@ -46,10 +46,8 @@ consoles = {
 
 def check(number, command, prompts, snippets, expected):
     path = f"{number}.md"
-    write(block("own define", f"command: {command}\n{prompts}"), *[block("own run", each) for each in snippets], path=path)
-    start("run", path, "--timeout", "30s").communicate(timeout=100)
-    livenotes("stop", path)
-    assert results(path) == current(*expected), read(path)
+    blocks = [block("own define", f"command: {command}\n{prompts}"), *[block("own run", each) for each in snippets]]
+    assert run_afresh(*blocks, path=path, timeout="30s") == current(*expected), read(path)
 
 
 cases = [

@@ -61,10 +61,8 @@ def printed_in_a_script(snippets):
 
 
 def compare(snippets, may_be_unfinished):
-    write(*[block("sh try", each) for each in snippets])
-    start("run", "n.md").communicate(timeout=100)
-    livenotes("stop", "n.md")
-    found, expected = results(), current(*printed_in_a_script(snippets))
+    found = run_afresh(*[block("sh try", each) for each in snippets])
+    expected = current(*printed_in_a_script(snippets))
     if may_be_unfinished and ("unfinished", "") in found:
         expected[found.index(("unfinished", "")):] = [("unfinished", "")]
     assert found == expected, f"{read()}\nexpected {expected}"
