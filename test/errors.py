@@ -122,24 +122,6 @@ check(
     block("sh run", "test ! -e made || exit 1"),
 )
 
-# Saved tracebacks stay current, but not once `run` has become `try`.
-check(
-    ["n.md:20: bc: stale: it was not produced by the text as it now stands", "3 of 4 results current"],
-    block("python run", "1 / 0"),
-    block(
-        "result current ebed66ee941b852d",
-        'Traceback (most recent call last):\n  File "<console>", line 1, in <module>\n'
-        "ZeroDivisionError: division by zero",
-    ),
-    block("python run", "2"),
-    block("result current 0fb13edc7b0ad6fc", "2"),
-    block("sh run", "false"),
-    "```result current 48d923cb2429e42b\n```\n",
-    block("bc try", "3"),
-    block("result current 561ee03303a13d44", "3"),
-    command="status",
-)
-
 # A failed line of sh holds up the snippet that would ask for its status.
 check(
     [

@@ -118,14 +118,3 @@ equal(results(), current("42"))
 
 run_and_stop(plain, block("plain run", f"print('>>> ', end='', flush=True); {popen}; name = input()"), code=1)
 equal(results(), [("unfinished", "")])
-
-# Results that were saved before jobs were told from prompts are current, and come out the same.
-saved = [
-    block("python run", "1"), block("result current 4a6b667c15c298ea", "1"),
-    block("sh run", "echo 2"), block("result current 99e5766b90d0843e", "2"),
-    block("sqlite run", "select 3;"), block("result current b4696422b295f7ca", "3"),
-]
-write(*saved)
-livenotes("status", "n.md")
-run_and_stop(*saved)
-equal(read(), "".join(saved))

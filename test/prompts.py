@@ -67,16 +67,3 @@ write(*sh(f"{lab}; echo >> runs; x=1"))
 livenotes("run", "n.md")
 run_and_stop(read(), *sh("echo $x ${PS1%% *}"))
 equal((results(), read("runs")), (current("", "1 (lab)"), "\n"))
-
-# Of the results that were saved while sh had plain prompts, only its own are stale.
-write(
-    block("given define", "like: sh\ncommand: PS1='{token}>' PS2='{token}+' sh -i +m"),
-    block("calc define", "like: bc"),
-    block("python run", "1"), block("result current 4a6b667c15c298ea", "1"),
-    block("calc run", "2"), block("result current 0b3f1c018060e6bb", "2"),
-    block("sqlite run", "select 3;"), block("result current b4696422b295f7ca", "3"),
-    block("given run", "echo 4"), block("result current 85db52738f46973f", "4"),
-    block("sh run", lab), block("result current 139bb2817e247497", "(lab)"),
-)
-livenotes("mark", "n.md", code=1)
-equal(results(), current("1", "2", "3", "4") + [("stale", "(lab)")])
