@@ -3,47 +3,39 @@
 from harness import *
 
 
-def check(report, *blocks, command="run", path="n.md"):
-    write(*blocks, path=path)
-    done = subprocess.run([PROGRAM, command, path], capture_output=True, text=True, timeout=100)
-    livenotes("stop", path)
-    equal((done.stdout.splitlines(), done.returncode), (report, 0 if len(report) == 1 else 1))
+def check(lines, *blocks):
+    """Runs these notes, checks the lines that are reported, and returns the results."""
+    write(*blocks)
+    equal(report("run"), (0 if len(lines) == 1 else 1, lines))
+    livenotes("stop", "n.md")
+    return results()
 
 
 # Valid python is taken as it's written.
-check(
-    ["2 of 2 results current"],
+found = check(
+    ["1 of 1 result current"],
     block(
-        "python run a",
+        "python run",
         "def f(x):\n    y = x * 2\n\n    return y + 1\ndef g(): return 5\nt = 0\nfor i in range(4):\n    t += i\n"
         "f(3)\nif t > 9:\n    t = 0\n\nelse:\n    t += g()\nt",
     ),
-    block("python run", 'import os\n"""{{=a}}""" == "7\\n11" or os._exit(1)'),
 )
+equal(found, current("7\n11"))
 
-# An error replaces the old text, and no later line runs.
-check(
+# An error replaces the old text, ends with its message, and no later line runs.
+found = check(
     ["n.md:6: python: error", "2 of 3 results current"],
     block("python run", "x = 1"),
     block("python run", 'print("x was", x)\n\nx = int("3.5")\nopen("after", "w")\nprint("x is", x)'),
     block("result stale 0123456789abcdef", "old text"),
-    block("sh run", "test ! -e after || exit 1"),
+    block("sh run", "echo on"),
 )
-
-# That result has its mark, and ends with the message.
-check(
-    ["2 of 2 results current"],
-    block(
-        "sh run r",
-        "grep -o -e 'result [a-z]*' -e '^x was 1$' -e 'line 3,' -e '^ValueError' -e '^x is' -e 'old text' n.md",
-    ),
-    block(
-        "python run",
-        "import os\n"
-        '"""{{=r}}""" == "result current\\nresult error\\nx was 1\\nline 3,\\nValueError\\nresult current" or os._exit(1)',
-    ),
-    path="look.md",
+printed = (
+    'x was 1\nTraceback (most recent call last):\n  File "<console>", line 3, in <module>\n'
+    "ValueError: invalid literal for int() with base 10: '3.5'"
 )
+equal(found, [("current", ""), ("error", printed), ("current", "on")])
+assert not os.path.exists("after") and "old text" not in read()
 
 # An error holds up its console and what quotes it, and no other.
 check(
@@ -65,37 +57,33 @@ check(
     ),
     block("calc define", "like: bc"),
     block("calc run", "{{=b}} + 1"),
-    block(
-        "python run",
-        "import os, subprocess\n"
-        'subprocess.getoutput("sqlite3 d.db \'select a from t\' < /dev/null") == "1" or os._exit(1)\n'
-        'not os.path.exists("after") or os._exit(1)\nnot os.path.exists("next") or os._exit(1)',
-    ),
+    block("python run", "1"),
 )
+equal(subprocess.check_output(["sqlite3", "d.db", "select a from t"], text=True), "1\n")
+assert not os.path.exists("after") and not os.path.exists("next")
 
 # Warnings, failed jobs and output that looks like an error aren't errors.
-check(
-    ["6 of 6 results current"],
+found = check(
+    ["5 of 5 results current"],
     block(
         "python run",
         'import threading, traceback, warnings\nwarnings.warn("careful")\ntry:\n    1 / 0\n'
         "except ZeroDivisionError:\n    traceback.print_exc()\n\nt = threading.Thread(target=lambda: 1 / 0)\n"
         "t.start()\nt.join()",
     ),
-    block("sh run s", "false || true\nfalse; echo $?\necho 'sh: 1: x: not found' >&2\nfalse &\nwait"),
+    block("sh run", "false || true\nfalse; echo $?\necho 'sh: 1: x: not found' >&2\nfalse &\nwait"),
     block("bc run", "2 ^ 1.5"),
-    block("bc run b", 'print "Runtime error (func=(main), adr=3): Divide by zero\\n"\n1'),
-    block("sqlite run q", "select 'Parse error near line 1: no such column: x';\nselect 2;"),
-    block(
-        "python run",
-        'import os\n"""{{=s}}""" == "1\\nsh: 1: x: not found" or os._exit(1)\n'
-        '"""{{=b}}""" == "Runtime error (func=(main), adr=3): Divide by zero\\n1" or os._exit(1)\n'
-        '"""{{=q}}""" == "Parse error near line 1: no such column: x\\n2" or os._exit(1)',
-    ),
+    block("bc run", 'print "Runtime error (func=(main), adr=3): Divide by zero\\n"\n1'),
+    block("sqlite run", "select 'Parse error near line 1: no such column: x';\nselect 2;"),
 )
+equal([found[1], *found[3:]], current(
+    "1\nsh: 1: x: not found",
+    "Runtime error (func=(main), adr=3): Divide by zero\n1",
+    "Parse error near line 1: no such column: x\n2",
+))
 
-# Under `try`, errors are part of the reply.
-check(
+# Under `try`, errors are part of the reply, which can be quoted.
+found = check(
     ["9 of 9 results current"],
     block("python try", "x = 1\n1 / 0\nx = 2"),
     block("python run p", "x"),
@@ -106,12 +94,9 @@ check(
     block("bc run b", "y"),
     block("sqlite try", "select nope;\ncreate table t as select 5;"),
     block("sqlite run q", "select * from t;"),
-    block(
-        "python run",
-        'import os\n"""{{=p}}""" == "2" or os._exit(1)\n"""{{=t}}""" == "a\\n3" or os._exit(1)\n'
-        '"""{{=s}}""" == "1" or os._exit(1)\n"""{{=b}}""" == "4" or os._exit(1)\n"""{{=q}}""" == "5" or os._exit(1)',
-    ),
+    block("python run", 'print({{=p}}, """{{=t}}""", {{=s}}, {{=b}}, {{=q}}, sep="|")'),
 )
+equal(found[-1:], current("2|a\n3|1|4|5"))
 
 # A snippet that stops short is unfinished, and none of one with a syntax error runs.
 check(
@@ -119,8 +104,9 @@ check(
     block("scratch define", "like: python"),
     block("scratch run", "for i in range(3):"),
     block("python run", 'open("made", "w").close()\nx = = 2'),
-    block("sh run", "test ! -e made || exit 1"),
+    block("sh run", "echo on"),
 )
+assert not os.path.exists("made")
 
 # A failed line of sh holds up the snippet that would ask for its status.
 check(
@@ -133,7 +119,7 @@ check(
     block("lab define", "like: sh"),
     block("lab run", 'PS1="(lab) $PS1"\nfalse'),
     block("lab run r", "echo $?"),
-    block("python run", 'import os\n"""{{=r}}""" == "1" or os._exit(1)'),
+    block("python run", "{{=r}}"),
 )
 
 # So does waiting for a job that failed.
@@ -145,5 +131,5 @@ check(
     ],
     block("sh run", 'PS1="(lab) $PS1"'),
     block("sh run r", "(echo a; exit 3) &\nwait $!\necho $?"),
-    block("python run", 'import os\n"""{{=r}}""" == "a\\n3" or os._exit(1)'),
+    block("python run", "{{=r}}"),
 )
