@@ -28,6 +28,21 @@ write(
 livenotes("mark", "n.md", code=1)
 equal(results(), current("1", "2", "3", "4") + [("stale", "(lab)")])
 
+# What `like` fills in for a console with a setting of its own is in its stamps too.
+write(
+    block("p define", "like: python\nprompt: {token}>"),
+    block("s define", "like: sh\nprompt: {token}>"),
+    block("q define", "like: sqlite\nprobe: .print {token}"),
+    block("b define", "like: bc\ncommand: bc -q"),
+    block("c define", 'like: bc\nprobe: print "{token}"'),
+    block("p run", "1"), block("result current 2dec0f2613de0102", "1"),
+    block("s run", "echo 2"), block("result current 9f148eba230ebee9", "2"),
+    block("q run", "select 3;"), block("result current b4696422b295f7ca", "3"),
+    block("b run", "4"), block("result current 1e78407faa427189", "4"),
+    block("c run", "5"), block("result current 58ba6c0a83ac4a2d", "5"),
+)
+equal(report("status"), (0, ["5 of 5 results current"]))
+
 # Failures that were saved as current stay so, but no result does once `run` has become `try`.
 write(
     block("python run", "1 / 0"),
